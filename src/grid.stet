@@ -12,15 +12,15 @@ pub data Square { x: Column, y: Row }
 pub const squares: List<Square> = List.filled_by(area, i => Square { x: i % width, y: i / width })
 
 // These go clockwise.
-pub table Direction | dx: Int | dy: Int | title: Str | arrow: Str {
-  north      | 0  | -1 | "north"      | "↑"
-  north_east | 1  | -1 | "north-east" | "↗"
-  east       | 1  | 0  | "east"       | "→"
-  south_east | 1  | 1  | "south-east" | "↘"
-  south      | 0  | 1  | "south"      | "↓"
-  south_west | -1 | 1  | "south-west" | "↙"
-  west       | -1 | 0  | "west"       | "←"
-  north_west | -1 | -1 | "north-west" | "↖"
+pub table Direction | dx: Int | dy: Int | title: Str   | arrow: Str {
+  north             | 0       | -1      | "north"      | "↑"
+  north_east        | 1       | -1      | "north-east" | "↗"
+  east              | 1       | 0       | "east"       | "→"
+  south_east        | 1       | 1       | "south-east" | "↘"
+  south             | 0       | 1       | "south"      | "↓"
+  south_west        | -1      | 1       | "south-west" | "↙"
+  west              | -1      | 0       | "west"       | "←"
+  north_west        | -1      | -1      | "north-west" | "↖"
 }
 
 // Turns clockwise by this many eighths of a circle.

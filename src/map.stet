@@ -1,0 +1,102 @@
+// Draws the valley from above. A square is two columns wide, so that it looks square.
+import extra/term_ui as ui
+import extra/tui { Color, Style }
+import ./grid { Grid, Square, squares }
+import ./valley { Valley }
+
+// The row numbers take three columns, and the column letters one row.
+const margin = 3
+
+pub data Tint { red: Int, green: Int, blue: Int }
+
+pub fn tint(red: Int, green: Int, blue: Int) -> Tint { Tint { red, green, blue } }
+
+pub const black = tint(0, 0, 0)
+pub const white = tint(255, 255, 255)
+
+// Moves this percentage of the way to the other tint, stopping at either end.
+pub fn Tint.toward(self, other: Tint, percent: Int) -> Tint {
+  share = percent.clamp(0, 100)
+  Tint {
+    red: @red + (other.red - @red) * share / 100,
+    green: @green + (other.green - @green) * share / 100,
+    blue: @blue + (other.blue - @blue) * share / 100,
+  }
+}
+
+pub fn Tint.color(self) -> Color { :rgb(u8(@red), u8(@green), u8(@blue)) }
+
+// One square of the picture. Its two characters tell it apart even where there's no color.
+pub data Tile { glyph: Text, ink: Tint, paper: Tint, is_bold: Bool = false }
+
+pub fn Tile.darken(edit self, percent: Int) {
+  night = tint(8, 10, 28)
+  @ink = @ink.toward(night, percent)
+  @paper = @paper.toward(night, percent)
+}
+
+// Higher ground is paler, and slopes are lit from the north-west.
+fn ground_tint(valley: Valley, square: Square) -> Tint {
+  rise = valley.above_stream(square)
+  base = match valley.cover.at(square) {
+    :stream => return tint(38, 88, 150)
+    :meadow => tint(48, 100, 58).toward(tint(158, 156, 88), rise / 7)
+    :forest => tint(22, 66, 42).toward(tint(72, 112, 62), rise / 9)
+    :rock => tint(112, 108, 100).toward(tint(165, 160, 152), (rise - 600) / 8)
+  }
+
+  shadow = ((valley.rise(square, :north) else 0) + (valley.rise(square, :west) else 0)) / 14
+  base.toward(black, min(shadow, 22)).toward(white, min(-shadow / 2, 10))
+}
+
+fn ground_tile(valley: Valley, square: Square) -> Tile {
+  paper = ground_tint(valley, square)
+  is_odd = (square.x + square.y) % 2 == 1
+  (glyph, ink) = match valley.cover.at(square) {
+    :stream => (if square.x % 5 == 2 { "~{valley.downstream.arrow}" } else { "~~" }, white)
+    :meadow => (if (square.x * 7 + square.y * 11) % 5 == 0 { "' " } else { "  " }, white)
+    :forest => (if is_odd { " ♣" } else { "♣ " }, tint(110, 230, 120))
+    :rock => (if is_odd { " ^" } else { "^ " }, black)
+  }
+
+  Tile { glyph, ink: paper.toward(ink, 40), paper }
+}
+
+// With `shows_heights`, each square of land shows its height above the stream, to the nearest
+// metre.
+pub fn terrain(valley: Valley, shows_heights: Bool = false) -> Grid<Tile> {
+  Grid.of(square => {
+    var tile = ground_tile(valley, square)
+    if shows_heights and valley.is_land(square) {
+      tile.glyph = "{(valley.above_stream(square) + 50) / 100}".pad_start(2)
+      tile.ink = tile.paper.toward(white, if square.x % 2 == 0 { 80 } else { 55 })
+    }
+
+    tile
+  })
+}
+
+pub fn show(tiles: Grid<Tile>) {
+  ui.canvas(
+    width: :fixed(margin + 2 * grid.width),
+    height: :fixed(1 + grid.height),
+    (edit frame) => {
+      ruler = Style { dim: true }
+      for x in 0..grid.width {
+        frame.put(margin + 2 * x, 0, "{grid.column_letter(x)}", ruler)
+      }
+
+      for y in 0..grid.height { frame.put(0, 1 + y, "{y + 1}".pad_start(2), ruler) }
+      for square in squares {
+        tile = tiles.at(square)
+        style = Style {
+          color: tile.ink.color(),
+          background: tile.paper.color(),
+          bold: tile.is_bold,
+        }
+
+        frame.put(margin + 2 * square.x, 1 + square.y, tile.glyph, style)
+      }
+    },
+  )
+}
