@@ -10,6 +10,9 @@ pub table Cover | title: Str {
   stream        | "The stream"
 }
 
+// Something that comes down once the weather passes its limit.
+pub data Weakness { at: Square, limit: Int }
+
 pub data Valley {
   ground: Grid<Int>,
   cover: Grid<Cover>,
@@ -17,6 +20,12 @@ pub data Valley {
   // Where the valley's strong winds blow to.
   prevailing_wind: Direction,
   trailhead: Square,
+  // A limit is a wind speed, in km/h.
+  dead_trees: List<Weakness>,
+  // A limit is the night's rain so far, in millimetres.
+  loose_rocks: List<Weakness>,
+  // The middles of patches of dry needles, which reach one square around.
+  tinder: List<Square>,
 }
 
 // How far the stream drops from one column to the next.
@@ -54,6 +63,10 @@ fn whole(value: F64) -> Int {
 
 fn bed_height(downstream: Direction, x: Int) -> Int {
   stream_fall * if downstream is :east { grid.width - 1 - x } else { x }
+}
+
+fn rise_at(ground: Grid<Int>, downstream: Direction, square: Square) -> Int {
+  ground.at(square) - bed_height(downstream, square.x)
 }
 
 // The height above the stream of ground that's `offset` squares from it.
@@ -128,7 +141,7 @@ pub fn Valley.invent(edit rng: Rng) -> Valley {
 
   woods = Noise.new(edit rng, 4)
   var cover = Grid.of(square => {
-    rise = ground.at(square) - bed_height(downstream, square.x)
+    rise = rise_at(ground, downstream, square)
     growth = woods.at(square.x, square.y)
     if rise > 620 and growth < 0.42 { return Cover.rock }
     if rise > 130 and growth > 0.52 { Cover.forest } else { Cover.meadow }
@@ -145,16 +158,29 @@ pub fn Valley.invent(edit rng: Rng) -> Valley {
 
   // She walks in from the valley's foot, on the bank.
   foot = if downstream is :east { grid.width - 1 } else { 0 }
-  trailhead = Square { x: foot, y: stream_rows[foot] + if rng.chance(0.5) { 2 } else { -2 } }
+  banks = squares.filter(
+    square => square.x == foot
+      and (square.y - stream_rows[foot]).abs() == 2
+      and cover.at(square) != :stream
+  )
+  trailhead = rng.choice(banks) else panic("the stream bends only one way in a column")
   prevailing_wind = Direction.all[rng.below(8)]
-  Valley { ground, cover, downstream, prevailing_wind, trailhead }
+
+  // Dead trees and tinder go in the low woods, which would otherwise always be the best camp.
+  low_woods = squares.filter(
+    square => cover.at(square) is :forest and rise_at(ground, downstream, square) < 500
+  )
+  dead_trees = rng.sample(low_woods, 2 + low_woods.size / 25)
+    .map(at => Weakness { at, limit: rng.between(15, 55) })
+  tinder = rng.sample(low_woods, 1 + low_woods.size / 40)
+  crags = squares.filter(square => cover.at(square) is :rock)
+  loose_rocks = rng.sample(crags, 3).map(at => Weakness { at, limit: rng.between(8, 30) })
+  Valley { ground, cover, downstream, prevailing_wind, trailhead, dead_trees, loose_rocks, tinder }
 }
 
 pub fn Valley.is_land(self, square: Square) -> Bool { @cover.at(square) != :stream }
 
-pub fn Valley.above_stream(self, square: Square) -> Int {
-  @ground.at(square) - bed_height(@downstream, square.x)
-}
+pub fn Valley.above_stream(self, square: Square) -> Int { rise_at(@ground, @downstream, square) }
 
 // How much higher the next square is, or none at the map's edge.
 pub fn Valley.rise(self, square: Square, direction: Direction) -> Int? {
