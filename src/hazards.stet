@@ -21,7 +21,7 @@ pub data Danger { hazard: Hazard, at: Square, quarter: Quarter }
 
 // The most that a tent and a summer sleeping bag can take, in the night's units.
 const swamping_water = 22
-const flattening_wind = 62
+const flattening_wind = 64
 const dangerous_cold = -50
 
 // A wind of this speed fans a fire into tinder at once.
@@ -41,11 +41,9 @@ fn rock_path(valley: Valley, crag: Square) -> List<Square> {
   path
 }
 
-fn around(center: Square) -> List<Square> {
-  [center] + squares.filter(square => square.distance(center) == 1)
-}
+fn around(center: Square) -> List<Square> { squares.filter(square => square.distance(center) <= 1) }
 
-// The squares that this hazard strikes in this quarter. A patch starts with its middle.
+// The squares that this hazard strikes in this quarter.
 fn struck(valley: Valley, tonight: Night, hazard: Hazard, quarter: Quarter) -> List<Square> {
   scene = tonight.scenes[quarter]
   is_flooded = Grid.of(square => night.flood_depth(valley, scene.air, square) > 0)
