@@ -8,10 +8,11 @@ import terminal
 import extra/term_ui as ui
 import ./app { App }
 import ./view
+import ./world { ValleyNumber }
 
 // Scout a valley before dusk, place your tent and fire, and see what the night does there.
 data Options {
-  valley: app.ValleyNumber?,  // the number of a valley to play, in place of a random one
+  valley: ValleyNumber?,  // the number of a valley to play, in place of a random one
 }
 
 Options is cli.Cli { valley as "VALLEY" }

@@ -1,7 +1,9 @@
 // Draws the valley from above. A square is two columns wide, so that it looks square.
 import extra/term_ui as ui
-import extra/tui { Color, Style }
+import extra/tui { Color, Run, Style }
+import ./clues { Clue }
 import ./grid { Grid, Square, squares }
+import ./hazards { Hazard }
 import ./valley { Valley }
 
 // The row numbers take three columns, and the column letters one row.
@@ -74,6 +76,43 @@ pub fn terrain(valley: Valley, shows_heights: Bool = false) -> Grid<Tile> {
 
     tile
   })
+}
+
+pub const hiker = Tile { glyph: "@ ", ink: black, paper: white, is_bold: true }
+
+pub fn add_trail(edit tiles: Grid<Tile>, trail: [Square]) {
+  for square in trail {
+    edit tile = tiles.at(square)
+    tile.glyph = "• "
+    tile.ink = tile.paper.toward(tint(255, 240, 200), 70)
+  }
+}
+
+table clue_tint(hazard: Hazard) -> Tint {
+  :flood    => tint(110, 190, 255)
+  :runoff   => tint(110, 235, 210)
+  :limb     => tint(255, 205, 90)
+  :rockfall => tint(225, 215, 205)
+  :gale     => tint(225, 165, 255)
+  :frost    => tint(215, 235, 255)
+  :wildfire => tint(255, 140, 100)
+}
+
+// A clue's symbol, for use in text.
+pub fn clue_mark(hazard: Hazard) -> Run {
+  style = Style { color: clue_tint(hazard).color(), background: black.color(), bold: true }
+  Run { text: clues.sign_of(hazard).glyph, style }
+}
+
+// A square has room for the symbols of its last two clues.
+pub fn add_clue(edit tiles: Grid<Tile>, clue: Clue) {
+  edit tile = tiles.at(clue.at)
+  if tile.is_bold {
+    tile.glyph = "{clue.sign().glyph}{tile.glyph.char_list()[0]}"
+  } else {
+    paper = tile.paper.toward(black, 55)
+    tile = Tile { glyph: "{clue.sign().glyph} ", ink: clue_tint(clue.hazard), paper, is_bold: true }
+  }
 }
 
 pub fn show(tiles: Grid<Tile>) {

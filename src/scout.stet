@@ -77,9 +77,15 @@ pub fn Scout.look(edit self) -> Bool {
   true
 }
 
-// Whether a careful look has taken in this square.
+// Whether she would have seen any kind of clue on this square.
 pub fn Scout.has_searched(self, square: Square) -> Bool {
   @looks.any(spot => spot.distance(square) <= look_range)
+    or @trail.any(spot => spot.distance(square) <= 1)
+}
+
+// Whether she has searched every square that could hold a warning about this site.
+pub fn Scout.has_checked(self, site: Square) -> Bool {
+  grid.squares.all(square => square.distance(site) > clues.warning_range or @has_searched(square))
 }
 
 // Whether a careful look would have taken in this square, from somewhere that she has stood.

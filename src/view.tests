@@ -38,3 +38,22 @@ test "a small window asks for more room, and can still be quit" {
   _ = game.press("q")
   expect game.session.has_quit()
 }
+
+test "arrows, WASD and HJKL all walk, and walking spends daylight" {
+  var game = Game.new(7)
+  start = game.app.scout.at
+  expect game.screen().contains("60:00 of daylight")
+  expect not game.press(each("\x1b[A", "w", "k")).contains("60:00")
+  expect game.app.scout.at == start.toward(:north)
+}
+
+test "a look takes two minutes, and names what it finds" {
+  var game = Game.new(7)
+  known = game.app.seen_clues()
+  expect game.screen().contains("Not all searched yet")
+  screen = game.press(" ")
+  expect screen.contains("58:00") and not screen.contains("Not all searched yet")
+  fresh = game.app.seen_clues().filter(clue => not known.has(clue))
+  expect not fresh.is_empty() and fresh.all(clue => screen.contains(clue.at.label()))
+  expect game.press(" ").contains("nothing new")
+}

@@ -1,0 +1,55 @@
+// The pieces that every screen shares.
+import extra/term_ui as ui
+import extra/tui { Key, Run, Style }
+import ./grid { Direction, Grid }
+import ./map { Tile }
+
+pub const bold = Style { bold: true }
+pub const faint = Style { dim: true }
+pub const warning = Style { color: :yellow }
+
+pub fn header(title: Str, status: Str) {
+  ui.row(() => {
+    ui.label(title, style: bold)
+    ui.spacer()
+    ui.label(status, style: bold)
+  })
+}
+
+// The map, with `side` to its right and `below` in the rows under both.
+pub fn around_map(tiles: Grid<Tile>, side: fn(), below: fn()) {
+  ui.row(height: :fixed(1 + grid.height), gap: 1, () => {
+    map.show(tiles)
+    ui.column(width: :fill, side)
+  })
+
+  ui.column(height: :fill, below)
+}
+
+pub fn blank_line() { ui.label("") }
+
+// The bottom row, which pairs each key with what it does.
+pub fn keys(pairs: [(Str, Str)]) {
+  runs = pairs.flat_map(((key, action)) => {
+    [Run { text: key, style: bold }, Run { text: " {action}  ", style: faint }]
+  })
+
+  ui.styled_text(runs, wraps: false)
+}
+
+const movement_keys: List<(Direction, [Key; 3])> = [
+  (:north, [:up, :char('w'), :char('k')]),
+  (:south, [:down, :char('s'), :char('j')]),
+  (:west, [:left, :char('a'), :char('h')]),
+  (:east, [:right, :char('d'), :char('l')]),
+]
+
+pub fn pressed_direction() -> Direction? {
+  for (direction, choices) in movement_keys {
+    for key in choices {
+      if ui.is_pressed(key) { return direction }
+    }
+  }
+
+  none
+}

@@ -1,0 +1,122 @@
+// The screen for the hour of daylight.
+import extra/term_ui as ui
+import extra/tui { Run, Style }
+import ./app { App }
+import ./clues { Clue }
+import ./flow
+import ./grid { Grid, Square, squares }
+import ./hazards { Hazard }
+import ./layout { blank_line, bold, faint, warning }
+import ./map { Tile }
+import ./scout
+import ./valley { Valley }
+import ./weather
+
+pub fn show(edit state: App) {
+  layout.header("Where to Pitch Tonight · valley {state.world.number}", daylight_left(state))
+  var tiles = known_map(state)
+  tiles.at(state.scout.at) = map.hiker
+  layout.around_map(tiles, () => field_notes(state, state.scout.at), () => news(state))
+  layout.keys([("←↑↓→", "walk"), ("Space", "look"), ("m", "heights"), ("q", "quit")])
+
+  if layout.pressed_direction() is some(direction) { state.walk(direction) }
+  if ui.is_pressed(:char(' ')) { state.look() }
+  if ui.is_pressed(:char('m')) { state.shows_heights = not state.shows_heights }
+}
+
+fn daylight_left(state: App) -> Text {
+  seconds = state.scout.daylight
+  lit = (seconds * 12).ceil_div(scout.hour)
+  "{seconds / 60}:{(seconds % 60).zero_pad(2)} of daylight {"█".repeat(lit)}{"░".repeat(12 - lit)}"
+}
+
+// The map as she knows it. Ground that might still hide a clue is dim, and it all fades at dusk.
+fn known_map(state: App) -> Grid<Tile> {
+  var tiles = map.terrain(state.world.valley, state.shows_heights)
+  if not state.shows_heights { map.add_trail(edit tiles, state.scout.trail) }
+  dusk = max(900 - state.scout.daylight, 0) / 40
+  for square in squares {
+    tiles.at(square).darken(dusk + if state.scout.has_searched(square) { 0 } else { 38 })
+  }
+
+  for clue in state.seen_clues() { map.add_clue(edit tiles, clue) }
+  tiles
+}
+
+table slope_words(percent: Int) -> Str {
+  ..=4    => "Level ground"
+  5..=9   => "A slight slope"
+  10..=19 => "A marked slope"
+  else    => "A steep slope"
+}
+
+fn ground_words(land: Valley, square: Square) -> Str {
+  if not land.is_land(square) { return "Knee deep" }
+  if flow.steepest_descent(land.ground, square) is none { return "A dip that can't drain" }
+  slope_words(land.slope(square))
+}
+
+// What she knows about one square.
+fn field_notes(state: App, square: Square) {
+  land = state.world.valley
+  ui.label("{square.label()} · {land.cover.at(square).title}", style: bold)
+  ui.label(ground_words(land, square))
+  ui.label("{(F64(land.above_stream(square)) / 100.0).to_fixed(1)} m above the stream")
+  blank_line()
+
+  ui.label("Within two squares", style: bold)
+  nearby = state.seen_clues().filter(clue => clue.at.distance(square) <= clues.warning_range)
+  for hazard in Hazard.all {
+    if nearby.any(clue => clue.hazard == hazard) { clue_line(land, hazard) }
+  }
+
+  if not state.scout.has_checked(square) {
+    ui.label("Not all searched yet", style: warning)
+  } else if nearby.is_empty() {
+    ui.label("No warning signs", style: Style { color: :green })
+  }
+
+  ui.spacer()
+  ui.label("Breeze {weather.breeze_to(land, 0).arrow} up the valley", style: faint)
+  ui.text(state.world.night.sky.sign(), style: faint)
+}
+
+fn clue_line(land: Valley, hazard: Hazard) {
+  lean = if hazard is :gale { " {land.prevailing_wind.arrow}" } else { "" }
+  ui.styled_text([map.clue_mark(hazard), Run { text: " {clues.sign_of(hazard).title}{lean}" }])
+}
+
+// Such as "flood debris at C7, F8; dead limbs at D5".
+fn list_finds(finds: [Clue]) -> Text {
+  var parts = List<Text>()
+  for hazard, group in finds.group_by(clue => clue.hazard) {
+    parts.push("{clues.sign_of(hazard).title} at {group.map(clue => clue.at.label()).join(", ")}")
+  }
+
+  parts.join("; ")
+}
+
+fn news(state: App) {
+  match state.news {
+    :arrived => {
+      ui.text(
+        "You're the @, with an hour to find a place to sleep. Walk close to things to notice clues, and stop for a two-minute look to see the ones you'd miss."
+      )
+      if not state.seen_clues().is_empty() {
+        ui.text("You notice {list_finds(state.seen_clues())}.", style: warning)
+      }
+    }
+    :found(finds) => {
+      ui.text("You notice {list_finds(finds)}.", style: warning)
+      kinds = Set.of(finds.map(clue => clue.hazard)).keys()
+      if kinds is [only] { ui.text(clues.sign_of(only).sight) }
+      if kinds.size <= 2 {  // There's no room for more.
+        for kind in kinds {
+          ui.styled_text([map.clue_mark(kind), Run { text: " {clues.sign_of(kind).lesson}" }])
+        }
+      }
+    }
+    :found_nothing => ui.text("You look up, down and all around, and find nothing new.")
+    :too_late_to_look => ui.text("There isn't enough daylight left for a careful look.")
+  }
+}
