@@ -1,0 +1,58 @@
+// Where a tent and a fire may go, and where the fire's smoke drifts.
+import ./grid { Direction, Square, squares }
+import ./scout { Scout }
+import ./valley { Valley }
+
+// She may do without a fire.
+pub data Camp { tent: Square, fire: Square? }
+
+// The farthest that a fire can be from its tent, in squares.
+pub const fire_range = 3
+
+pub table Refusal | reason: Str {
+  in_stream       | "That's in the stream."
+  not_visited     | "You can only pitch where you've stood, on the dotted trail."
+  on_tent         | "That's where your tent is."
+  too_far         | "The fire has to be within three squares of the tent."
+}
+
+pub fn tent_refusal(land: Valley, hiker: Scout, tent: Square) -> Refusal? {
+  if not land.is_land(tent) { return :in_stream }
+  if not hiker.trail.has(tent) { return :not_visited }
+  none
+}
+
+pub fn fire_refusal(land: Valley, tent: Square, fire: Square) -> Refusal? {
+  if not land.is_land(fire) { return :in_stream }
+  if fire == tent { return :on_tent }
+  if fire.distance(tent) > fire_range { return :too_far }
+  none
+}
+
+pub fn fire_places(land: Valley, tent: Square) -> List<Square> {
+  squares.filter(fire => fire_refusal(land, tent, fire) is none)
+}
+
+// The same camp at another spot. Its fire keeps its place beside the tent, or takes the nearest one
+// if that's in the stream or off the map.
+pub fn Camp.moved_to(self, land: Valley, tent: Square) -> Camp {
+  claim result.tent == tent
+
+  own = @fire else return Camp { tent, fire: none }
+  (x, y) = (tent.x + own.x - @tent.x, tent.y + own.y - @tent.y)
+  Camp {
+    tent,
+    fire: fire_places(land, tent).min_by(fire => (fire.x - x).pow(2) + (fire.y - y).pow(2)),
+  }
+}
+
+// How thick the smoke is on a square, from 0 to 100. It spreads and thins as it goes downwind.
+pub fn smoke(fire: Square, wind_to: Direction, square: Square) -> Int {
+  (east, south) = (square.x - fire.x, square.y - fire.y)
+  along = east * wind_to.dx + south * wind_to.dy
+  aside = (east * wind_to.dy - south * wind_to.dx).abs()
+  if along <= 0 or aside > along { return 0 }
+
+  thickness = max(115 - 15 * fire.distance(square), 0)
+  if aside == 0 { thickness } else if 2 * aside <= along { thickness / 2 } else { thickness / 6 }
+}
