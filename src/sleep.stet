@@ -1,0 +1,110 @@
+// How she sleeps at a camp. This only reads the world's one night, so every camp meets the same
+// weather.
+import ./camp { Camp }
+import ./grid { Square }
+import ./hazards { Danger }
+import ./weather { Quarter, bedtime, quarter_count, quarter_minutes }
+import ./world { World }
+
+// From 22:00 to 06:00.
+pub const minutes_in_bed = (quarter_count - bedtime) * quarter_minutes
+
+pub table Trouble | title: Str      | advice: Str {
+  emergency       | "Emergency"     | "There was no more sleep after it."
+  wet             | "Wet floor"     | "Rain runs to low ground. Pitch on a slight rise."
+  cold            | "Cold"          | "Cold air sinks. It's warmer higher up, and under trees."
+  wind            | "Flapping tent" | "Put trees or a rise between you and the wind."
+  ground          | "Poor ground"   | "Look for level ground that isn't bare rock."
+  smoke           | "Smoke"         | "The breeze turns at dusk. Put the fire off to one side."
+  chilled         | "Chilly start"  | "A fire near the tent sends you to bed warm."
+}
+
+pub data Loss { quarter: Quarter, trouble: Trouble, minutes: Int }
+
+// `strike` is the first serious hazard to reach the camp.
+pub data Sleep { losses: List<Loss>, strike: Danger? }
+
+pub fn Sleep.minutes(self) -> Int { minutes_in_bed - @losses.sum(loss => loss.minutes) }
+
+pub fn Sleep.lost_to(self, trouble: Trouble) -> Int {
+  @losses.filter(loss => loss.trouble == trouble).sum(loss => loss.minutes)
+}
+
+pub fn Sleep.is_safe(self) -> Bool { @strike is none }
+
+// Such as "7h 05m".
+pub fn duration(minutes: Int) -> Text { "{minutes / 60}h {(minutes % 60).zero_pad(2)}m" }
+
+pub fn threatens(danger: Danger, site: Camp) -> Bool {
+  if danger.hazard is :wildfire { site.fire == danger.at } else { site.tent == danger.at }
+}
+
+pub fn first_strike(world: World, site: Camp) -> Danger? {
+  claim (result is none) == not world.dangers.any(danger => threatens(danger, site))
+  claim if result is some(danger) { world.dangers.has(danger) and threatens(danger, site) }
+
+  world.dangers.filter(danger => threatens(danger, site)).min_by(danger => danger.quarter)
+}
+
+// How smoky the evening leaves the tent, from 0 to 100.
+fn smoke_in_tent(world: World, tent: Square, fire: Square) -> Int {
+  world.night.scenes[..bedtime].sum(scene => camp.smoke(fire, scene.air.wind_to, tent)) / bedtime
+}
+
+// How many minutes of this quarter the trouble would keep her awake for, if it were the only one.
+fn wakefulness(
+  world: World,
+  site: Camp,
+  quarter: Quarter,
+  trouble: Trouble,
+  strike: Danger?,
+) -> Int {
+  here = world.night.scenes[quarter].conditions.at(site.tent)
+  in_bed = quarter - bedtime
+  match trouble {
+    :emergency => if strike is some(danger) and danger.quarter <= quarter {
+      quarter_minutes
+    } else {
+      0
+    }
+    :wet => max(here.water - 4, 0) / 2
+    :cold => max(45 - here.temperature, 0) / 9
+    :wind => max(here.wind - 18, 0) / 4
+    :ground => {
+      stones = if world.valley.cover.at(site.tent) is :rock { 2 } else { 0 }
+      min(max(world.valley.slope(site.tent) - 2, 0) / 3, 9) + stones
+    }
+    :smoke => if in_bed < 12 and site.fire is some(fire) {
+      smoke_in_tent(world, site.tent, fire) / 12
+    } else {
+      0
+    }
+    :chilled => if in_bed >= 4 {
+      0
+    } else if site.fire is some(fire) {
+      2 * (fire.distance(site.tent) - 1)
+    } else {
+      8
+    }
+  }
+}
+
+pub fn judge(world: World, site: Camp) -> Sleep {
+  claim result.strike == first_strike(world, site)
+
+  strike = first_strike(world, site)
+  var losses = List<Loss>()
+  for quarter in bedtime..quarter_count {
+    // A minute can only be lost once, so it goes to the first trouble that takes it.
+    var asleep = quarter_minutes
+    for trouble in Trouble.all {
+      minutes = min(wakefulness(world, site, quarter, trouble, strike), asleep)
+      if minutes > 0 {
+        losses.push(Loss { quarter, trouble, minutes })
+        asleep -= minutes
+      }
+    }
+  }
+
+  Sleep { losses, strike }
+}

@@ -1,0 +1,60 @@
+import ./grid { squares }
+import ./hazards { Hazard }
+
+// Valley 3 has a clear night, 8 a storm and 20 a dry wind.
+
+fn fireless(world: World, tent: Square) -> Sleep { judge(world, Camp { tent, fire: none }) }
+
+fn best_tent(world: World) -> Square {
+  safe = squares.filter(tent => world.valley.is_land(tent) and fireless(world, tent).is_safe())
+  safe.max_by(tent => fireless(world, tent).minutes()) else panic("nowhere is safe")
+}
+
+expect duration(425) == "7h 05m" and minutes_in_bed == 480
+
+test "every valley has a safe place to sleep for six and a half hours" (number: u32) {
+  world = World.invent(number)
+  expect fireless(world, best_tent(world)).minutes() >= 390
+}
+
+test "no quarter loses more than its fifteen minutes" (number: u32, site: Camp) {
+  slept = judge(World.invent(number), site)
+  for _, losses in slept.losses.group_by(loss => loss.quarter) {
+    expect losses.sum(loss => loss.minutes) <= 15
+  }
+
+  expect slept.minutes() + Trouble.all.sum(trouble => slept.lost_to(trouble)) == 480
+}
+
+test "nobody sleeps on after a serious hazard" {
+  world = World.invent(each(3, 8, 20))
+  for danger in world.dangers.filter(each => each.hazard != :wildfire) {
+    slept = fireless(world, danger.at)
+    expect not slept.is_safe() and slept.minutes() <= 15 * max(danger.quarter - bedtime, 0)
+  }
+}
+
+test "dry needles are a danger to the fire's square, and not the tent's" {
+  world = World.invent(20)
+  tinder = world.dangers.first_where(each => each.hazard is :wildfire) else panic("it has tinder")
+  expect not threatens(tinder, Camp { tent: tinder.at, fire: none })
+  slept = judge(world, Camp { tent: best_tent(world), fire: tinder.at })
+  expect slept.strike?.hazard == Hazard.wildfire and slept.minutes() == 0
+}
+
+test "a fire that's downwind by day smokes the tent out once the breeze turns" {
+  world = World.invent(3)
+  tent = Square { x: 12, y: 4 }
+  downstream = world.valley.downstream
+  above = judge(world, Camp { tent, fire: tent.toward(downstream.opposite()) })
+  below = judge(world, Camp { tent, fire: tent.toward(downstream) })
+  expect above.lost_to(:smoke) == 72 and below.lost_to(:smoke) == 12
+}
+
+test "a fire warms her more the nearer it is" {
+  world = World.invent(3)
+  tent = best_tent(world)
+  side = if tent.y < 9 { grid.Direction.south } else { grid.Direction.north }
+  fires = [tent.toward(side, 1), tent.toward(side, 2), tent.toward(side, 3), none]
+  expect fires.map(fire => judge(world, Camp { tent, fire }).lost_to(:chilled)) == [0, 8, 16, 32]
+}
