@@ -1,34 +1,91 @@
 // The state of the interface, and what the player can do to it.
+import ./camp { Camp }
 import ./clues { Clue }
-import ./grid { Direction }
+import ./grid { Direction, Square }
 import ./scout { Scout }
 import ./world { ValleyNumber, World }
 
 // The last thing that there was to tell her.
 pub type News = arrived | found(List<Clue>) | found_nothing | too_late_to_look
 
-pub data App { world: Frozen<World>, scout: Scout, news: News, shows_heights: Bool = false }
+pub type Stage =
+  | scouting
+  | placing_tent(cursor: Square)
+  | placing_fire(tent: Square, cursor: Square)
+  | night(Camp)
+
+pub data App {
+  world: Frozen<World>,
+  scout: Scout,
+  stage: Stage = :scouting,
+  news: News = :arrived,
+  shows_heights: Bool = false,
+}
 
 pub fn App.new(number: ValleyNumber) -> App {
   invented = World.invent(number)
-  App { scout: Scout.new(invented.valley.trailhead), world: Frozen.of(invented), news: :arrived }
+  App { scout: Scout.new(invented.valley.trailhead), world: Frozen.of(invented) }
 }
 
 pub fn App.seen_clues(self) -> List<Clue> { @world.clues.filter(clue => @scout.has_seen(clue)) }
 
-fn App.announce_finds(edit self, known: [Clue]) {
+// Tells her what a step or a look has turned up, and ends the hour if it's over.
+fn App.take_stock(edit self, known: [Clue]) {
   fresh = @seen_clues().filter(clue => not known.has(clue))
   if not fresh.is_empty() { @news = :found(fresh) }
+  if @scout.is_dark() { @make_camp() }
 }
 
 pub fn App.walk(edit self, direction: Direction) {
   known = @seen_clues()
   @scout.walk(@world.valley, direction)
-  @announce_finds(known)
+  @take_stock(known)
 }
 
 pub fn App.look(edit self) {
   known = @seen_clues()
   @news = if @scout.look() { :found_nothing } else { :too_late_to_look }
-  @announce_finds(known)
+  @take_stock(known)
 }
+
+pub fn App.make_camp(edit self) { @stage = :placing_tent(@scout.at) }
+
+pub fn App.move_cursor(edit self, direction: Direction) {
+  @stage = match @stage {
+    :placing_tent(cursor) => :placing_tent(cursor.toward(direction) else cursor)
+    :placing_fire(tent, cursor) => :placing_fire(tent, cursor.toward(direction) else cursor)
+    else => return
+  }
+}
+
+// Why the tent or the fire can't go where the cursor is.
+pub fn App.refusal(self) -> camp.Refusal? {
+  match @stage {
+    :placing_tent(cursor) => camp.tent_refusal(@world.valley, @scout, cursor)
+    :placing_fire(tent, cursor) => camp.fire_refusal(@world.valley, tent, cursor)
+    else => none
+  }
+}
+
+pub fn App.place(edit self) {
+  if @refusal() is not none { return }
+  match @stage {
+    :placing_tent(tent) => @stage = :placing_fire(tent, tent)
+    :placing_fire(tent, fire) => @turn_in(Camp { tent, fire })
+    else => {}
+  }
+}
+
+pub fn App.do_without_fire(edit self) {
+  if @stage is :placing_fire(tent, _) { @turn_in(Camp { tent, fire: none }) }
+}
+
+pub fn App.go_back(edit self) {
+  match @stage {
+    :placing_tent(_) if not @scout.is_dark() => @stage = :scouting
+    :placing_fire(tent, _) => @stage = :placing_tent(tent)
+    else => {}
+  }
+}
+
+fn App.turn_in(edit self, site: Camp) { @stage = :night(site) }

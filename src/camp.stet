@@ -12,7 +12,7 @@ pub const fire_range = 3
 pub table Refusal | reason: Str {
   in_stream       | "That's in the stream."
   not_visited     | "You can only pitch where you've stood, on the dotted trail."
-  on_tent         | "That's where your tent is."
+  on_tent         | "Move the fire off your tent."
   too_far         | "The fire has to be within three squares of the tent."
 }
 

@@ -79,6 +79,16 @@ pub fn terrain(valley: Valley, shows_heights: Bool = false) -> Grid<Tile> {
 }
 
 pub const hiker = Tile { glyph: "@ ", ink: black, paper: white, is_bold: true }
+pub const tent = Tile { glyph: "/\\", ink: black, paper: tint(255, 215, 70), is_bold: true }
+
+pub const fire = Tile {
+  glyph: "()",
+  ink: tint(255, 240, 150),
+  paper: tint(225, 85, 20),
+  is_bold: true,
+}
+
+pub const refused = Tile { glyph: "><", ink: black, paper: tint(190, 190, 190), is_bold: true }
 
 pub fn add_trail(edit tiles: Grid<Tile>, trail: [Square]) {
   for square in trail {

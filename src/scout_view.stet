@@ -1,7 +1,8 @@
-// The screen for the hour of daylight.
+// The screens for the hour of daylight, and for making camp.
 import extra/term_ui as ui
 import extra/tui { Run, Style }
 import ./app { App }
+import ./camp
 import ./clues { Clue }
 import ./flow
 import ./grid { Grid, Square, squares }
@@ -12,15 +13,81 @@ import ./scout
 import ./valley { Valley }
 import ./weather
 
-pub fn show(edit state: App) {
+pub fn show_scouting(edit state: App) {
   layout.header("Where to Pitch Tonight · valley {state.world.number}", daylight_left(state))
   var tiles = known_map(state)
   tiles.at(state.scout.at) = map.hiker
   layout.around_map(tiles, () => field_notes(state, state.scout.at), () => news(state))
-  layout.keys([("←↑↓→", "walk"), ("Space", "look"), ("m", "heights"), ("q", "quit")])
+  layout.keys([
+    ("←↑↓→", "walk"),
+    ("Space", "look"),
+    ("t", "make camp"),
+    ("m", "heights"),
+    ("q", "quit"),
+  ])
 
   if layout.pressed_direction() is some(direction) { state.walk(direction) }
   if ui.is_pressed(:char(' ')) { state.look() }
+  if ui.is_pressed(:char('t')) { state.make_camp() }
+  if ui.is_pressed(:char('m')) { state.shows_heights = not state.shows_heights }
+}
+
+pub fn show_placing_tent(edit state: App, cursor: Square) {
+  layout.header("Where will you pitch your tent?", daylight_left(state))
+  var tiles = known_map(state)
+  tiles.at(cursor) = if state.refusal() is none { map.tent } else { map.refused }
+  layout.around_map(
+    tiles,
+    () => field_notes(state, cursor),
+    () => {
+      dark = if state.scout.is_dark() { "It's too dark to scout any more. " } else { "" }
+      prompt(state, "{dark}Pick any dry spot on your trail.")
+    },
+  )
+
+  var keys: List<(Str, Str)> = [("←↑↓→", "move"), ("Enter", "pitch here")]
+  if not state.scout.is_dark() { keys.push(("Esc", "scout on")) }
+  layout.keys(keys + [("m", "heights"), ("q", "quit")])
+  handle_placing_keys(edit state)
+}
+
+pub fn show_placing_fire(edit state: App, tent: Square, cursor: Square) {
+  layout.header("Where will you light your fire?", daylight_left(state))
+  var tiles = known_map(state)
+  for square in squares {
+    if square.distance(tent) > camp.fire_range { tiles.at(square).darken(45) }
+  }
+
+  tiles.at(cursor) = if state.refusal() is none { map.fire } else { map.refused }
+  tiles.at(tent) = map.tent
+  layout.around_map(
+    tiles,
+    () => field_notes(state, cursor),
+    () => {
+      prompt(state, "A close fire sends you to bed warm. Where will its smoke go after dark?")
+    },
+  )
+
+  layout.keys([
+    ("←↑↓→", "move"),
+    ("Enter", "light it"),
+    ("x", "no fire"),
+    ("Esc", "move tent"),
+    ("q", "quit"),
+  ])
+  if ui.is_pressed(:char('x')) { state.do_without_fire() }
+  handle_placing_keys(edit state)
+}
+
+fn prompt(state: App, question: Str) {
+  ui.text(question)
+  if state.refusal() is some(refusal) { ui.text(refusal.reason, style: warning) }
+}
+
+fn handle_placing_keys(edit state: App) {
+  if layout.pressed_direction() is some(direction) { state.move_cursor(direction) }
+  if ui.is_pressed(:enter) { state.place() }
+  if ui.is_pressed(:escape) { state.go_back() }
   if ui.is_pressed(:char('m')) { state.shows_heights = not state.shows_heights }
 }
 

@@ -16,7 +16,12 @@ pub fn show(edit state: App) {
     if columns < min_columns or rows < min_rows {
       ui.text("Please make the window at least {min_columns} columns by {min_rows} rows.")
     } else {
-      scout_view.show(edit state)
+      match state.stage {
+        :scouting => scout_view.show_scouting(edit state)
+        :placing_tent(cursor) => scout_view.show_placing_tent(edit state, cursor)
+        :placing_fire(tent, cursor) => scout_view.show_placing_fire(edit state, tent, cursor)
+        :night(site) => ui.label("You turn in at {site.tent.label()}.")
+      }
     }
 
     if ui.is_pressed(:char('q')) { ui.quit() }

@@ -1,4 +1,6 @@
-// A Session runs the view with no terminal.
+// A Session runs the view with no terminal. Valley 7 starts at A10, and its stream is at A8.
+
+const escape = "\x1b"
 
 type Game { app: App, session: ui.Session }
 
@@ -56,4 +58,34 @@ test "a look takes two minutes, and names what it finds" {
   fresh = game.app.seen_clues().filter(clue => not known.has(clue))
   expect not fresh.is_empty() and fresh.all(clue => screen.contains(clue.at.label()))
   expect game.press(" ").contains("nothing new")
+}
+
+test "the tent goes only on her dry trail, and the screen says why not" {
+  var game = Game.new(7)
+  expect game.press("wwt\r").contains("That's in the stream.")
+  expect game.press("sss\r").contains("only pitch where you've stood")
+  expect game.press("w\r").contains("Where will you light your fire?")
+}
+
+test "the fire has to be off the tent and near it" {
+  var game = Game.new(7)
+  expect game.press("t\r\r").contains("Move the fire off your tent.")
+  expect game.press("ssss\r").contains("within three squares")
+  _ = game.press("w\r")
+  expect game.app.stage is :night(site) and site.fire?.label() == "A13"
+}
+
+test "she can do without a fire" {
+  var game = Game.new(7)
+  _ = game.press("t\rx")
+  expect game.app.stage is :night(site) and site.fire is none and site.tent.label() == "A10"
+}
+
+test "Esc goes back to scouting, until it's dark" {
+  var game = Game.new(7)
+  _ = game.press("t\r")
+  expect game.press(escape).contains("Where will you pitch your tent?")
+  expect game.press(escape).contains("make camp")
+  expect game.press(" ".repeat(30)).contains("too dark to scout")
+  expect game.press(escape).contains("too dark to scout")
 }
