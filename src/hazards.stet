@@ -7,13 +7,13 @@ import ./weather { Quarter, bedtime, quarter_count }
 
 // Wildfire starts where the fire is. The others strike the tent.
 pub table Hazard | title: Str     | story: Str {
-  flood          | "flood"        | "the stream rose and swept through your tent"
-  runoff         | "swamped"      | "rainwater poured in and swamped your tent"
-  limb           | "falling limb" | "a dead limb crashed down on your tent"
-  rockfall       | "rockfall"     | "rocks tumbled down the slope into your camp"
-  gale           | "gale"         | "the wind snapped a pole and flattened your tent"
-  frost          | "hard frost"   | "the cold grew dangerous, and you had to get up and keep moving"
-  wildfire       | "wildfire"     | "your fire crept into the dry needles and spread"
+  flood          | "flood"        | "The stream bursts its banks and sweeps through your tent."
+  runoff         | "swamped"      | "Rainwater pours in and swamps your tent."
+  limb           | "falling limb" | "A dead limb crashes down on your tent."
+  rockfall       | "rockfall"     | "Rocks tumble down the slope into your camp."
+  gale           | "gale"         | "The wind snaps a pole and flattens your tent."
+  frost          | "hard frost"   | "The cold turns dangerous. You have to get up and keep moving."
+  wildfire       | "wildfire"     | "Your fire creeps into the dry needles and spreads."
 }
 
 // A hazard that would strike a camp on this square, and the first quarter in which it would.

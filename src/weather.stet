@@ -49,7 +49,7 @@ pub data Weather { sky: Sky, quarters: List<Air> } where quarters.size == quarte
 pub type Strength = Int where 0 <= it <= 100
 
 const dusk_temperature = 110
-const breeze = 6
+pub const breeze = 6
 
 // By day the breeze blows up the valley. Soon after sunset it swings round and blows down it.
 pub fn breeze_to(valley: Valley, quarter: Quarter) -> Direction {

@@ -1,0 +1,86 @@
+// Tells a night at one camp as a few timed sentences.
+import ./camp { Camp }
+import ./sleep { Sleep, Trouble }
+import ./weather { Quarter, bedtime, quarter_count }
+import ./world { World }
+
+pub data Entry { quarter: Quarter, text: Text, is_emergency: Bool = false }
+
+table complaint(trouble: Trouble) -> Str? {
+  :emergency => none
+  :wet       => "Water is seeping in under the tent."
+  :cold      => "The cold creeps into your sleeping bag."
+  :wind      => "The tent flaps and wakes you."
+  :ground    => "You can't get comfortable on this ground."
+  :smoke     => "The tent reeks of smoke."
+  :chilled   => "You're slow to warm up."
+}
+
+fn weather_entries(world: World) -> List<Entry> {
+  airs = world.night.scenes.map(scene => scene.air)
+  var entries = List<Entry>()
+  if airs.find_where(air => air.rain > 0) is some(quarter) {
+    entries.push(Entry { quarter, text: "It starts to rain." })
+  }
+
+  if airs.find_where(air => air.stream_rise >= 30) is some(quarter) {
+    entries.push(Entry { quarter, text: "The stream is rising, and getting louder." })
+  }
+
+  for quarter in 1..quarter_count {
+    (before, air) = (airs[quarter - 1], airs[quarter])
+    if air.wind > weather.breeze and air.wind_to != before.wind_to and air.wind > before.wind {
+      entries.push(Entry {
+        quarter,
+        text: "A wind gets up from the {air.wind_to.opposite().title}.",
+      })
+    } else if air.wind_to != before.wind_to and air.wind_to == world.valley.downstream {
+      entries.push(Entry {
+        quarter,
+        text: "The breeze turns, and cool air slides down the valley.",
+      })
+    }
+  }
+
+  entries
+}
+
+// The entries are in order of time.
+pub fn write(world: World, site: Camp, slept: Sleep) -> List<Entry> {
+  has_fire = site.fire is not none
+  var entries: List<Entry> = [
+    Entry {
+      quarter: 0,
+      text: if has_fire { "You light the fire." } else { "You eat a cold supper." },
+    },
+  ]
+  entries += weather_entries(world)
+  if not (slept.strike is some(early) and early.quarter <= bedtime) {
+    text = if has_fire { "You douse the fire and go to bed." } else { "You go to bed." }
+    entries.push(Entry { quarter: bedtime, text })
+  }
+
+  for trouble in Trouble.all {
+    first = slept.losses.first_where(loss => loss.trouble == trouble) else continue
+    entries.push(Entry { quarter: first.quarter, text: complaint(trouble) else continue })
+  }
+
+  if slept.strike is some(danger) {
+    entries.push(Entry { quarter: danger.quarter, text: danger.hazard.story, is_emergency: true })
+  }
+
+  entries.sorted_by(entry => entry.quarter)
+}
+
+test "a night's diary has its weather, her troubles and its emergency, in order" {
+  stormy = World.invent(8)
+  flood = stormy.dangers.first_where(danger => danger.hazard is :flood) else panic("it floods")
+  site = Camp { tent: flood.at, fire: none }
+  entries = write(stormy, site, sleep.judge(stormy, site))
+  expect entries.map(entry => entry.quarter).is_sorted()
+  expect entries[0].text == "You eat a cold supper."
+  expect entries[1].text == "The breeze turns, and cool air slides down the valley."
+  expect entries.any(entry => entry.text == "It starts to rain.")
+  expect entries.any(entry => entry.text == "The tent flaps and wakes you.")
+  expect entries.count(entry => entry.is_emergency) == 1
+}
