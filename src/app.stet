@@ -3,16 +3,20 @@ import ./camp { Camp }
 import ./clues { Clue }
 import ./grid { Direction, Square }
 import ./scout { Scout }
+import ./weather { Quarter }
 import ./world { ValleyNumber, World }
 
 // The last thing that there was to tell her.
 pub type News = arrived | found(List<Clue>) | found_nothing | too_late_to_look
 
+pub data Playback { site: Camp, quarter: Quarter = 0, is_paused: Bool = false }
+
 pub type Stage =
   | scouting
   | placing_tent(cursor: Square)
   | placing_fire(tent: Square, cursor: Square)
-  | night(Camp)
+  | night(Playback)
+  | morning(Camp)
 
 pub data App {
   world: Frozen<World>,
@@ -88,4 +92,26 @@ pub fn App.go_back(edit self) {
   }
 }
 
-fn App.turn_in(edit self, site: Camp) { @stage = :night(site) }
+fn App.turn_in(edit self, site: Camp) { @stage = :night(Playback { site }) }
+
+pub fn App.pass_quarter(edit self) {
+  :night(playback) = @stage else return
+  quarter = Quarter.of(playback.quarter + 1) else return @wake()
+  @stage = :night(Playback { ..playback, quarter })
+}
+
+pub fn App.toggle_pause(edit self) {
+  if edit @stage is :night(playback) { playback.is_paused = not playback.is_paused }
+}
+
+// Pauses, and moves this many quarters if the night is that long.
+pub fn App.step_night(edit self, quarters: Int) {
+  if edit @stage is :night(playback) {
+    playback.quarter = Quarter.of(playback.quarter + quarters) else playback.quarter
+    playback.is_paused = true
+  }
+}
+
+pub fn App.wake(edit self) {
+  if @stage is :night(playback) { @stage = :morning(playback.site) }
+}

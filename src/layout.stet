@@ -7,6 +7,7 @@ import ./map { Tile }
 pub const bold = Style { bold: true }
 pub const faint = Style { dim: true }
 pub const warning = Style { color: :yellow }
+pub const alarm = Style { color: :red, bold: true }
 
 pub fn header(title: Str, status: Str) {
   ui.row(() => {

@@ -88,6 +88,7 @@ pub const fire = Tile {
   is_bold: true,
 }
 
+pub const emergency = Tile { glyph: "!!", ink: white, paper: tint(215, 30, 30), is_bold: true }
 pub const refused = Tile { glyph: "><", ink: black, paper: tint(190, 190, 190), is_bold: true }
 
 pub fn add_trail(edit tiles: Grid<Tile>, trail: [Square]) {
@@ -108,11 +109,13 @@ table clue_tint(hazard: Hazard) -> Tint {
   :wildfire => tint(255, 140, 100)
 }
 
-// A clue's symbol, for use in text.
-pub fn clue_mark(hazard: Hazard) -> Run {
-  style = Style { color: clue_tint(hazard).color(), background: black.color(), bold: true }
-  Run { text: clues.sign_of(hazard).glyph, style }
+// A symbol from the map, for use in text. It brings its own background, so that it shows on a light
+// terminal too.
+pub fn swatch(glyph: Str, ink: Tint) -> Run {
+  Run { text: glyph, style: Style { color: ink.color(), background: black.color(), bold: true } }
 }
+
+pub fn clue_mark(hazard: Hazard) -> Run { swatch(clues.sign_of(hazard).glyph, clue_tint(hazard)) }
 
 // A square has room for the symbols of its last two clues.
 pub fn add_clue(edit tiles: Grid<Tile>, clue: Clue) {

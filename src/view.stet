@@ -1,6 +1,7 @@
 // What the screen shows, and the keys that work everywhere.
 import extra/term_ui as ui
 import ./app { App }
+import ./night_view
 import ./scout_view
 import ./world { ValleyNumber }
 
@@ -20,7 +21,8 @@ pub fn show(edit state: App) {
         :scouting => scout_view.show_scouting(edit state)
         :placing_tent(cursor) => scout_view.show_placing_tent(edit state, cursor)
         :placing_fire(tent, cursor) => scout_view.show_placing_fire(edit state, tent, cursor)
-        :night(site) => ui.label("You turn in at {site.tent.label()}.")
+        :night(playback) => night_view.show(edit state, playback)
+        :morning(site) => ui.label("Morning comes to {site.tent.label()}.")
       }
     }
 

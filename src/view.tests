@@ -21,6 +21,15 @@ fn Game.press(edit self, keys: Str) -> Text {
   @screen()
 }
 
+fn Game.wait(edit self, half_seconds: Int) -> Text {
+  for _ in 0..half_seconds {
+    @session.advance(500ms)
+    _ = @screen()
+  }
+
+  @screen()
+}
+
 test "the whole valley fits on the screen, with its map references" {
   var game = Game.new(7)
   screen = game.screen()
@@ -72,13 +81,15 @@ test "the fire has to be off the tent and near it" {
   expect game.press("t\r\r").contains("Move the fire off your tent.")
   expect game.press("ssss\r").contains("within three squares")
   _ = game.press("w\r")
-  expect game.app.stage is :night(site) and site.fire?.label() == "A13"
+  expect game.app.stage is :night(playback) and playback.site.fire?.label() == "A13"
 }
 
 test "she can do without a fire" {
   var game = Game.new(7)
   _ = game.press("t\rx")
-  expect game.app.stage is :night(site) and site.fire is none and site.tent.label() == "A10"
+  expect game.app.stage is :night(playback)
+    and playback.site.fire is none
+    and playback.site.tent.label() == "A10"
 }
 
 test "Esc goes back to scouting, until it's dark" {
@@ -88,4 +99,24 @@ test "Esc goes back to scouting, until it's dark" {
   expect game.press(escape).contains("make camp")
   expect game.press(" ".repeat(30)).contains("too dark to scout")
   expect game.press(escape).contains("too dark to scout")
+}
+
+test "the night plays by itself, from the fire's smoke to cold air, and ends in the morning" {
+  var game = Game.new(7)
+  dusk = game.press("t\rs\r")
+  expect dusk.contains("20:00") and dusk.contains("()") and dusk.contains("▒▒")
+  late = game.wait(20)
+  expect late.contains("01:00") and not late.contains("()") and late.contains("::::::")
+  _ = game.wait(20)
+  expect game.app.stage is :morning(_)
+}
+
+test "the night can be paused, stepped through and skipped" {
+  var game = Game.new(7)
+  _ = game.press("t\rx ")
+  expect game.wait(4).contains("paused · 20:00")
+  expect game.press("addd").contains("paused · 20:45")
+  expect game.press("d".repeat(50)).contains("paused · 05:45")
+  _ = game.press("\r")
+  expect game.app.stage is :morning(_)
 }
