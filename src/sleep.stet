@@ -75,7 +75,7 @@ fn wakefulness(
       min(max(world.valley.slope(site.tent) - 2, 0) / 3, 9) + stones
     }
     :smoke => if in_bed < 12 and site.fire is some(fire) {
-      smoke_in_tent(world, site.tent, fire) / 12
+      max(smoke_in_tent(world, site.tent, fire) - 15, 0) / 10
     } else {
       0
     }

@@ -48,7 +48,7 @@ test "a fire that's downwind by day smokes the tent out once the breeze turns" {
   downstream = world.valley.downstream
   above = judge(world, Camp { tent, fire: tent.toward(downstream.opposite()) })
   below = judge(world, Camp { tent, fire: tent.toward(downstream) })
-  expect above.lost_to(:smoke) == 72 and below.lost_to(:smoke) == 12
+  expect above.lost_to(:smoke) == 72 and below.lost_to(:smoke) == 0
 }
 
 test "a fire warms her more the nearer it is" {
