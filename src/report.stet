@@ -1,0 +1,57 @@
+// The morning report: her night beside the other spots that she passed, and the clues.
+import ./camp { Camp }
+import ./clues { Clue }
+import ./scout { Scout }
+import ./sleep { Sleep }
+import ./world { World }
+
+pub data Spot { site: Camp, slept: Sleep }
+
+pub data Report {
+  own: Spot,
+  // Every dry square of her trail, with her own among them, the best first.
+  spots: List<Spot>,
+  // Her tent with the fire that would have served it best, if that beats her own.
+  better_fire: Spot?,
+  seen: List<Clue>,
+  walked_past: List<Clue>,
+  never_near: List<Clue>,
+}
+
+fn try_camp(world: World, site: Camp) -> Spot { Spot { site, slept: sleep.judge(world, site) } }
+
+// A lower key is better. Safety comes before sleep, however late in the night the hazard strikes.
+fn Spot.key(self) -> (Bool, Int) { (not @slept.is_safe(), -@slept.minutes()) }
+
+pub fn Spot.beats(self, other: Spot) -> Bool { @key() < other.key() }
+
+// Spots that tie share a place.
+pub fn Report.place_of(self, spot: Spot) -> Int { 1 + @spots.count(other => other.beats(spot)) }
+
+fn rank_spots(world: World, hiker: Scout, own: Camp) -> List<Spot> {
+  hiker.trail
+    .filter(tent => world.valley.is_land(tent))
+    .map(tent => try_camp(world, own.moved_to(world.valley, tent)))
+    .sorted_by(spot => spot.key())
+}
+
+fn find_better_fire(world: World, own: Spot) -> Spot? {
+  tent = own.site.tent
+  choices = camp.fire_places(world.valley, tent).map(fire => Camp { tent, fire })
+    + [Camp { tent, fire: none }]
+  best = try choices.map(site => try_camp(world, site)).min_by(spot => spot.key())
+  if best.beats(own) { best } else { none }
+}
+
+pub fn Report.write(world: World, hiker: Scout, site: Camp) -> Report {
+  own = try_camp(world, site)
+  unseen = world.clues.filter(clue => not hiker.has_seen(clue))
+  Report {
+    own,
+    spots: rank_spots(world, hiker, site),
+    better_fire: find_better_fire(world, own),
+    seen: world.clues.filter(clue => hiker.has_seen(clue)),
+    walked_past: unseen.filter(clue => hiker.has_passed(clue.at)),
+    never_near: unseen.filter(clue => not hiker.has_passed(clue.at)),
+  }
+}

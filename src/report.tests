@@ -1,0 +1,86 @@
+import ./hazards
+import ./grid { Direction, Square }
+
+type Move = go(Direction) | look
+
+// Each move goes four squares, so that a short list of them gets somewhere.
+fn scouted(world: World, moves: [Move]) -> Scout {
+  var hiker = Scout.new(world.valley.trailhead)
+  for move in moves {
+    match move {
+      :go(direction) => for _ in 0..4 { hiker.walk(world.valley, direction) }
+      :look => _ = hiker.look()
+    }
+  }
+
+  hiker
+}
+
+fn camp_at_trailhead(world: World) -> Camp {
+  tent = world.valley.trailhead
+  Camp { tent, fire: camp.fire_places(world.valley, tent).first() }
+}
+
+test "every dry spot that she passed is ranked once, safe ones first" (number: u32, moves: [Move]) {
+  world = World.invent(number)
+  hiker = scouted(world, moves)
+  report = Report.write(world, hiker, camp_at_trailhead(world))
+  dry = hiker.trail.filter(square => world.valley.cover.at(square) != :stream)
+  expect report.spots.size == dry.size
+    and Set.of(report.spots.map(spot => spot.site.tent)) == Set.of(dry)
+  expect report.spots.has(report.own)
+  expect report.spots.map(spot => spot.slept.strike is not none).is_sorted()
+  expect report.spots
+    .filter(spot => spot.slept.is_safe())
+    .map(spot => -spot.slept.minutes())
+    .is_sorted()
+}
+
+test "a spot's night is the one that she gets by camping there in a new game" (number: u32) {
+  world = World.invent(number)
+  hiker = scouted(world, [:go(world.valley.downstream.opposite()), :go(:north)])
+  for spot in Report.write(world, hiker, camp_at_trailhead(world)).spots.first_items(2) {
+    expect camp.tent_refusal(world.valley, hiker, spot.site.tent) is none
+    expect spot.site.fire is some(fire)
+      and camp.fire_refusal(world.valley, spot.site.tent, fire) is none
+    expect Report.write(World.invent(number), hiker, spot.site).own == spot
+  }
+}
+
+test "a poor safe night beats a long one that ends in an emergency" {
+  site = Camp { tent: Square { x: 0, y: 0 }, fire: none }
+  late = hazards.Danger { hazard: :limb, at: site.tent, quarter: 39 }
+  struck = Spot {
+    site,
+    slept: Sleep {
+      losses: [sleep.Loss { quarter: 39, trouble: :emergency, minutes: 15 }],
+      strike: late,
+    },
+  }
+
+  poor = Spot {
+    site,
+    slept: Sleep {
+      losses: [8, 9, 10].map(quarter => sleep.Loss { quarter, trouble: :cold, minutes: 15 }),
+      strike: none,
+    },
+  }
+
+  expect poor.beats(struck) and not struck.beats(poor) and not poor.beats(poor)
+}
+
+test "a better fire is suggested only when there is one" {
+  world = World.invent(7)
+  hiker = Scout.new(world.valley.trailhead)
+  better = Report.write(world, hiker, Camp { tent: hiker.at, fire: none }).better_fire
+    else panic("any fire is warmer")
+  expect better.site.fire?.distance(hiker.at) == 1
+  expect Report.write(world, hiker, better.site).better_fire is none
+}
+
+test "each clue is in exactly one list" (number: u32, moves: [Move]) {
+  world = World.invent(number)
+  report = Report.write(world, scouted(world, moves), camp_at_trailhead(world))
+  listed = report.seen + report.walked_past + report.never_near
+  expect listed.size == world.clues.size and Set.of(listed) == Set.of(world.clues)
+}
