@@ -2,6 +2,7 @@
 import ./camp { Camp }
 import ./clues { Clue }
 import ./grid { Direction, Square }
+import ./report { Report }
 import ./scout { Scout }
 import ./weather { Quarter }
 import ./world { ValleyNumber, World }
@@ -10,13 +11,14 @@ import ./world { ValleyNumber, World }
 pub type News = arrived | found(List<Clue>) | found_nothing | too_late_to_look
 
 pub data Playback { site: Camp, quarter: Quarter = 0, is_paused: Bool = false }
+pub data Morning { report: Frozen<Report> }
 
 pub type Stage =
   | scouting
   | placing_tent(cursor: Square)
   | placing_fire(tent: Square, cursor: Square)
   | night(Playback)
-  | morning(Camp)
+  | morning(Morning)
 
 pub data App {
   world: Frozen<World>,
@@ -25,6 +27,9 @@ pub data App {
   news: News = :arrived,
   shows_heights: Bool = false,
 }
+
+// Five digits at most, so that it's easy to pass on.
+pub fn random_valley() -> ValleyNumber { u32(1 + Random.below(99_999)) }
 
 pub fn App.new(number: ValleyNumber) -> App {
   invented = World.invent(number)
@@ -113,5 +118,10 @@ pub fn App.step_night(edit self, quarters: Int) {
 }
 
 pub fn App.wake(edit self) {
-  if @stage is :night(playback) { @stage = :morning(playback.site) }
+  :night(playback) = @stage else return
+  @stage = :morning(Morning { report: Frozen.of(Report.write(@world, @scout, playback.site)) })
+}
+
+pub fn App.watch_again(edit self) {
+  if @stage is :morning(morning) { @turn_in(morning.report.own.site) }
 }

@@ -37,7 +37,7 @@ fn run_on_screen(edit state: App) -> ui.Ending {
 
 fn main() -> u8 {
   options = cli.read<Options>("pitch") catch e { return cli.report(e) }
-  var state = App.new(options.valley else view.random_valley())
+  var state = App.new(options.valley else app.random_valley())
   ending = run_on_screen(edit state) catch e {
     return io.report(1, "pitch: can't use the terminal: {e}")
   }

@@ -11,7 +11,7 @@ pub data Report {
   own: Spot,
   // Every dry square of her trail, with her own among them, the best first.
   spots: List<Spot>,
-  // Her tent with the fire that would have served it best, if that beats her own.
+  // Her tent with the fire that would have served it best, if that's safe and beats her own.
   better_fire: Spot?,
   seen: List<Clue>,
   walked_past: List<Clue>,
@@ -40,7 +40,7 @@ fn find_better_fire(world: World, own: Spot) -> Spot? {
   choices = camp.fire_places(world.valley, tent).map(fire => Camp { tent, fire })
     + [Camp { tent, fire: none }]
   best = try choices.map(site => try_camp(world, site)).min_by(spot => spot.key())
-  if best.beats(own) { best } else { none }
+  if best.slept.is_safe() and best.beats(own) { best } else { none }
 }
 
 pub fn Report.write(world: World, hiker: Scout, site: Camp) -> Report {

@@ -2,14 +2,11 @@
 import extra/term_ui as ui
 import ./app { App }
 import ./night_view
+import ./report_view
 import ./scout_view
-import ./world { ValleyNumber }
 
 const min_columns = 80
 const min_rows = 24
-
-// Five digits at most, so that it's easy to pass on.
-pub fn random_valley() -> ValleyNumber { u32(1 + Random.below(99_999)) }
 
 // This runs again after every key or timer, so the state changes only inside a handler.
 pub fn show(edit state: App) {
@@ -22,7 +19,7 @@ pub fn show(edit state: App) {
         :placing_tent(cursor) => scout_view.show_placing_tent(edit state, cursor)
         :placing_fire(tent, cursor) => scout_view.show_placing_fire(edit state, tent, cursor)
         :night(playback) => night_view.show(edit state, playback)
-        :morning(site) => ui.label("Morning comes to {site.tent.label()}.")
+        :morning(morning) => report_view.show(edit state, morning)
       }
     }
 

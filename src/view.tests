@@ -120,3 +120,31 @@ test "the night can be paused, stepped through and skipped" {
   _ = game.press("\r")
   expect game.app.stage is :morning(_)
 }
+
+test "the report tells an emergency, and whether she saw its warning" {
+  var hasty = Game.new(1), careful = Game.new(1)
+  unwarned = hasty.press("t\rx\r")
+  expect unwarned.contains("This camp wasn't safe.") and unwarned.contains("bursts its banks")
+  expect unwarned.contains("You walked past the warning: flood debris")
+  expect not unwarned.contains("With a fire at")  // No fire would have saved it.
+  expect careful.press(" t\rx\r").contains("You saw the warning: flood debris")
+}
+
+test "the report says what cost her sleep, and how her spot and her fire compare" {
+  var game = Game.new(7)
+  screen = game.press("wwddddwwt\ra\r\r")
+  expect screen.contains("at E6, with a fire at D6.") and screen.contains("Poor ground")
+  expect screen.contains("of 7 spots on your trail")
+  game = Game.new(7)
+  expect game.press("t\rx\r").contains("With a fire at")
+}
+
+test "from the report she can watch again, retry the valley or start another" {
+  var game = Game.new(7)
+  morning = game.press("st\rs\r\r")
+  expect game.app.stage is :morning(_)
+  expect game.press("v").contains("20:00") and game.press("\r") == morning
+  _ = game.press("r")
+  expect game.app == App.new(7)
+  expect game.press("t\rx\rn").contains("60:00 of daylight") and game.app.world.number != 7
+}
