@@ -11,7 +11,15 @@ import ./world { ValleyNumber, World }
 pub type News = arrived | found(List<Clue>) | found_nothing | too_late_to_look
 
 pub data Playback { site: Camp, quarter: Quarter = 0, is_paused: Bool = false }
-pub data Morning { report: Frozen<Report> }
+
+pub table Page | title: Str {
+  night        | "Your night"
+  spots        | "Other spots"
+  clues        | "Clues"
+}
+
+// `selected` is a row of the page's list.
+pub data Morning { report: Frozen<Report>, page: Page = :night, selected: Size = 0 }
 
 pub type Stage =
   | scouting
@@ -124,4 +132,17 @@ pub fn App.wake(edit self) {
 
 pub fn App.watch_again(edit self) {
   if @stage is :morning(morning) { @turn_in(morning.report.own.site) }
+}
+
+pub fn App.open_page(edit self, page: Page) {
+  if edit @stage is :morning(morning) { (morning.page, morning.selected) = (page, 0) }
+}
+
+pub fn App.turn_page(edit self, count: Int) {
+  :morning(morning) = @stage else return
+  @open_page(Page.all[(Int(morning.page) + count).floor_mod(Page.all.size)])
+}
+
+pub fn App.select(edit self, row: Size) {
+  if edit @stage is :morning(morning) { morning.selected = row }
 }

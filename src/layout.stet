@@ -45,8 +45,9 @@ const movement_keys: List<(Direction, [Key; 3])> = [
   (:east, [:right, :char('d'), :char('l')]),
 ]
 
-pub fn pressed_direction() -> Direction? {
+pub fn pressed_direction(wanted: [Direction] = Direction.all) -> Direction? {
   for (direction, choices) in movement_keys {
+    if not wanted.has(direction) { continue }
     for key in choices {
       if ui.is_pressed(key) { return direction }
     }

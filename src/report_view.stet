@@ -1,23 +1,50 @@
 // The screens of the morning report.
 import extra/term_ui as ui
 import extra/tui { Run, Style }
-import ./app { App, Morning }
+import ./app { App, Morning, Page }
+import ./clues { Clue }
+import ./grid { Grid, Square, squares }
 import ./hazards { Danger }
 import ./layout { alarm, blank_line, bold, faint }
-import ./map
+import ./map { Tile, tint }
 import ./report { Report, Spot }
-import ./sleep { Sleep, Trouble, duration }
+import ./scout { Scout }
+import ./sleep { Sleep, duration }
 import ./weather { bedtime, quarter_count, quarter_minutes }
 import ./world { World }
 
 pub fn show(edit state: App, morning: Morning) {
-  layout.header("Morning · valley {state.world.number}", "")
-  ui.column(height: :fill, () => night_page(state.world, morning.report))
-  layout.keys([("v", "view night"), ("r", "retry"), ("n", "new valley"), ("q", "quit")])
+  page_tabs(state.world, morning.page)
+  var selected = morning.selected
+  match morning.page {
+    :night => ui.column(height: :fill, () => night_page(state.world, morning.report))
+    :spots => spots_page(state.world, morning.report, edit selected)
+    :clues => clues_page(state.world, state.scout, morning.report, edit selected)
+  }
+
+  state.select(selected)
+  var keys: List<(Str, Str)> = [("←→", "page")]
+  if morning.page != :night { keys.push(("↑↓", "select")) }
+  layout.keys(keys + [("v", "view night"), ("r", "retry"), ("n", "new valley"), ("q", "quit")])
+
+  if layout.pressed_direction([:west, :east]) is some(direction) { state.turn_page(direction.dx) }
+  for page in Page.all {
+    if ui.is_pressed(:char(Char(u8('1' + Int(page))))) { state.open_page(page) }
+  }
 
   if ui.is_pressed(:char('v')) { state.watch_again() }
   if ui.is_pressed(:char('r')) { state = App.new(state.world.number) }
   if ui.is_pressed(:char('n')) { state = App.new(app.random_valley()) }
+}
+
+fn page_tabs(world: World, current: Page) {
+  ui.row(() => {
+    ui.label("Morning · valley {world.number}", style: bold)
+    ui.spacer()
+    for page in Page.all {
+      ui.label(" {Int(page) + 1} {page.title} ", style: Style { reverse: page == current })
+    }
+  })
 }
 
 fn fire_words(spot: Spot) -> Text {
@@ -103,8 +130,8 @@ fn night_page(world: World, report: Report) {
   sleep_chart(own.slept)
   blank_line()
   if own.slept.strike is some(danger) { emergency(world, report, danger) }
-  troubles = Trouble.all.filter(trouble => own.slept.lost_to(trouble) > 0)
-  for trouble in troubles.sorted_by(each => -own.slept.lost_to(each)) {
+  troubles = own.slept.troubles()
+  for trouble in troubles {
     cost = "-{duration(own.slept.lost_to(trouble))}  {trouble.title.pad_end(15)}"
     ui.styled_text([Run { text: cost }, Run { text: trouble.advice, style: faint }], wraps: false)
   }
@@ -120,5 +147,137 @@ fn night_page(world: World, report: Report) {
 
   ui.label(
     "You saw {report.seen.size.with_noun("clue", "clues")} and walked past {report.walked_past.size} unseen. You never came near the other {report.never_near.size}."
+  )
+}
+
+// A list beside the map. It takes the arrows itself, and the letters that stand for them go here.
+fn side_list(name: Str, count: Size, edit selected: Size, row: fn(Size)) {
+  selected = ui.list(name, count, selected, row)
+  if layout.pressed_direction([:north, :south]) is some(direction)
+      and 0 <= selected + direction.dy < count {
+    selected += direction.dy
+  }
+}
+
+fn faded_map(world: World) -> Grid<Tile> {
+  var tiles = map.terrain(world.valley)
+  for square in squares { tiles.at(square).darken(45) }
+  tiles
+}
+
+fn highlight(edit tile: Tile) { (tile.ink, tile.paper) = (map.black, map.white) }
+
+// Shows whole hours of sleep, on a color from brown to green.
+fn spot_tile(slept: Sleep) -> Tile {
+  if not slept.is_safe() { return map.emergency }
+  paper = tint(190, 120, 60).toward(tint(90, 225, 120), (slept.minutes() - 280) / 2)
+  Tile { glyph: "{slept.minutes() / 60} ", ink: map.black, paper }
+}
+
+fn outcome(slept: Sleep) -> Text {
+  if slept.strike is some(danger) { danger.hazard.title } else { duration(slept.minutes()) }
+}
+
+fn spots_page(world: World, report: Report, edit selected: Size) {
+  chosen = report.spots[selected]
+  var tiles = faded_map(world)
+  for spot in report.spots { tiles.at(spot.site.tent) = spot_tile(spot.slept) }
+  tiles.at(report.own.site.tent) = map.tent
+  highlight(edit tiles.at(chosen.site.tent))
+  layout.around_map(
+    tiles,
+    () => {
+      ui.label("Sleep, the same night", style: bold)
+      side_list(
+        "spots",
+        report.spots.size,
+        edit selected,
+        row => spot_row(report, report.spots[row]),
+      )
+    },
+    () => spot_details(report, chosen),
+  )
+}
+
+fn spot_row(report: Report, spot: Spot) {
+  place = "{report.place_of(spot)}".pad_start(3)
+  is_own = spot.site == report.own.site
+  style = Style { color: if spot.slept.is_safe() { :usual } else { :red }, bold: is_own }
+  ui.label(
+    "{place} {if is_own { "You" } else { spot.site.tent.label().pad_end(3) }} {outcome(spot.slept)}",
+    style: style,
+  )
+}
+
+fn spot_details(report: Report, spot: Spot) {
+  gain = spot.slept.minutes() - report.own.slept.minutes()
+  difference = if spot.site == report.own.site {
+    "This was your camp."
+  } else if gain == 0 {
+    "That's the same as you had."
+  } else {
+    "That's {duration(gain.abs())} {if gain > 0 { "more" } else { "less" }} than you had."
+  }
+
+  ui.label(
+    "{spot.site.tent.label()}, with {fire_words(spot)}: {duration(spot.slept.minutes())} of sleep. {difference}",
+    style: bold,
+  )
+  if spot.slept.strike is some(danger) {
+    ui.label("{weather.clock(danger.quarter)}  {danger.hazard.story}", style: alarm)
+  }
+
+  costs =
+    spot.slept.troubles().map(trouble => "{trouble.title} -{duration(spot.slept.lost_to(trouble))}")
+  ui.text(if costs.is_empty() { "Nothing disturbs the night." } else { costs.join(" · ") })
+}
+
+fn clues_page(world: World, hiker: Scout, report: Report, edit selected: Size) {
+  listed =
+    report.walked_past.sorted_by(clue => clue.at.x) + report.seen.sorted_by(clue => clue.at.x)
+  chosen = listed.get(selected)
+  var tiles = faded_map(world)
+  map.add_trail(edit tiles, hiker.trail)
+  tiles.at(report.own.site.tent) = Tile { ..map.tent, is_bold: false }
+  for clue in listed { map.add_clue(edit tiles, clue) }
+  for clue in report.walked_past { tiles.at(clue.at).paper = tint(150, 30, 30) }
+  if chosen is some(clue) { highlight(edit tiles.at(clue.at)) }
+  layout.around_map(
+    tiles,
+    () => {
+      ui.label("{report.walked_past.size} unseen (!), {report.seen.size} seen", style: bold)
+      side_list("clues", listed.size, edit selected, row => clue_row(report, listed[row]))
+    },
+    () => {
+      if chosen is some(clue) {
+        clue_details(world, report, clue)
+      } else {
+        ui.label("You came near no clues.")
+      }
+    },
+  )
+}
+
+fn clue_row(report: Report, clue: Clue) {
+  was_seen = report.seen.has(clue)
+  text = "{if was_seen { "✓" } else { "!" }} {clue.at.label().pad_end(3)} {clue.sign().title}"
+  ui.label(text, style: Style { color: if was_seen { :usual } else { :red } })
+}
+
+fn clue_details(world: World, report: Report, clue: Clue) {
+  name = "the {clue.sign().title} at {clue.at.label()}"
+  ui.label(
+    if report.seen.has(clue) { "You saw {name}." } else { "You walked past {name}, unseen." },
+    style: bold,
+  )
+  ui.styled_text([map.clue_mark(clue.hazard), Run { text: " {clue.sign().lesson}" }])
+  came_true = world.dangers.any(danger => clue.warns_of(danger))
+  ui.label(
+    if came_true {
+      "Last night, the danger was real within two squares of it."
+    } else {
+      "Last night's weather didn't bring it on."
+    },
+    style: faint,
   )
 }

@@ -30,6 +30,11 @@ pub fn Sleep.lost_to(self, trouble: Trouble) -> Int {
   @losses.filter(loss => loss.trouble == trouble).sum(loss => loss.minutes)
 }
 
+// What cost her sleep, the worst first.
+pub fn Sleep.troubles(self) -> List<Trouble> {
+  Trouble.all.filter(trouble => @lost_to(trouble) > 0).sorted_by(trouble => -@lost_to(trouble))
+}
+
 pub fn Sleep.is_safe(self) -> Bool { @strike is none }
 
 // Such as "7h 05m".

@@ -148,3 +148,23 @@ test "from the report she can watch again, retry the valley or start another" {
   expect game.app == App.new(7)
   expect game.press("t\rx\rn").contains("60:00 of daylight") and game.app.world.number != 7
 }
+
+test "the spots page lists each spot, and tells the one that's selected" {
+  var game = Game.new(1)
+  screen = game.press("wwddt\rx\r2")
+  :morning(morning) = game.app.stage else panic("it's morning")
+  spots = morning.report.spots
+  expect spots.size == 5 and screen.contains(" You ") and screen.contains("A8  flood")
+  expect screen.contains("{spots[0].site.tent.label()}, with no fire")
+  expect game.press(each("\x1b[B", "j")).contains("{spots[1].site.tent.label()}, with no fire")
+  expect game.press("j".repeat(9)).contains("bursts its banks")
+}
+
+test "left and right go round the report's pages" {
+  var game = Game.new(1)
+  first = game.press("t\rx\r")
+  expect game.press("\x1b[C").contains("Sleep, the same night")
+  expect game.press("\x1b[C").contains("3 unseen (!), 1 seen")
+  expect game.press("\x1b[C") == first
+  expect game.press("\x1b[D").contains("You walked past the")
+}
