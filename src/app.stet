@@ -8,7 +8,7 @@ import ./weather { Quarter }
 import ./world { ValleyNumber, World }
 
 // The last thing that there was to tell her.
-pub type News = arrived | found(List<Clue>) | found_nothing | too_late_to_look
+pub type News = arrived | found(List<Clue>) | found_nothing | too_late_to_look | darkness
 
 pub data Playback { site: Camp, quarter: Quarter = 0, is_paused: Bool = false }
 
@@ -49,8 +49,12 @@ pub fn App.seen_clues(self) -> List<Clue> { @world.clues.filter(clue => @scout.h
 // Tells her what a step or a look has turned up, and ends the hour if it's over.
 fn App.take_stock(edit self, known: [Clue]) {
   fresh = @seen_clues().filter(clue => not known.has(clue))
+  if @scout.is_dark() {
+    @news = :darkness
+    @make_camp()
+  }
+
   if not fresh.is_empty() { @news = :found(fresh) }
-  if @scout.is_dark() { @make_camp() }
 }
 
 pub fn App.walk(edit self, direction: Direction) {

@@ -42,6 +42,9 @@ pub fn show_placing_tent(edit state: App, cursor: Square) {
     () => {
       dark = if state.scout.is_dark() { "It's too dark to scout any more. " } else { "" }
       prompt(state, "{dark}Pick any dry spot on your trail.")
+      if state.scout.is_dark() and state.news is :found(finds) {
+        ui.text("In the last light you notice {list_finds(finds)}.", style: warning)
+      }
     },
   )
 
@@ -183,6 +186,7 @@ fn news(state: App) {
         }
       }
     }
+    :darkness => {}
     :found_nothing => ui.text("You look up, down and all around, and find nothing new.")
     :too_late_to_look => ui.text("There isn't enough daylight left for a careful look.")
   }

@@ -168,3 +168,9 @@ test "left and right go round the report's pages" {
   expect game.press("\x1b[C") == first
   expect game.press("\x1b[D").contains("You walked past the")
 }
+
+test "what she finds with the last of the light is still announced" {
+  var game = Game.new(7)
+  expect game.press("da".repeat(58)).contains("2:00 of daylight")
+  expect game.press(" ").contains("In the last light you notice flattened grass at")
+}
