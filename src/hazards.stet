@@ -8,7 +8,7 @@ import ./weather { Quarter, bedtime, quarter_count }
 // Wildfire starts where the fire is. The others strike the tent.
 pub table Hazard | title: Str     | story: Str {
   flood          | "flood"        | "The stream bursts its banks and sweeps through your tent."
-  runoff         | "swamped"      | "Rainwater pours in and swamps your tent."
+  runoff         | "swamping"     | "Rainwater pours in and swamps your tent."
   limb           | "falling limb" | "A dead limb crashes down on your tent."
   rockfall       | "rockfall"     | "Rocks tumble down the slope into your camp."
   gale           | "gale"         | "The wind snaps a pole and flattens your tent."

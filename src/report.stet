@@ -1,11 +1,13 @@
 // The morning report: her night beside the other spots that she passed, and the clues.
 import ./camp { Camp }
 import ./clues { Clue }
+import ./hazards { Hazard }
 import ./scout { Scout }
 import ./sleep { Sleep }
 import ./world { World }
 
-pub data Spot { site: Camp, slept: Sleep }
+// `risks` are the hazards that have struck there on worse nights. They don't affect its rank.
+pub data Spot { site: Camp, slept: Sleep, risks: List<Hazard> = [] }
 
 pub data Report {
   own: Spot,
@@ -18,7 +20,11 @@ pub data Report {
   never_near: List<Clue>,
 }
 
-fn try_camp(world: World, site: Camp) -> Spot { Spot { site, slept: sleep.judge(world, site) } }
+fn try_camp(world: World, site: Camp) -> Spot {
+  past = world.past_dangers.filter(danger => sleep.threatens(danger, site))
+  risks = Hazard.all.filter(hazard => past.any(danger => danger.hazard == hazard))
+  Spot { site, slept: sleep.judge(world, site), risks }
+}
 
 // A lower key is better. Safety comes before sleep, however late in the night the hazard strikes.
 fn Spot.key(self) -> (Bool, Int) { (not @slept.is_safe(), -@slept.minutes()) }

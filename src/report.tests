@@ -1,4 +1,3 @@
-import ./hazards
 import ./grid { Direction, Square }
 
 type Move = go(Direction) | look

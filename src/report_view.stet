@@ -108,6 +108,14 @@ fn emergency(world: World, report: Report, danger: Danger) {
   blank_line()
 }
 
+// A trainer shouldn't praise a camp that only got away with it.
+fn luck(spot: Spot) {
+  if spot.slept.is_safe() and not spot.risks.is_empty() {
+    risks = spot.risks.map(hazard => hazard.title).join(", ")
+    ui.text("That was lucky. On a worse night this camp risks: {risks}.", style: layout.warning)
+  }
+}
+
 fn comparison(report: Report) -> Text {
   best = report.spots.first() else panic("her own spot is one of them")
   if report.spots.size == 1 { return "You passed no other spot to compare it with." }
@@ -126,6 +134,7 @@ fn night_page(world: World, report: Report) {
     "You slept {duration(own.slept.minutes())} of 8 hours at {own.site.tent.label()}, with {fire_words(own)}.",
     style: bold,
   )
+  luck(own)
   blank_line()
   sleep_chart(own.slept)
   blank_line()
@@ -230,6 +239,7 @@ fn spot_details(report: Report, spot: Spot) {
   costs =
     spot.slept.troubles().map(trouble => "{trouble.title} -{duration(spot.slept.lost_to(trouble))}")
   ui.text(if costs.is_empty() { "Nothing disturbs the night." } else { costs.join(" · ") })
+  luck(spot)
 }
 
 fn clues_page(world: World, hiker: Scout, report: Report, edit selected: Size) {

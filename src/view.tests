@@ -174,3 +174,11 @@ test "what she finds with the last of the light is still announced" {
   expect game.press("da".repeat(58)).contains("2:00 of daylight")
   expect game.press(" ").contains("In the last light you notice flattened grass at")
 }
+
+test "a camp on the flood plain that gets a dry night is called lucky" {
+  var game = Game.new(7)
+  expect game.press("t\rx\r").contains("That was lucky. On a worse night this camp risks: flood")
+  expect game.press("2").contains("That was lucky.")
+  game = Game.new(7)
+  expect not game.press("wwddddwwt\ra\r\r").contains("lucky")
+}
