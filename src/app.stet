@@ -34,6 +34,7 @@ pub data App {
   stage: Stage = :scouting,
   news: News = :arrived,
   shows_heights: Bool = false,
+  shows_guide: Bool = false,
 }
 
 // Five digits at most, so that it's easy to pass on.

@@ -29,9 +29,10 @@ pub fn around_map(tiles: Grid<Tile>, side: fn(), below: fn()) {
 
 pub fn blank_line() { ui.label("") }
 
-// The bottom row, which pairs each key with what it does.
+// The bottom row, which pairs each key with what it does, and ends with those that work everywhere.
 pub fn keys(pairs: [(Str, Str)]) {
-  runs = pairs.flat_map(((key, action)) => {
+  everywhere: List<(Str, Str)> = [("?", "guide"), ("q", "quit")]
+  runs = (pairs + everywhere).flat_map(((key, action)) => {
     [Run { text: key, style: bold }, Run { text: " {action}  ", style: faint }]
   })
 

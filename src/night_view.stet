@@ -38,7 +38,6 @@ pub fn show(edit state: App, playback: Playback) {
     ("Space", if playback.is_paused { "play" } else { "pause" }),
     ("←→", "step"),
     ("Enter", "skip to morning"),
-    ("q", "quit"),
   ])
 
   if not playback.is_paused and ui.every("night", quarter_time) { state.pass_quarter() }

@@ -25,7 +25,7 @@ pub fn show(edit state: App, morning: Morning) {
   state.select(selected)
   var keys: List<(Str, Str)> = [("←→", "page")]
   if morning.page != :night { keys.push(("↑↓", "select")) }
-  layout.keys(keys + [("v", "view night"), ("r", "retry"), ("n", "new valley"), ("q", "quit")])
+  layout.keys(keys + [("v", "view night"), ("r", "retry"), ("n", "new valley")])
 
   if layout.pressed_direction([:west, :east]) is some(direction) { state.turn_page(direction.dx) }
   for page in Page.all {

@@ -18,13 +18,7 @@ pub fn show_scouting(edit state: App) {
   var tiles = known_map(state)
   tiles.at(state.scout.at) = map.hiker
   layout.around_map(tiles, () => field_notes(state, state.scout.at), () => news(state))
-  layout.keys([
-    ("←↑↓→", "walk"),
-    ("Space", "look"),
-    ("t", "make camp"),
-    ("m", "heights"),
-    ("q", "quit"),
-  ])
+  layout.keys([("←↑↓→", "walk"), ("Space", "look"), ("t", "make camp"), ("m", "heights")])
 
   if layout.pressed_direction() is some(direction) { state.walk(direction) }
   if ui.is_pressed(:char(' ')) { state.look() }
@@ -50,7 +44,7 @@ pub fn show_placing_tent(edit state: App, cursor: Square) {
 
   var keys: List<(Str, Str)> = [("←↑↓→", "move"), ("Enter", "pitch here")]
   if not state.scout.is_dark() { keys.push(("Esc", "scout on")) }
-  layout.keys(keys + [("m", "heights"), ("q", "quit")])
+  layout.keys(keys + [("m", "heights")])
   handle_placing_keys(edit state)
 }
 
@@ -71,13 +65,7 @@ pub fn show_placing_fire(edit state: App, tent: Square, cursor: Square) {
     },
   )
 
-  layout.keys([
-    ("←↑↓→", "move"),
-    ("Enter", "light it"),
-    ("x", "no fire"),
-    ("Esc", "move tent"),
-    ("q", "quit"),
-  ])
+  layout.keys([("←↑↓→", "move"), ("Enter", "light it"), ("x", "no fire"), ("Esc", "move tent")])
   if ui.is_pressed(:char('x')) { state.do_without_fire() }
   handle_placing_keys(edit state)
 }

@@ -1,6 +1,7 @@
 // What the screen shows, and the keys that work everywhere.
 import extra/term_ui as ui
 import ./app { App }
+import ./guide_view
 import ./night_view
 import ./report_view
 import ./scout_view
@@ -13,6 +14,8 @@ pub fn show(edit state: App) {
   ui.with_size((columns, rows) => {
     if columns < min_columns or rows < min_rows {
       ui.text("Please make the window at least {min_columns} columns by {min_rows} rows.")
+    } else if state.shows_guide {
+      guide_view.show(edit state)
     } else {
       match state.stage {
         :scouting => scout_view.show_scouting(edit state)
@@ -23,6 +26,7 @@ pub fn show(edit state: App) {
       }
     }
 
+    if ui.is_pressed(:char('?')) { state.shows_guide = not state.shows_guide }
     if ui.is_pressed(:char('q')) { ui.quit() }
   })
 }

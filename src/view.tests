@@ -1,4 +1,6 @@
 // A Session runs the view with no terminal. Valley 7 starts at A10, and its stream is at A8.
+import ./clues
+import ./hazards
 
 const escape = "\x1b"
 
@@ -181,4 +183,13 @@ test "a camp on the flood plain that gets a dry night is called lucky" {
   expect game.press("2").contains("That was lucky.")
   game = Game.new(7)
   expect not game.press("wwddddwwt\ra\r\r").contains("lucky")
+}
+
+test "the guide explains every clue, and holds the game still while it's open" {
+  var game = Game.new(7)
+  _ = game.press("t\rx")
+  guide = game.press("?")
+  for hazard in hazards.Hazard.all { expect guide.contains(clues.sign_of(hazard).lesson) }
+  expect guide.contains("spend daylight") and game.wait(4) == guide
+  expect game.press(each("?", escape)).contains("20:00")
 }
