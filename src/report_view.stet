@@ -112,7 +112,7 @@ fn emergency(world: World, report: Report, danger: Danger) {
 fn luck(spot: Spot) {
   if spot.slept.is_safe() and not spot.risks.is_empty() {
     risks = spot.risks.map(hazard => hazard.title).join(", ")
-    ui.text("That was lucky. On a worse night this camp risks: {risks}.", style: layout.warning)
+    ui.text("Lucky this time. It risks {risks}.", style: layout.warning)
   }
 }
 
@@ -236,9 +236,9 @@ fn spot_details(report: Report, spot: Spot) {
     ui.label("{weather.clock(danger.quarter)}  {danger.hazard.story}", style: alarm)
   }
 
-  costs =
-    spot.slept.troubles().map(trouble => "{trouble.title} -{duration(spot.slept.lost_to(trouble))}")
-  ui.text(if costs.is_empty() { "Nothing disturbs the night." } else { costs.join(" · ") })
+  discomforts = spot.slept.troubles().filter(trouble => trouble != :emergency)
+  costs = discomforts.map(trouble => "{trouble.name} {spot.slept.lost_to(trouble)}")
+  if not costs.is_empty() { ui.label("Minutes lost: {costs.join(", ")}") }
   luck(spot)
 }
 

@@ -1,4 +1,5 @@
 // A Session runs the view with no terminal. Valley 7 starts at A10, and its stream is at A8.
+import random
 import ./clues
 import ./hazards
 
@@ -179,10 +180,10 @@ test "what she finds with the last of the light is still announced" {
 
 test "a camp on the flood plain that gets a dry night is called lucky" {
   var game = Game.new(7)
-  expect game.press("t\rx\r").contains("That was lucky. On a worse night this camp risks: flood")
-  expect game.press("2").contains("That was lucky.")
+  expect game.press("t\rx\r").contains("Lucky this time. It risks flood")
+  expect game.press("2").contains("Lucky this time.")
   game = Game.new(7)
-  expect not game.press("wwddddwwt\ra\r\r").contains("lucky")
+  expect not game.press("wwddddwwt\ra\r\r").contains("Lucky")
 }
 
 test "the guide explains every clue, and holds the game still while it's open" {
@@ -193,3 +194,70 @@ test "the guide explains every clue, and holds the game still while it's open" {
   expect guide.contains("spend daylight") and game.wait(4) == guide
   expect game.press(each("?", escape)).contains("20:00")
 }
+
+// Reads "You notice dead limbs at C7, F8; flood debris at D5." as "dead limbs at C7" and so on.
+fn announced(screen: Str) -> List<Text> {
+  messages = screen.lines()[20..23].join(" ")
+  (_, some(rest)) = messages.cut_text("ou notice ") else return []
+  var finds = List<Text>()
+  for group in rest.cut('.').0.split_text("; ") {
+    (title, some(labels)) = group.cut_text(" at ") else panic("it names a place")
+    for label in labels.split_text(", ") { finds.push("{title} at {label}") }
+  }
+
+  finds
+}
+
+// This follows the game from its screens, and doesn't ask the scout what she has seen.
+test "the clues page lists just what was announced, and what else she came near" (
+  number: u32,
+  route: u32,
+) {
+  set_time_limit(120s)
+  var game = Game.new(number), rng = random.new(route)
+  var told = Set.of(announced(game.screen())), stood = Set.of([game.app.scout.at])
+  upstream = if game.app.world.valley.downstream is :east { "a" } else { "d" }
+  while game.app.stage is :scouting {
+    key = ["w", "a", "s", "d", " ", upstream][rng.below(6)]
+    told.extend(announced(game.press(key)))
+    stood.add(game.app.scout.at)
+  }
+
+  near = game.app.world.clues.filter(clue => {
+    stood.any(spot => (spot.x - clue.at.x).abs() <= 3 and (spot.y - clue.at.y).abs() <= 3)
+  })
+
+  expected = near.map(clue => {
+    name = "{clue.sign().title} at {clue.at.label()}"
+    if told.has(name) { "You saw the {name}." } else { "You walked past the {name}, unseen." }
+  })
+
+  game.app.stage = :placing_tent(game.app.world.valley.trailhead)
+  first = game.press("\rx\r3")
+  expect first.contains("{near.size - told.size} unseen (!), {told.size} seen")
+  var listed: List<Text> = [first.lines()[20]]
+  for _ in 1..near.size { listed.push(game.press("j").lines()[20]) }
+  expect near.is_empty() or listed.sorted() == expected.sorted()
+}
+
+fn mash_keys(number: u32, route: u32) {
+  var game = Game.new(number), rng = random.new(route)
+  tonight = game.app.world
+  keys = "wasdwasd txm??23v\r\r\r\x1b".char_list()
+  for _ in 0..150 {
+    // A widget that has no room for its text ends in an ellipsis.
+    expect not game.press("{keys[rng.below(keys.size)]}").contains("…")
+  }
+
+  expect game.app.world == tonight
+}
+
+test "whatever is pressed, nothing is cut off and the night never changes" (
+  number: u32,
+  route: u32,
+) {
+  set_time_limit(120s)
+  mash_keys(number, route)
+}
+
+test "a spot with four troubles and a risk fits below the map" { mash_keys(3_253_726_145, 240) }
