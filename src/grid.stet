@@ -39,6 +39,10 @@ pub fn Square.toward(self, direction: Direction, count: Int = 1) -> Square? {
 
 // A diagonal counts as one square.
 pub fn Square.distance(self, other: Square) -> Int {
+  claim every reach: Int {
+    (result <= reach) == (-reach <= @x - other.x <= reach and -reach <= @y - other.y <= reach)
+  }
+
   max((@x - other.x).abs(), (@y - other.y).abs())
 }
 

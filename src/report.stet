@@ -29,7 +29,12 @@ fn try_camp(world: World, site: Camp) -> Spot {
 // A lower key is better. Safety comes before sleep, however late in the night the hazard strikes.
 fn Spot.key(self) -> (Bool, Int) { (not @slept.is_safe(), -@slept.minutes()) }
 
-pub fn Spot.beats(self, other: Spot) -> Bool { @key() < other.key() }
+pub fn Spot.beats(self, other: Spot) -> Bool {
+  claim if @slept.strike is none and other.slept.strike is not none { result }
+  claim if @slept.strike is not none and other.slept.strike is none { not result }
+
+  @key() < other.key()
+}
 
 // Spots that tie share a place.
 pub fn Report.place_of(self, spot: Spot) -> Int { 1 + @spots.count(other => other.beats(spot)) }
@@ -49,7 +54,47 @@ fn find_better_fire(world: World, own: Spot) -> Spot? {
   if best.slept.is_safe() and best.beats(own) { best } else { none }
 }
 
+// She saw a clue if she walked within its own range, or stopped to look within three squares.
+spec fn saw(hiker: Scout, clue: Clue) -> Bool {
+  (any spot in hiker.trail { spot.distance(clue.at) <= clue.sign().range })
+    or any spot in hiker.looks { spot.distance(clue.at) <= 3 }
+}
+
+spec fn came_near(hiker: Scout, clue: Clue) -> Bool {
+  any spot in hiker.trail { spot.distance(clue.at) <= 3 }
+}
+
 pub fn Report.write(world: World, hiker: Scout, site: Camp) -> Report {
+  // Her camp and every other are judged against the world's one night.
+  claim result.own.site == site and result.own.slept == sleep.judge(world, site)
+  claim every spot in result.spots { spot.slept == sleep.judge(world, spot.site) }
+
+  // The spots are the dry squares of her trail, and no dangerous one comes before a safe one.
+  claim every spot in result.spots {
+    hiker.trail.has(spot.site.tent) and world.valley.is_land(spot.site.tent)
+  }
+
+  claim every tent in hiker.trail {
+    if world.valley.is_land(tent) {
+      any spot in result.spots { spot.site.tent == tent }
+    }
+  }
+
+  claim every i in 0..result.spots.size {
+    every j in i..result.spots.size {
+      if result.spots[j].slept.strike is none { result.spots[i].slept.strike is none }
+    }
+  }
+
+  claim every clue: Clue {
+    result.seen.has(clue) == (world.clues.has(clue) and saw(hiker, clue))
+  }
+
+  claim every clue: Clue {
+    result.walked_past.has(clue)
+      == (world.clues.has(clue) and not saw(hiker, clue) and came_near(hiker, clue))
+  }
+
   own = try_camp(world, site)
   unseen = world.clues.filter(clue => not hiker.has_seen(clue))
   Report {

@@ -49,6 +49,11 @@ pub fn Scout.walk(edit self, land: Valley, direction: Direction) {
   claim @looks == old @looks
   claim @trail == if (old @trail).has(@at) { old @trail } else { old @trail + [@at] }
 
+  // With 80 seconds in hand, nothing but the map's edge stops her.
+  claim if old @daylight >= 80 and (old @at).toward(direction) is some(next) {
+    @at == next and @daylight >= old @daylight - 80
+  }
+
   to = @at.toward(direction) else return
   time = step_time(land, @at, to)
   if time > @daylight {
@@ -85,7 +90,28 @@ pub fn Scout.has_searched(self, square: Square) -> Bool {
 
 // Whether she has searched every square that could hold a warning about this site.
 pub fn Scout.has_checked(self, site: Square) -> Bool {
-  grid.squares.all(square => square.distance(site) > clues.warning_range or @has_searched(square))
+  claim if result {
+    every square: Square {
+      if square.distance(site) <= 2 { @has_searched(square) }
+    }
+  }
+
+  for y in 0..grid.height {
+    invariant every done: Square {
+      if done.y < y and done.distance(site) <= 2 { @has_searched(done) }
+    }
+
+    for x in 0..grid.width {
+      invariant every done: Square {
+        if done.y == y and done.x < x and done.distance(site) <= 2 { @has_searched(done) }
+      }
+
+      square = Square { x, y }
+      if square.distance(site) <= clues.warning_range and not @has_searched(square) { return false }
+    }
+  }
+
+  true
 }
 
 // Whether a careful look would have taken in this square, from somewhere that she has stood.

@@ -96,13 +96,19 @@ fn wakefulness(
 
 pub fn judge(world: World, site: Camp) -> Sleep {
   claim result.strike == first_strike(world, site)
+  claim 0 <= result.minutes() <= 480
 
   strike = first_strike(world, site)
   var losses = List<Loss>()
   for quarter in bedtime..quarter_count {
+    invariant 0 <= losses.sum(loss => loss.minutes) <= 15 * (quarter - bedtime)
+
     // A minute can only be lost once, so it goes to the first trouble that takes it.
     var asleep = quarter_minutes
     for trouble in Trouble.all {
+      invariant 0 <= asleep <= 15
+      invariant 0 <= losses.sum(loss => loss.minutes) <= 15 * (quarter - bedtime + 1) - asleep
+
       minutes = min(wakefulness(world, site, quarter, trouble, strike), asleep)
       if minutes > 0 {
         losses.push(Loss { quarter, trouble, minutes })
