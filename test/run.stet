@@ -1,6 +1,4 @@
-// Types into the built program, PROGRAM, on a terminal of its own, and checks what it draws.
-//
-// Keep this to starting, a key or two and quitting. Test whole screens with a ui.Session.
+// Plays one short game in the built program, PROGRAM, on a terminal of its own.
 import exec
 import net
 import settings
@@ -29,8 +27,12 @@ fn main() {
   terminal = Exec.stream(child, :input) else panic("it has no terminal")
   var screen = tui.Pane.new(80, 24, 0)
   wait_for(terminal, edit screen, "valley 7")
-  terminal.add("m".bytes)
-  wait_for(terminal, edit screen, " 3 3")
+  terminal.add("wwddddww t\ra\r".bytes)
+  wait_for(terminal, edit screen, "The breeze turns")
+  terminal.add("\r".bytes)
+  wait_for(terminal, edit screen, "You slept 6h 44m of 8 hours at E6")
+  terminal.add("3".bytes)
+  wait_for(terminal, edit screen, "4 unseen (!), 4 seen")
   terminal.add("q".bytes)
 
   // Read to the end, since it can't end while the terminal's buffer is full.
