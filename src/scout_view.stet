@@ -176,6 +176,7 @@ fn news(state: App) {
     }
     :darkness => {}
     :found_nothing => ui.text("You look up, down and all around, and find nothing new.")
-    :too_late_to_look => ui.text("There isn't enough daylight left for a careful look.")
+    :too_late_to_look =>
+      ui.text("There isn't enough daylight left for a careful look. Press t to make camp.")
   }
 }
