@@ -54,12 +54,6 @@ fn find_better_fire(world: World, own: Spot) -> Spot? {
   if best.slept.is_safe() and best.beats(own) { best } else { none }
 }
 
-// She saw a clue if she walked within its own range, or stopped to look within three squares.
-spec fn saw(hiker: Scout, clue: Clue) -> Bool {
-  (any spot in hiker.trail { spot.distance(clue.at) <= clue.sign().range })
-    or any spot in hiker.looks { spot.distance(clue.at) <= 3 }
-}
-
 spec fn came_near(hiker: Scout, clue: Clue) -> Bool {
   any spot in hiker.trail { spot.distance(clue.at) <= 3 }
 }
@@ -87,12 +81,12 @@ pub fn Report.write(world: World, hiker: Scout, site: Camp) -> Report {
   }
 
   claim every clue: Clue {
-    result.seen.has(clue) == (world.clues.has(clue) and saw(hiker, clue))
+    result.seen.has(clue) == (world.clues.has(clue) and hiker.saw(clue))
   }
 
   claim every clue: Clue {
     result.walked_past.has(clue)
-      == (world.clues.has(clue) and not saw(hiker, clue) and came_near(hiker, clue))
+      == (world.clues.has(clue) and not hiker.saw(clue) and came_near(hiker, clue))
   }
 
   own = try_camp(world, site)

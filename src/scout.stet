@@ -119,7 +119,17 @@ pub fn Scout.has_passed(self, square: Square) -> Bool {
   @trail.any(spot => spot.distance(square) <= look_range)
 }
 
+// She saw a clue if she walked within one square of it, or two for leaning trees, or stopped to
+// look within three. The numbers are written out, so that the code can't change them unnoticed.
+pub spec fn Scout.saw(self, clue: Clue) -> Bool {
+  reach = if clue.hazard is :gale { 2 } else { 1 }
+  (any spot in @trail { spot.distance(clue.at) <= reach })
+    or any spot in @looks { spot.distance(clue.at) <= 3 }
+}
+
 // The map, the messages and the report all ask this, so they can't disagree.
 pub fn Scout.has_seen(self, clue: Clue) -> Bool {
+  claim result == @saw(clue)
+
   @has_searched(clue.at) or @trail.any(spot => spot.distance(clue.at) <= clue.sign().range)
 }

@@ -90,6 +90,10 @@ fn daylight_left(state: App) -> Text {
 
 // The map as she knows it. Ground that might still hide a clue is dim, and it all fades at dusk.
 fn known_map(state: App) -> Grid<Tile> {
+  claim every clue: Clue {
+    (map.add_clue(_, clue) called) == (state.world.clues.has(clue) and state.scout.saw(clue))
+  }
+
   var tiles = map.terrain(state.world.valley, state.shows_heights)
   if not state.shows_heights { map.add_trail(edit tiles, state.scout.trail) }
   dusk = max(900 - state.scout.daylight, 0) / 40

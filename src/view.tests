@@ -1,37 +1,10 @@
-// A Session runs the view with no terminal. Valley 7 starts at A10, and its stream is at A8.
+// Valley 7 starts at A10, and its stream is at A8.
 import random
 import ./clues
+import ./play { Game }
 import ./hazards
 
 const escape = "\x1b"
-
-type Game { app: App, session: ui.Session }
-
-fn Game.new(number: u32, size: (Int, Int) = (80, 24)) -> Game {
-  var game = Game { app: App.new(number), session: ui.Session.new(size) }
-  _ = game.screen()
-  game
-}
-
-fn Game.screen(edit self) -> Text {
-  edit state = @app
-  @session.render((edit provider) => with ui.View = edit provider { show(edit state) }).text()
-}
-
-// Returns the text on the screen after these keys are typed.
-fn Game.press(edit self, keys: Str) -> Text {
-  @session.send_keys(keys)
-  @screen()
-}
-
-fn Game.wait(edit self, half_seconds: Int) -> Text {
-  for _ in 0..half_seconds {
-    @session.advance(500ms)
-    _ = @screen()
-  }
-
-  @screen()
-}
 
 test "the whole valley fits on the screen, with its map references" {
   var game = Game.new(7)

@@ -1,0 +1,72 @@
+// Plays the game with no terminal, and reads its screens, for the tests of the views.
+import random { Rng }
+import extra/term_ui as ui
+import extra/tui { Color, Frame }
+import ./app { App }
+import ./clues
+import ./grid { Grid, Square }
+import ./hazards { Hazard }
+import ./view
+
+pub data Game { app: App, session: ui.Session }
+
+pub fn Game.new(number: u32, size: (Int, Int) = (80, 24)) -> Game {
+  var game = Game { app: App.new(number), session: ui.Session.new(size) }
+  _ = game.screen()
+  game
+}
+
+pub fn Game.frame(edit self) -> Frame {
+  edit state = @app
+  @session.render((edit provider) => with ui.View = edit provider { view.show(edit state) })
+}
+
+pub fn Game.screen(edit self) -> Text { @frame().text() }
+
+// Returns the text on the screen after these keys are typed.
+pub fn Game.press(edit self, keys: Str) -> Text {
+  @session.send_keys(keys)
+  @screen()
+}
+
+pub fn Game.wait(edit self, half_seconds: Int) -> Text {
+  for _ in 0..half_seconds {
+    @session.advance(500ms)
+    _ = @screen()
+  }
+
+  @screen()
+}
+
+// Picks the keys for a look, or for a few steps in one direction. They drift up the valley.
+pub fn Game.wander(self, edit rng: Rng) -> Text {
+  upstream = if @app.world.valley.downstream is :east { "a" } else { "d" }
+  key = ["w", "a", "s", "d", upstream, " ", " "][rng.below(7)]
+  key.repeat(if key == " " { 1 } else { rng.between(1, 5) })
+}
+
+// The two characters that the map shows on each square.
+pub fn map_glyphs(screen: Str) -> Grid<Text> {
+  rows = screen.lines()[1..20].map(line => line.pad_end(80).char_list())
+  Grid.of(square => {
+    column = 3 + 2 * square.x
+    "{rows[1 + square.y][column]}{rows[1 + square.y][column + 1]}"
+  })
+}
+
+pub fn map_backgrounds(frame: Frame) -> Grid<Color> {
+  rows = frame.runs()
+    .map(runs => runs.flat_map(run => List.filled(run.text.char_count(), run.style.background)))
+  Grid.of(square => rows[2 + square.y][3 + 2 * square.x])
+}
+
+// Whether a square's glyph marks just these clues. It only has room for two.
+pub fn marks(glyph: Str, kinds: [Hazard]) -> Bool {
+  shown = Hazard.all.filter(hazard => glyph.contains(clues.sign_of(hazard).glyph))
+  shown.size == min(kinds.size, 2) and shown.all(hazard => kinds.has(hazard))
+}
+
+// Counts squares as NOTES.md does, without the program's own Square.distance.
+pub fn is_within(a: Square, b: Square, reach: Int) -> Bool {
+  (a.x - b.x).abs() <= reach and (a.y - b.y).abs() <= reach
+}
