@@ -49,16 +49,6 @@ pub fn look_gives_warning(world: World, site: Camp, take hiker: Scout) -> Bool {
   world.clues.any(clue => clue.hazard == strike.hazard and hiker.has_seen(clue))
 }
 
-// A site that the screen calls clear, with all its ground searched and no clue in sight, is safe.
-pub fn clear_site_is_safe(world: World, tent: Square, hiker: Scout) -> Bool {
-  claim result
-
-  is_warned =
-    world.clues.any(clue => hiker.has_seen(clue) and clue.at.distance(tent) <= clues.warning_range)
-  if is_warned or not hiker.has_checked(tent) { return true }
-  sleep.judge(world, Camp { tent, fire: none }).is_safe()
-}
-
 test "the farthest clue of a real valley can be found" {
   real = World.invent(8)
   far = real.clues.max_by(clue => clue.at.distance(real.valley.trailhead))

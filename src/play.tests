@@ -45,6 +45,15 @@ pub fn Game.wander(self, edit rng: Rng) -> Text {
   key.repeat(if key == " " { 1 } else { rng.between(1, 5) })
 }
 
+// The rows to the right of the map.
+pub fn side_panel(screen: Str) -> List<Text> {
+  screen.lines()[1..20].map(line => {
+    var row = ""
+    for char in line.pad_end(80).char_list()[56..] { row.push_char(char) }
+    row.trim()
+  })
+}
+
 // The two characters that the map shows on each square.
 pub fn map_glyphs(screen: Str) -> Grid<Text> {
   rows = screen.lines()[1..20].map(line => line.pad_end(80).char_list())

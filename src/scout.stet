@@ -1,6 +1,7 @@
 // The hour of daylight: where she walks, where she stops to look, and so what she sees.
 import ./clues { Clue }
 import ./grid { Direction, Square }
+import ./hazards { Hazard }
 import ./valley { Cover, Valley }
 
 // Times are in seconds.
@@ -84,16 +85,16 @@ pub fn Scout.look(edit self) -> Bool {
 
 // Whether she would have seen any kind of clue on this square.
 pub fn Scout.has_searched(self, square: Square) -> Bool {
+  claim result == every hazard: Hazard { @saw(Clue { hazard, at: square }) }
+
   @looks.any(spot => spot.distance(square) <= look_range)
     or @trail.any(spot => spot.distance(square) <= 1)
 }
 
 // Whether she has searched every square that could hold a warning about this site.
 pub fn Scout.has_checked(self, site: Square) -> Bool {
-  claim if result {
-    every square: Square {
-      if square.distance(site) <= 2 { @has_searched(square) }
-    }
+  claim result == every square: Square {
+    if square.distance(site) <= 2 { @has_searched(square) }
   }
 
   for y in 0..grid.height {

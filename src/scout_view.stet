@@ -127,20 +127,61 @@ fn field_notes(state: App, square: Square) {
   blank_line()
 
   ui.label("Within two squares", style: bold)
+  warning_signs(state, square)
+  ui.spacer()
+  ui.label("Breeze {weather.breeze_to(land, 0).arrow} up the valley", style: faint)
+  ui.text(state.world.night.sky.sign(), style: faint)
+}
+
+spec fn saw_sign_near(state: App, square: Square, hazard: Hazard) -> Bool {
+  any clue in state.world.clues {
+    clue.hazard == hazard and state.scout.saw(clue) and clue.at.distance(square) <= 2
+  }
+}
+
+// The kinds of clue that she has seen near enough to warn about this square.
+fn signs_near(state: App, square: Square) -> List<Hazard> {
+  claim every hazard: Hazard { result.has(hazard) == saw_sign_near(state, square, hazard) }
+
   nearby = state.seen_clues().filter(clue => clue.at.distance(square) <= clues.warning_range)
-  for hazard in Hazard.all {
-    if nearby.any(clue => clue.hazard == hazard) { clue_line(land, hazard) }
+  Hazard.all.filter(hazard => nearby.any(clue => clue.hazard == hazard))
+}
+
+// Lists those, and says whether there could be more.
+fn warning_signs(state: App, square: Square) {
+  claim every hazard: Hazard {
+    (clue_line(_, hazard) called) == saw_sign_near(state, square, hazard)
+  }
+
+  claim (ui.label("Not all searched yet") called) == not state.scout.has_checked(square)
+  claim (ui.label("No warning signs") called)
+    == (state.scout.has_checked(square)
+      and every clue in state.world.clues { clue.at.distance(square) > 2 })
+
+  // Nothing strikes a tent or a fire on a square that it calls clear.
+  claim if ui.label("No warning signs") called {
+    every danger in state.world.dangers { danger.at != square }
+  }
+
+  // Whatever would strike there is listed, unless it tells her to search more.
+  claim every danger in state.world.dangers {
+    if danger.at == square {
+      clue_line(_, danger.hazard) called or ui.label("Not all searched yet") called
+    }
+  }
+
+  signs = signs_near(state, square)
+  for done, sign in signs {
+    invariant every hazard: Hazard { (clue_line(_, hazard) called) == signs[..done].has(hazard) }
+
+    clue_line(state.world.valley, sign)
   }
 
   if not state.scout.has_checked(square) {
     ui.label("Not all searched yet", style: warning)
-  } else if nearby.is_empty() {
+  } else if signs.is_empty() {
     ui.label("No warning signs", style: Style { color: :green })
   }
-
-  ui.spacer()
-  ui.label("Breeze {weather.breeze_to(land, 0).arrow} up the valley", style: faint)
-  ui.text(state.world.night.sky.sign(), style: faint)
 }
 
 fn clue_line(land: Valley, hazard: Hazard) {

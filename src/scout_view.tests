@@ -79,3 +79,58 @@ test "just the ground that she hasn't searched is dim" {
     expect (shown.at(square) == lit.at(square).paper.color()) == witness.has_searched(square)
   }
 }
+
+// What the notes should say under "Within two squares", less the leaning trees' arrow.
+fn Witness.notes(self, game: Game, site: Square) -> List<Text> {
+  nearby = @seen(game).filter(clue => is_within(clue.at, site, 2))
+  var lines: List<Text> = Hazard.all
+    .filter(hazard => nearby.any(clue => clue.hazard == hazard))
+    .map(hazard => "{clues.sign_of(hazard).glyph} {clues.sign_of(hazard).title}")
+  if squares.any(square => is_within(square, site, 2) and not @has_searched(square)) {
+    lines.push("Not all searched yet")
+  }
+
+  if lines.is_empty() { ["No warning signs"] } else { lines }
+}
+
+// Returns the notes that the screen has for this site, once they're checked.
+fn expect_notes(edit game: Game, witness: Witness, site: Square) -> List<Text> {
+  panel = play.side_panel(game.screen())
+  expect panel[0].starts_with("{site.label()} · ") and panel[4] == "Within two squares"
+  notes: List<Text> = panel[5..]
+    .split_where(row => row.is_empty())[0]
+    .map(row => if row.starts_with("/ leaning trees ") { "/ leaning trees" } else { row })
+  expect notes == witness.notes(game, site)
+  if notes.has("No warning signs") {
+    expect not game.app.world.dangers.any(danger => danger.at == site)
+  }
+
+  notes
+}
+
+test "the notes list just the signs that she has seen within two squares" (
+  number: u32,
+  route: u32,
+) {
+  set_time_limit(120s)
+  var game = Game.new(number), rng = random.new(route)
+  var witness = Witness.new(game)
+  while game.app.stage is :scouting {
+    _ = expect_notes(edit game, witness, game.app.scout.at)
+    for _ in 0..3 { witness.watch(edit game, game.wander(edit rng)) }
+  }
+}
+
+test "the notes follow the cursor to every square, for the tent and for the fire" {
+  var game = Game.new(7)
+  var witness = Witness.new(game)
+  witness.watch(edit game, " wwddddww dddddd ssssssss dddddd ")
+  _ = game.press(each("t", "t\r") + "w".repeat(17) + "a".repeat(25))
+  var said = Set<Text>()
+  for site in squares {
+    said.extend(expect_notes(edit game, witness, site))
+    _ = game.press(if site.x < 25 { "d" } else { "s" + "a".repeat(25) })
+  }
+
+  expect said.has_all(Set.of(["No warning signs", "Not all searched yet", "≈ flood debris"]))
+}

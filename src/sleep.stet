@@ -98,6 +98,11 @@ pub fn judge(world: World, site: Camp) -> Sleep {
   claim result.strike == first_strike(world, site)
   claim 0 <= result.minutes() <= 480
 
+  // A camp is called safe just when no wildfire starts at its fire, and nothing else hits its tent.
+  claim result.is_safe() == every danger in world.dangers {
+    if danger.hazard is :wildfire { site.fire != danger.at } else { site.tent != danger.at }
+  }
+
   strike = first_strike(world, site)
   var losses = List<Loss>()
   for quarter in bedtime..quarter_count {
