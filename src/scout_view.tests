@@ -1,4 +1,5 @@
 import random
+import ./night
 import ./play { Game, is_within }
 
 // What she should know, by the rules in NOTES.md. It never asks the scout what she has seen.
@@ -133,4 +134,80 @@ test "the notes follow the cursor to every square, for the tent and for the fire
   }
 
   expect said.has_all(Set.of(["No warning signs", "Not all searched yet", "≈ flood debris"]))
+}
+
+// What the sky should hint at, going by what the night really does and not by its name.
+fn true_hint(tonight: night.Night) -> Str {
+  airs = tonight.scenes.map(scene => scene.air)
+  is_windy = airs.any(air => air.wind >= 40)
+  if airs.any(air => air.rain > 0) {
+    return if is_windy { "A dark wall of cloud" } else { "Low grey cloud" }
+  }
+
+  if airs.any(air => air.stream_rise > 0) { return "thunderheads tower" }
+  if is_windy { "lens-shaped clouds" } else { "There isn't a cloud" }
+}
+
+fn panel_words(screen: Str) -> Text { play.side_panel(screen).join(" ") }
+
+test "the dusk sky hints at the night that comes" (number: u32) {
+  var game = Game.new(number)
+  expect panel_words(game.screen()).contains(true_hint(game.app.world.night))
+}
+
+test "each of the five skies is followed by its own night, and is shown until she turns in" {
+  (number, hint, title) = each(
+    (3, "There isn't a cloud", "A clear, still night"),
+    (2, "Low grey cloud", "A night of showers"),
+    (8, "A dark wall of cloud", "A stormy night"),
+    (20, "lens-shaped clouds", "A dry, windy night"),
+    (1, "thunderheads tower", "A cloudburst far upstream"),
+  )
+  var game = Game.new(u32(number))
+  expect true_hint(game.app.world.night) == hint
+  for key in ["", "t", "\r"] { expect panel_words(game.press(key)).contains(hint) }
+  expect game.press("x").starts_with(title) and game.press("\r").contains("{title}. ")
+}
+
+// North is up.
+fn arrow_for(direction: grid.Direction) -> Str {
+  [["↖", "↑", "↗"], ["←", "", "→"], ["↙", "↓", "↘"]][1 + direction.dy][1 + direction.dx]
+}
+
+test "trees lean the way that a storm's wind blows, whichever way that is" {
+  var arrows = Set<Text>()
+  for number in 1..=24 {
+    var game = Game.new(u32(number))
+    land = game.app.world.valley
+    trees = game.app.world.clues.first_where(clue => clue.hazard is :gale) else continue
+    game.app.scout = scout.Scout.new(trees.at)
+    arrow = arrow_for(weather.Weather.new(land, :storm, 100, 20).quarters[20].wind_to)
+    expect play.side_panel(game.screen()).has("/ leaning trees {arrow}")
+    arrows.add(arrow)
+  }
+
+  expect arrows.size == 8
+}
+
+test "the stream's arrows point downhill, and the day's breeze the other way" (number: u32) {
+  var game = Game.new(number)
+  land = game.app.world.valley
+  bed = squares.filter(square => not land.is_land(square))
+  lowest = bed.min_by(square => land.ground.at(square)) else panic("there's a stream")
+  (down, up) = if lowest.x == 0 { ("←", "→") } else { ("→", "←") }
+  screen = game.screen()
+  expect screen.contains("~{down}") and not screen.contains("~{up}")
+  expect play.side_panel(screen).has("Breeze {up} up the valley")
+}
+
+test "the notes and the map give a square's cover, slope and height" {
+  (keys, notes, height) = each(
+    ("", ["A10 · Meadow", "Level ground", "0.7 m above the stream"], " 1"),
+    ("wd", ["B9 · The stream", "Knee deep", "0.0 m above the stream"], "~~"),
+    ("wwddddww", ["E6 · Meadow", "A slight slope", "3.4 m above the stream"], " 3"),
+  )
+  var game = Game.new(7)
+  expect play.side_panel(game.press(keys))[..3].join("|") == notes.join("|")
+  spot = game.app.scout.at
+  expect play.map_glyphs(game.press("sm")).at(spot) == height
 }
