@@ -29,7 +29,17 @@ fn try_camp(world: World, site: Camp) -> Spot {
 // A lower key is better. Safety comes before sleep, however late in the night the hazard strikes.
 fn Spot.key(self) -> (Bool, Int) { (not @slept.is_safe(), -@slept.minutes()) }
 
+// A safe spot beats a dangerous one. If both are safe or both aren't, more sleep wins.
+pub spec fn is_better(spot: Spot, other: Spot) -> Bool {
+  if spot.slept.is_safe() == other.slept.is_safe() {
+    spot.slept.lost() < other.slept.lost()
+  } else {
+    spot.slept.is_safe()
+  }
+}
+
 pub fn Spot.beats(self, other: Spot) -> Bool {
+  claim result == is_better(self, other)
   claim if @slept.strike is none and other.slept.strike is not none { result }
   claim if @slept.strike is not none and other.slept.strike is none { not result }
 
@@ -37,7 +47,14 @@ pub fn Spot.beats(self, other: Spot) -> Bool {
 }
 
 // Spots that tie share a place.
-pub fn Report.place_of(self, spot: Spot) -> Int { 1 + @spots.count(other => other.beats(spot)) }
+pub fn Report.place_of(self, spot: Spot) -> Int {
+  claim result == 1 + @spots.count(other => is_better(other, spot))
+
+  // Only a spot that nothing beats comes first, so a dangerous one never does if another is safe.
+  claim (result == 1) == every other in @spots { not is_better(other, spot) }
+
+  1 + @spots.count(other => other.beats(spot))
+}
 
 fn rank_spots(world: World, hiker: Scout, own: Camp) -> List<Spot> {
   hiker.trail
@@ -80,6 +97,11 @@ pub fn Report.write(world: World, hiker: Scout, site: Camp) -> Report {
     }
   }
 
+  // Nor does any spot come before a better one, so the first is the best.
+  claim every i in 0..result.spots.size {
+    every j in i..result.spots.size { not is_better(result.spots[j], result.spots[i]) }
+  }
+
   claim every clue: Clue {
     result.seen.has(clue) == (world.clues.has(clue) and hiker.saw(clue))
   }
@@ -87,6 +109,10 @@ pub fn Report.write(world: World, hiker: Scout, site: Camp) -> Report {
   claim every clue: Clue {
     result.walked_past.has(clue)
       == (world.clues.has(clue) and not hiker.saw(clue) and came_near(hiker, clue))
+  }
+
+  claim every clue: Clue {
+    result.never_near.has(clue) == (world.clues.has(clue) and not came_near(hiker, clue))
   }
 
   own = try_camp(world, site)

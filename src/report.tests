@@ -83,3 +83,24 @@ test "each clue is in exactly one list" (number: u32, moves: [Move]) {
   listed = report.seen + report.walked_past + report.never_near
   expect listed.size == world.clues.size and Set.of(listed) == Set.of(world.clues)
 }
+
+test "spots that tie share the first of their places" {
+  site = Camp { tent: Square { x: 0, y: 0 }, fire: none }
+  flood = hazards.Danger { hazard: :flood, at: site.tent, quarter: 39 }
+  spots: List<Spot> = [0, 0, 5, 5, 5, 9].map(minutes => {
+    losses: List<sleep.Loss> = [sleep.Loss { quarter: 8, trouble: :cold, minutes }]
+    Spot { site, slept: Sleep { losses, strike: none } }
+  })
+
+  struck = Spot { site, slept: Sleep { ..spots[0].slept, strike: flood } }
+  report = Report {
+    own: struck,
+    spots: spots + [struck, struck],
+    better_fire: none,
+    seen: [],
+    walked_past: [],
+    never_near: [],
+  }
+
+  expect report.spots.map(spot => report.place_of(spot)) == [1, 1, 3, 3, 3, 6, 7, 7]
+}

@@ -24,7 +24,13 @@ pub data Loss { quarter: Quarter, trouble: Trouble, minutes: Int }
 // `strike` is the first serious hazard to reach the camp.
 pub data Sleep { losses: List<Loss>, strike: Danger? }
 
-pub fn Sleep.minutes(self) -> Int { minutes_in_bed - @losses.sum(loss => loss.minutes) }
+pub spec fn Sleep.lost(self) -> Int { @losses.sum(loss => loss.minutes) }
+
+pub fn Sleep.minutes(self) -> Int {
+  claim result == 480 - @lost()
+
+  minutes_in_bed - @losses.sum(loss => loss.minutes)
+}
 
 pub fn Sleep.lost_to(self, trouble: Trouble) -> Int {
   @losses.filter(loss => loss.trouble == trouble).sum(loss => loss.minutes)
