@@ -16,13 +16,32 @@ pub table Refusal | reason: Str {
   too_far         | "The fire has to be within three squares of the tent."
 }
 
+// A tent goes on dry ground where she has stood.
+pub spec fn can_pitch(land: Valley, hiker: Scout, tent: Square) -> Bool {
+  land.cover.at(tent) != :stream and hiker.trail.has(tent)
+}
+
+// A fire goes on dry ground, one to three squares from the tent.
+pub spec fn can_light(land: Valley, tent: Square, fire: Square) -> Bool {
+  land.cover.at(fire) != :stream and 1 <= fire.distance(tent) <= 3
+}
+
+// Whether she could make this camp.
+pub spec fn Camp.is_allowed(self, land: Valley, hiker: Scout) -> Bool {
+  can_pitch(land, hiker, @tent) and if @fire is some(fire) { can_light(land, @tent, fire) }
+}
+
 pub fn tent_refusal(land: Valley, hiker: Scout, tent: Square) -> Refusal? {
+  claim (result is none) == can_pitch(land, hiker, tent)
+
   if not land.is_land(tent) { return :in_stream }
   if not hiker.trail.has(tent) { return :not_visited }
   none
 }
 
 pub fn fire_refusal(land: Valley, tent: Square, fire: Square) -> Refusal? {
+  claim (result is none) == can_light(land, tent, fire)
+
   if not land.is_land(fire) { return :in_stream }
   if fire == tent { return :on_tent }
   if fire.distance(tent) > fire_range { return :too_far }
@@ -30,6 +49,9 @@ pub fn fire_refusal(land: Valley, tent: Square, fire: Square) -> Refusal? {
 }
 
 pub fn fire_places(land: Valley, tent: Square) -> List<Square> {
+  claim every fire: Square { result.has(fire) == can_light(land, tent, fire) }
+
+  prove every square: Square { squares.has(square) } by { grid.is_listed(square) }
   squares.filter(fire => fire_refusal(land, tent, fire) is none)
 }
 
@@ -37,6 +59,17 @@ pub fn fire_places(land: Valley, tent: Square) -> List<Square> {
 // if that's in the stream or off the map.
 pub fn Camp.moved_to(self, land: Valley, tent: Square) -> Camp {
   claim result.tent == tent
+  claim if @fire is none { result.fire is none }
+  claim if result.fire is some(fire) { can_light(land, tent, fire) }
+  claim if @fire is some(lit) {
+    every fire: Square {
+      if fire.x - tent.x == lit.x - @tent.x
+          and fire.y - tent.y == lit.y - @tent.y
+          and can_light(land, tent, fire) {
+        result.fire == fire
+      }
+    }
+  }
 
   own = @fire else return Camp { tent, fire: none }
   (x, y) = (tent.x + own.x - @tent.x, tent.y + own.y - @tent.y)

@@ -11,6 +11,12 @@ pub data Square { x: Column, y: Row }
 // Every square, row by row.
 pub const squares: List<Square> = List.filled_by(area, i => Square { x: i % width, y: i / width })
 
+pub proof fn is_listed(square: Square) {
+  claim squares.has(square)
+
+  prove squares[square.y * width + square.x] == square
+}
+
 // These go clockwise.
 pub table Direction | dx: Int | dy: Int | title: Str   | arrow: Str {
   north             | 0       | -1      | "north"      | "↑"

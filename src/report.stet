@@ -91,6 +91,21 @@ pub fn Report.write(world: World, hiker: Scout, site: Camp) -> Report {
     }
   }
 
+  // She could have made each of those camps, and her own is one of them.
+  claim every spot in result.spots { spot.site.is_allowed(world.valley, hiker) }
+  claim if site.is_allowed(world.valley, hiker) {
+    any spot in result.spots { spot.site == site }
+  }
+
+  // A fire that it suggests is allowed beside her tent, is safe, and would have served her better.
+  claim if result.better_fire is some(better) {
+    better.site.tent == site.tent
+      and better.slept == sleep.judge(world, better.site)
+      and better.slept.is_safe()
+      and is_better(better, result.own)
+      and if better.site.fire is some(fire) { camp.can_light(world.valley, site.tent, fire) }
+  }
+
   claim every i in 0..result.spots.size {
     every j in i..result.spots.size {
       if result.spots[j].slept.strike is none { result.spots[i].slept.strike is none }
