@@ -28,14 +28,29 @@ pub type Stage =
   | night(Playback)
   | morning(Morning)
 
-pub data App {
-  world: Frozen<World>,
-  scout: Scout,
-  stage: Stage = :scouting,
-  news: News = :arrived,
-  shows_heights: Bool = false,
-  shows_guide: Bool = false,
+pub type App {
+  pub readonly world: Frozen<World>,
+  pub readonly scout: Scout,
+  pub readonly stage: Stage = :scouting,
+  pub readonly news: News = :arrived,
+  pub shows_heights: Bool = false,
+  pub shows_guide: Bool = false,
 }
+  // She only ever spends a night at a camp that the rules allow.
+  claim match @stage {
+    :scouting | :placing_tent(_) => true
+    :placing_fire(tent, _) => camp.can_pitch(@world.valley, @scout, tent)
+    :night(playback) => playback.site.is_allowed(@world.valley, @scout)
+    :morning(morning) => morning.report.own.site.is_allowed(@world.valley, @scout)
+  }
+  // Nothing that she does changes the night, or gives her daylight back.
+  claim every method {
+    identical(@world, old @world) and @scout.daylight <= old @scout.daylight
+  }
+  // After dark she goes nowhere and looks at nothing, so she finds nothing more.
+  claim every method {
+    if old @scout.daylight == 0 { identical(@scout, old @scout) }
+  }
 
 // Five digits at most, so that it's easy to pass on.
 pub fn random_valley() -> ValleyNumber { u32(1 + Random.below(99_999)) }
@@ -90,6 +105,15 @@ pub fn App.refusal(self) -> camp.Refusal? {
 }
 
 pub fn App.place(edit self) {
+  // Whatever the rules allow is accepted, and goes where the cursor is.
+  claim if old @stage is :placing_tent(tent) and camp.can_pitch(@world.valley, @scout, tent) {
+    @stage is :placing_fire(pitched, _) and pitched == tent
+  }
+
+  claim if old @stage is :placing_fire(tent, fire) and camp.can_light(@world.valley, tent, fire) {
+    @stage is :night(playback) and playback.site == Camp { tent, fire }
+  }
+
   if @refusal() is not none { return }
   match @stage {
     :placing_tent(tent) => @stage = :placing_fire(tent, tent)
@@ -110,7 +134,11 @@ pub fn App.go_back(edit self) {
   }
 }
 
-fn App.turn_in(edit self, site: Camp) { @stage = :night(Playback { site }) }
+fn App.turn_in(edit self, site: Camp) {
+  proved require site.is_allowed(@world.valley, @scout)
+
+  @stage = :night(Playback { site })
+}
 
 pub fn App.pass_quarter(edit self) {
   :night(playback) = @stage else return
@@ -131,6 +159,11 @@ pub fn App.step_night(edit self, quarters: Int) {
 }
 
 pub fn App.wake(edit self) {
+  // The report is about this night, her own walk and the camp that she slept at.
+  claim if old @stage is :night(playback) {
+    @stage is :morning(morning) and morning.report == Report.write(@world, @scout, playback.site)
+  }
+
   :night(playback) = @stage else return
   @stage = :morning(Morning { report: Frozen.of(Report.write(@world, @scout, playback.site)) })
 }

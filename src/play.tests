@@ -38,6 +38,13 @@ pub fn Game.wait(edit self, half_seconds: Int) -> Text {
   @screen()
 }
 
+// The keys that take her, or a cursor, from one square to another.
+pub fn keys_between(from: Square, to: Square) -> Text {
+  across = if from.x < to.x { "d" } else { "a" }
+  down = if from.y < to.y { "s" } else { "w" }
+  across.repeat((from.x - to.x).abs()) + down.repeat((from.y - to.y).abs())
+}
+
 // Picks the keys for a look, or for a few steps in one direction. They drift up the valley.
 pub fn Game.wander(self, edit rng: Rng) -> Text {
   upstream = if @app.world.valley.downstream is :east { "a" } else { "d" }

@@ -180,9 +180,9 @@ test "trees lean the way that a storm's wind blows, whichever way that is" {
     var game = Game.new(u32(number))
     land = game.app.world.valley
     trees = game.app.world.clues.first_where(clue => clue.hazard is :gale) else continue
-    game.app.scout = scout.Scout.new(trees.at)
+    screen = game.press(play.keys_between(land.trailhead, trees.at))
     arrow = arrow_for(weather.Weather.new(land, :storm, 100, 20).quarters[20].wind_to)
-    expect play.side_panel(game.screen()).has("/ leaning trees {arrow}")
+    expect play.side_panel(screen).has("/ leaning trees {arrow}")
     arrows.add(arrow)
   }
 

@@ -205,7 +205,7 @@ test "the clues page lists just what was announced, and what else she came near"
     if told.has(name) { "You saw the {name}." } else { "You walked past the {name}, unseen." }
   })
 
-  game.app.stage = :placing_tent(game.app.world.valley.trailhead)
+  _ = game.press(play.keys_between(game.app.scout.at, game.app.world.valley.trailhead))
   first = game.press("\rx\r3")
   expect first.contains("{near.size - told.size} unseen (!), {told.size} seen")
   var listed: List<Text> = [first.lines()[20]]
