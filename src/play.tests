@@ -3,7 +3,7 @@ import random { Rng }
 import extra/term_ui as ui
 import extra/tui { Color, Frame }
 import ./app { App }
-import ./clues
+import ./clues { Clue }
 import ./grid { Grid, Square }
 import ./hazards { Hazard }
 import ./view
@@ -61,6 +61,9 @@ pub fn side_panel(screen: Str) -> List<Text> {
   })
 }
 
+// The three rows below the map.
+pub fn messages(screen: Str) -> List<Text> { screen.lines()[20..23].map(line => line) }
+
 // The two characters that the map shows on each square.
 pub fn map_glyphs(screen: Str) -> Grid<Text> {
   rows = screen.lines()[1..20].map(line => line.pad_end(80).char_list())
@@ -85,4 +88,39 @@ pub fn marks(glyph: Str, kinds: [Hazard]) -> Bool {
 // Counts squares as NOTES.md does, without the program's own Square.distance.
 pub fn is_within(a: Square, b: Square, reach: Int) -> Bool {
   (a.x - b.x).abs() <= reach and (a.y - b.y).abs() <= reach
+}
+
+// What she should know, by the rules in NOTES.md. It never asks the scout what she has seen.
+pub type Witness { stood: Set<Square>, looked: Set<Square> = Set() }
+
+pub fn Witness.new(game: Game) -> Witness {
+  Witness { stood: Set.of([game.app.world.valley.trailhead]) }
+}
+
+// Types these keys for as long as she's scouting, and follows her.
+pub fn Witness.watch(edit self, edit game: Game, keys: Str) {
+  for key in keys.chars {
+    if game.app.stage != :scouting { return }
+    if key == ' ' and game.app.scout.daylight >= 120 { @looked.add(game.app.scout.at) }
+    _ = game.press("{key}")
+    @stood.add(game.app.scout.at)
+  }
+}
+
+pub fn Witness.has_searched(self, square: Square) -> Bool {
+  @stood.any(spot => is_within(spot, square, 1)) or @looked.any(spot => is_within(spot, square, 3))
+}
+
+pub fn Witness.seen(self, game: Game) -> List<Clue> {
+  game.app.world.clues.filter(clue => {
+    @has_searched(clue.at)
+      or (clue.hazard is :gale and @stood.any(spot => is_within(spot, clue.at, 2)))
+  })
+}
+
+pub fn Witness.walked_past(self, game: Game) -> List<Clue> {
+  seen = @seen(game)
+  game.app.world.clues.filter(
+    clue => not seen.has(clue) and @stood.any(spot => is_within(spot, clue.at, 3))
+  )
 }

@@ -1,17 +1,18 @@
 import random
 import ./camp { Camp }
-import ./play { Game }
+import ./play { Game, Witness, is_within }
 
 // A game at the choice of a tent's place, after a short walk, and a camp that she could make.
-fn scouted(number: u32, route: u32) -> (Game, Camp) {
+fn scouted(number: u32, route: u32) -> (Game, Witness, Camp) {
   var game = Game.new(number), rng = random.new(route)
-  for _ in 0..10 { _ = game.press(game.wander(edit rng)) }
+  var witness = Witness.new(game)
+  for _ in 0..10 { witness.watch(edit game, game.wander(edit rng)) }
   _ = game.press("t")
   land = game.app.world.valley
   tent = rng.choice(game.app.scout.trail.filter(square => land.is_land(square)))
     else panic("the trailhead is dry")
   fire = if rng.chance(0.25) { none } else { rng.choice(camp.fire_places(land, tent)) }
-  (game, Camp { tent, fire })
+  (game, witness, Camp { tent, fire })
 }
 
 // Makes this camp, and returns the first page of the report.
@@ -37,16 +38,20 @@ fn camp_fire(site: Camp) -> Text {
   if site.fire is some(fire) { "a fire at {fire.label()}" } else { "no fire" }
 }
 
+// The page's tab is the first thing that's highlighted, and the row is the second.
+fn selected_row(edit game: Game) -> Text {
+  ui.highlighted_text(game.frame()).lines()[1].words().list().join(" ")
+}
+
 // What the spots page shows with one row selected. `slept` is the night at the camp that it names.
 data Shown { row: Text, details: List<Text>, site: Camp, slept: Sleep }
 
 fn read_spots(edit game: Game) -> List<Shown> {
   var shown = List<Shown>()
   for index in 0..game.app.scout.trail.count(square => game.app.world.valley.is_land(square)) {
-    details: List<Text> =
-      game.press(if index == 0 { "2" } else { "j" }).lines()[20..23].map(line => line)
+    details = play.messages(game.press(if index == 0 { "2" } else { "j" }))
     site = camp_named(details[0])
-    row = ui.highlighted_text(game.frame()).lines()[1].words().list().join(" ")
+    row = selected_row(edit game)
     shown.push(Shown { row, details, site, slept: sleep.judge(game.app.world, site) })
   }
 
@@ -121,7 +126,7 @@ test "the report ranks each spot by its own night, and compares it with hers" (
   route: u32,
 ) {
   set_time_limit(120s)
-  var (game, site) = scouted(number, route)
+  var (game, _, site) = scouted(number, route)
   expect_comparison(edit game, site)
 }
 
@@ -138,7 +143,7 @@ test "a middling camp is compared with better spots that tie, and with worse one
 }
 
 test "camping at a spot in the report gives the night that it promised" {
-  (before, site) = scouted(each(1, 2, 3, 8, 20), 5)
+  (before, _, site) = scouted(each(1, 2, 3, 8, 20), 5)
   var game = copy before
   _ = camp_at(edit game, site)
   for spot in read_spots(edit game) {
@@ -152,4 +157,136 @@ test "camping at a spot in the report gives the night that it promised" {
     expect page.contains("wasn't safe") == not spot.row.ends_with(promised)
     expect page.contains("Lucky") == spot.details.any(line => line.starts_with("Lucky"))
   }
+}
+
+// Returns whether the danger was real, for each clue that the page lists.
+fn expect_clues(edit game: Game, witness: Witness, site: Camp) -> Set<Bool> {
+  (seen, missed) = (witness.seen(game), witness.walked_past(game))
+  (listed, world) = (seen + missed, game.app.world)
+  expect camp_at(edit game, site).contains(
+    " and walked past {missed.size} unseen. You never came near the other {world.clues.size - listed.size}."
+  )
+  expect game.screen().contains("You saw {seen.size} clue")
+
+  glyphs = play.map_glyphs(game.press("3"))
+  for square in squares {
+    kinds = listed.filter(clue => clue.at == square).map(clue => clue.hazard)
+    if square != site.tent or not kinds.is_empty() { expect play.marks(glyphs.at(square), kinds) }
+  }
+
+  var rows = Set<Text>(), outcomes = Set<Bool>()
+  for _ in listed {
+    row = selected_row(edit game)
+    clue = listed.first_where(each => row.ends_with(" {each.at.label()} {each.sign().title}"))
+      else panic("{row} isn't a clue that she came near")
+    expect row.starts_with(if seen.has(clue) { "✓" } else { "!" }) and not rows.has(row)
+    rows.add(row)
+
+    details = play.messages(game.screen())
+    was_real =
+      world.dangers.any(danger => danger.hazard == clue.hazard and is_within(danger.at, clue.at, 2))
+    expect details[0].contains("{clue.sign().title} at {clue.at.label()}")
+    expect details[1] == "{clue.sign().glyph} {clue.sign().lesson}"
+    expect details[2]
+      == if was_real {
+        "Last night, the danger was real within two squares of it."
+      } else {
+        "Last night's weather didn't bring it on."
+      }
+
+    outcomes.add(was_real)
+    _ = game.press("j")
+  }
+
+  outcomes
+}
+
+test "the clues' counts, map and rows follow her walk, and tell which dangers were real" (
+  number: u32,
+  route: u32,
+) {
+  set_time_limit(120s)
+  var (game, witness, site) = scouted(number, route)
+  _ = expect_clues(edit game, witness, site)
+}
+
+test "a cloudburst makes some clues come true, and not others" {
+  var (game, witness, site) = scouted(1, 5)
+  expect expect_clues(edit game, witness, site) == Set.of([true, false])
+}
+
+// Checks the first page's account of her night. Returns the hazard that struck, if one did.
+fn expect_own_night(edit game: Game, witness: Witness, site: Camp) -> hazards.Hazard? {
+  page = camp_at(edit game, site)
+  world = game.app.world
+  slept = sleep.judge(world, site)
+  expect page.contains("You slept {duration(slept.minutes())} of 8 hours at {site.tent.label()}")
+  for trouble in sleep.Trouble.all {
+    lost = slept.losses.filter(loss => loss.trouble == trouble).sum(loss => loss.minutes)
+    expect page.contains("-{duration(lost)}  {trouble.title}") == (lost > 0)
+  }
+
+  expect page.contains("You wake rested.") == (slept.strike is none and slept.minutes() >= 420)
+  expect page.contains("This camp wasn't safe.") == (slept.strike is not none)
+  is_risky = world.past_dangers.any(
+    past => past.at == if past.hazard is :wildfire { site.fire } else { site.tent }
+  )
+  expect page.contains("Lucky this time.") == (slept.strike is none and is_risky)
+
+  // The chart has two crosses for each quarter in bed from the emergency on.
+  expect page.count("××") == 40 - max(slept.strike?.quarter else 40, 8)
+  danger = try slept.strike
+  expect page.contains("{weather.clock(danger.quarter)}  {danger.hazard.story}")
+  fates: List<(Str, List<Clue>)> = [
+    ("You saw", witness.seen(game)),
+    ("You walked past", witness.walked_past(game)),
+    ("You never went near", world.clues),
+  ]
+  for (fate, found) in fates {
+    warnings =
+      found.filter(clue => clue.hazard == danger.hazard and is_within(clue.at, danger.at, 2))
+    if warnings.is_empty() { continue }
+    expect warnings.any(
+      clue => page.contains("{fate} the warning: {clue.sign().title} at {clue.at.label()}.")
+    )
+    return danger.hazard
+  }
+
+  panic("it struck without a warning")
+}
+
+test "the first page tells her own night" (number: u32, route: u32) {
+  set_time_limit(120s)
+  var (game, witness, site) = scouted(number, route)
+  _ = expect_own_night(edit game, witness, site)
+}
+
+test "every kind of emergency is told with its warning, whether or not she stopped to look" {
+  hazard = each(hazards.Hazard.all)
+  var game = Game.new(if hazard is :frost | :wildfire { 3 } else { 8 })
+  var witness = Witness.new(game)
+  world = game.app.world
+  site = world.dangers
+      .filter_map(danger => if danger.hazard is :wildfire {
+        camp.fire_places(world.valley, danger.at)
+          .first()
+          .map(tent => Camp { tent, fire: danger.at })
+      } else {
+        Camp { tent: danger.at, fire: none }
+      })
+      .first_where(choice => sleep.judge(world, choice).strike?.hazard == hazard)
+    else panic("the valley has this hazard")
+  witness.watch(edit game, play.keys_between(world.valley.trailhead, site.tent) + each("t", " t"))
+  expect expect_own_night(edit game, witness, site) == hazard
+}
+
+test "the fire that the report suggests gives the sleep that it promises" {
+  var game = Game.new(1)
+  _ = game.press("wwddddt")
+  var again = copy game
+  tent = square_named("E6")
+  expect camp_at(edit game, Camp { tent, fire: none })
+    .contains("With a fire at D5, you'd have slept 8h 00m here.")
+  better = camp_at(edit again, Camp { tent, fire: square_named("D5") })
+  expect better.contains("You slept 8h 00m") and not better.contains("you'd have slept")
 }

@@ -1,34 +1,6 @@
 import random
 import ./night
-import ./play { Game, is_within }
-
-// What she should know, by the rules in NOTES.md. It never asks the scout what she has seen.
-type Witness { stood: Set<Square>, looked: Set<Square> = Set() }
-
-fn Witness.new(game: Game) -> Witness {
-  Witness { stood: Set.of([game.app.world.valley.trailhead]) }
-}
-
-// Types these keys for as long as she's scouting, and follows her.
-fn Witness.watch(edit self, edit game: Game, keys: Str) {
-  for key in keys.chars {
-    if game.app.stage != :scouting { return }
-    if key == ' ' and game.app.scout.daylight >= 120 { @looked.add(game.app.scout.at) }
-    _ = game.press("{key}")
-    @stood.add(game.app.scout.at)
-  }
-}
-
-fn Witness.has_searched(self, square: Square) -> Bool {
-  @stood.any(spot => is_within(spot, square, 1)) or @looked.any(spot => is_within(spot, square, 3))
-}
-
-fn Witness.seen(self, game: Game) -> List<Clue> {
-  game.app.world.clues.filter(clue => {
-    @has_searched(clue.at)
-      or (clue.hazard is :gale and @stood.any(spot => is_within(spot, clue.at, 2)))
-  })
-}
+import ./play { Game, Witness, is_within }
 
 // The hiker, the tent or the cursor hides the squares in `covered`.
 fn expect_map(edit game: Game, witness: Witness, covered: [Square]) {
