@@ -3,10 +3,13 @@ import random { Rng }
 import extra/term_ui as ui
 import extra/tui { Color, Frame }
 import ./app { App }
+import ./camp { Camp }
 import ./clues { Clue }
 import ./grid { Grid, Square }
 import ./hazards { Hazard }
+import ./sleep
 import ./view
+import ./world { World }
 
 pub data Game { app: App, session: ui.Session }
 
@@ -36,6 +39,23 @@ pub fn Game.wait(edit self, half_seconds: Int) -> Text {
   }
 
   @screen()
+}
+
+// A valley, and a camp in it that this hazard is the first to strike.
+pub fn camp_struck_by(hazard: Hazard) -> (u32, Camp) {
+  number: u32 = if hazard is :frost | :wildfire { 3 } else { 8 }
+  world = World.invent(number)
+  site = world.dangers
+      .filter_map(danger => if danger.hazard is :wildfire {
+        camp.fire_places(world.valley, danger.at)
+          .first()
+          .map(tent => Camp { tent, fire: danger.at })
+      } else {
+        Camp { tent: danger.at, fire: none }
+      })
+      .first_where(choice => sleep.judge(world, choice).strike?.hazard == hazard)
+    else panic("the valley has this hazard")
+  (number, site)
 }
 
 // The keys that take her, or a cursor, from one square to another.

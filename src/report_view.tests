@@ -263,20 +263,10 @@ test "the first page tells her own night" (number: u32, route: u32) {
 
 test "every kind of emergency is told with its warning, whether or not she stopped to look" {
   hazard = each(hazards.Hazard.all)
-  var game = Game.new(if hazard is :frost | :wildfire { 3 } else { 8 })
+  (number, site) = play.camp_struck_by(hazard)
+  var game = Game.new(number)
   var witness = Witness.new(game)
-  world = game.app.world
-  site = world.dangers
-      .filter_map(danger => if danger.hazard is :wildfire {
-        camp.fire_places(world.valley, danger.at)
-          .first()
-          .map(tent => Camp { tent, fire: danger.at })
-      } else {
-        Camp { tent: danger.at, fire: none }
-      })
-      .first_where(choice => sleep.judge(world, choice).strike?.hazard == hazard)
-    else panic("the valley has this hazard")
-  witness.watch(edit game, play.keys_between(world.valley.trailhead, site.tent) + each("t", " t"))
+  witness.watch(edit game, play.keys_between(game.app.scout.at, site.tent) + each("t", " t"))
   expect expect_own_night(edit game, witness, site) == hazard
 }
 

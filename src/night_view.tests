@@ -1,0 +1,47 @@
+import ./hazards { Hazard }
+import ./play { Game }
+
+// Walks to the tent's square, makes this camp, and pauses the night at 20:00.
+fn turned_in(number: u32, site: Camp) -> Game {
+  var game = Game.new(number)
+  fire_keys = if site.fire is some(fire) { play.keys_between(site.tent, fire) + "\r" } else { "x" }
+  _ = game.press("{play.keys_between(game.app.scout.at, site.tent)}t\r{fire_keys} ")
+  game
+}
+
+test "an emergency is shown when and where it strikes, and the report tells the same one" {
+  hazard = each(Hazard.all)
+  (number, site) = play.camp_struck_by(hazard)
+  var game = turned_in(number, site)
+  strike = sleep.judge(game.app.world, site).strike else panic("it's struck")
+  told = "{weather.clock(strike.quarter)}  {hazard.story}"
+  for quarter in 0..=strike.quarter {
+    screen = game.press(if quarter == 0 { "" } else { "d" })
+    expect screen.contains(told) == (quarter == strike.quarter)
+    expect (play.map_glyphs(screen).at(strike.at) == "!!") == (quarter == strike.quarter)
+  }
+
+  expect game.press("\r").contains(told)
+}
+
+fn reading(row: Str) -> F64 {
+  row.words().filter_map(word => word.trim_suffix("°C").to_float()).first()
+    else panic("{row} has no number")
+}
+
+test "the readings are those of the night that she's judged by, at her own tent" {
+  // These have a hard frost, a flood and a gale.
+  (number, site) = play.camp_struck_by(each(Hazard.frost, :flood, :gale))
+  var game = turned_in(number, site)
+  scenes = game.app.world.night.scenes
+  for scene in scenes {
+    (air, here) = (scene.air, scene.conditions.at(site.tent))
+    panel = play.side_panel(game.screen())
+    expect panel[1..5].map(row => reading(row))
+      == [F64(air.temperature) / 10.0, F64(air.wind), F64(air.rain * 4 / 10), F64(air.stream_rise)]
+    expect panel[2].ends_with(air.wind_to.arrow) and panel[6].ends_with(site.tent.label())
+    expect panel[7..10].map(row => reading(row))
+      == [F64(here.temperature) / 10.0, F64(here.wind), F64(here.water)]
+    _ = game.press("d")
+  }
+}
