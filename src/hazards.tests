@@ -43,3 +43,56 @@ test "dangers come in order, on land, and a fire that's out can't spread" (seed:
   expect dangers.all(danger => land.is_land(danger.at))
   expect dangers.all(danger => danger.hazard != :wildfire or danger.quarter < bedtime)
 }
+
+// This goes square by square, with its own copy of each limit.
+fn strikes(land: Valley, tonight: Night, hazard: Hazard, at: Square, quarter: Quarter) -> Bool {
+  (air, here) = (tonight.scenes[quarter].air, tonight.scenes[quarter].conditions.at(at))
+  is_flooded = air.stream_rise > land.above_stream(at)
+  match hazard {
+    :flood => is_flooded
+    :runoff => here.water >= 22 and not is_flooded
+    :gale => here.wind >= 64
+    :frost => here.temperature <= -50
+    :limb => land.dead_trees.any(tree => tree.at.distance(at) <= 1 and air.wind >= tree.limit)
+    :rockfall => land.loose_rocks.any(rock => {
+      air.rain > 0
+        and rock_path(land, rock.at).has(at)
+        and tonight.scenes[..=quarter].sum(scene => scene.air.rain) >= 10 * rock.limit
+    })
+    :wildfire => quarter < 8
+      and land.tinder.any(patch => patch.distance(at) <= 1)
+      and (air.wind >= 20 or (tonight.sky is :clear and quarter == 7))
+  }
+}
+
+test "no danger is left out, made up or mistimed" (seed: u32) {
+  set_time_limit(120s)
+  var rng = random.new(seed)
+  land = Valley.invent(edit rng)
+  tonight = Night.run(land, Weather.invent(land, edit rng))
+  var expected = Set<Danger>()
+  for at in squares.filter(square => land.is_land(square)) {
+    for hazard in Hazard.all {
+      for quarter in 0..quarter_count {
+        if strikes(land, tonight, hazard, at, quarter) {
+          expected.add(Danger { hazard, at, quarter })
+          break
+        }
+      }
+    }
+  }
+
+  found = find_dangers(land, tonight)
+  expect found.size == expected.size and Set.of(found) == expected
+}
+
+test "a rock rolls on while the ground is steep, and stops on the first gentle square" {
+  heights = [1000, 800, 740, 681]
+  land = Valley {
+    ..invented(1),
+    ground: Grid.of(square => heights.get(square.x) else (600 - square.x)),
+  }
+
+  expect rock_path(land, Square { x: 0, y: 4 }).map(square => square.label())
+    == ["A5", "B5", "C5", "D5"]
+}

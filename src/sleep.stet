@@ -53,6 +53,11 @@ pub fn threatens(danger: Danger, site: Camp) -> Bool {
 pub fn first_strike(world: World, site: Camp) -> Danger? {
   claim (result is none) == not world.dangers.any(danger => threatens(danger, site))
   claim if result is some(danger) { world.dangers.has(danger) and threatens(danger, site) }
+  claim if result is some(first) {
+    every danger in world.dangers {
+      if threatens(danger, site) { first.quarter <= danger.quarter }
+    }
+  }
 
   world.dangers.filter(danger => threatens(danger, site)).min_by(danger => danger.quarter)
 }

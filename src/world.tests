@@ -30,3 +30,20 @@ test "two squares from dead limbs or dry needles is far enough, as the lessons s
     expect world.clues.any(clue => clue.hazard == danger.hazard and clue.at.distance(danger.at) < 2)
   }
 }
+
+test "the world's dangers are those of its own night" (number: u32) {
+  world = World.invent(number)
+  expect world.dangers == hazards.find_dangers(world.valley, world.night)
+}
+
+test "a camp is only lucky to escape the worst storm or the worst frost" {
+  world = World.invent(1)
+  worst = [Sky.storm, :clear].flat_map(sky => {
+    hazards.find_dangers(
+      world.valley,
+      Night.run(world.valley, Weather.new(world.valley, sky, 100, 20)),
+    )
+  })
+
+  expect Set.of(world.past_dangers) == Set.of(worst)
+}
