@@ -53,7 +53,9 @@ pub type App {
   }
 
 // Five digits at most, so that it's easy to pass on.
-pub fn random_valley() -> ValleyNumber { u32(1 + Random.below(99_999)) }
+pub const last_random_valley = 99_999
+
+pub fn random_valley() -> ValleyNumber { u32(1 + Random.below(last_random_valley)) }
 
 pub fn App.new(number: ValleyNumber) -> App {
   invented = World.invent(number)
