@@ -1,6 +1,7 @@
 // The morning report: her night beside the other spots that she passed, and the clues.
 import ./camp { Camp }
 import ./clues { Clue }
+import ./grid { Square }
 import ./hazards { Hazard }
 import ./scout { Scout }
 import ./sleep { Sleep }
@@ -64,6 +65,14 @@ fn rank_spots(world: World, hiker: Scout, own: Camp) -> List<Spot> {
 }
 
 fn find_better_fire(world: World, own: Spot) -> Spot? {
+  // No safe choice of fire, or of none, beats the one that she's left with.
+  claim every fire: Square? {
+    if fire is none or (fire is some(lit) and camp.can_light(world.valley, own.site.tent, lit)) {
+      other = try_camp(world, Camp { tent: own.site.tent, fire })
+      if other.slept.is_safe() { not is_better(other, result else own) }
+    }
+  }
+
   tent = own.site.tent
   choices = camp.fire_places(world.valley, tent).map(fire => Camp { tent, fire })
     + [Camp { tent, fire: none }]

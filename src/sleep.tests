@@ -58,3 +58,31 @@ test "a fire warms her more the nearer it is" {
   fires = [tent.toward(side, 1), tent.toward(side, 2), tent.toward(side, 3), none]
   expect fires.map(fire => judge(world, Camp { tent, fire }).lost_to(:chilled)) == [0, 8, 16, 32]
 }
+
+// What keeps her awake in one quarter, before the losses are held to its fifteen minutes.
+fn discomfort(world: World, site: Camp, quarter: Quarter) -> Int {
+  here = world.night.scenes[quarter].conditions.at(site.tent)
+  var minutes = max(here.water - 4, 0) / 2 + max(45 - here.temperature, 0) / 9
+  minutes += max(here.wind - 18, 0) / 4 + ((world.valley.slope(site.tent) - 2) / 3).clamp(0, 9)
+  if world.valley.cover.at(site.tent) is :rock { minutes += 2 }
+  fire = site.fire else return minutes + if quarter < 12 { 8 } else { 0 }
+
+  smoke = world.night.scenes[..8].sum(scene => camp.smoke(fire, scene.air.wind_to, site.tent)) / 8
+  if quarter < 20 { minutes += max(smoke - 15, 0) / 10 }
+  if quarter < 12 { minutes += 2 * (fire.distance(site.tent) - 1) }
+  minutes
+}
+
+test "her sleep agrees with a plain sum of the discomforts at her tent, under each sky" {
+  world = World.invent(each(1, 2, 3, 8, 20))
+  for index, tent in squares {
+    site = Camp { tent, fire: tent.toward(grid.Direction.all[index % 8], 1 + index % 3) }
+    slept = judge(world, site)
+    var minutes = 0
+    for quarter in 8..(slept.strike?.quarter else 40) {
+      minutes += max(15 - discomfort(world, site, quarter), 0)
+    }
+
+    expect slept.minutes() == minutes
+  }
+}
