@@ -81,6 +81,9 @@ test "a night's diary has its weather, her troubles and its emergency, in order"
   expect entries[0].text == "You eat a cold supper."
   expect entries[1].text == "The breeze turns, and cool air slides down the valley."
   expect entries.any(entry => entry.text == "It starts to rain.")
+  expect entries.any(
+    entry => entry.text.contains("from the {stormy.valley.prevailing_wind.turned(4).title}.")
+  )
   expect entries.any(entry => entry.text == "The tent flaps and wakes you.")
   expect entries.count(entry => entry.is_emergency) == 1
 }

@@ -45,3 +45,23 @@ test "the readings are those of the night that she's judged by, at her own tent"
     _ = game.press("d")
   }
 }
+
+test "the map shows the wind as it blows, and limbs and rocks once they have fallen" {
+  (number, site) = play.camp_struck_by(:flood)
+  var game = turned_in(number, site)
+  world = game.app.world
+  for quarter, scene in world.night.scenes {
+    glyphs = play.map_glyphs(game.screen())
+    fallen = world.dangers
+      .filter(danger => danger.hazard is :limb | :rockfall and danger.quarter <= quarter)
+      .map(danger => danger.at)
+    wrong_ways =
+      grid.Direction.all.filter(way => way != scene.air.wind_to).map(way => "{way.arrow} ")
+    for square in squares.filter(each => each != site.tent) {
+      expect (glyphs.at(square) == "× ") == fallen.has(square)
+      expect not wrong_ways.has(glyphs.at(square))
+    }
+
+    _ = game.press("d")
+  }
+}

@@ -43,6 +43,11 @@ fn selected_row(edit game: Game) -> Text {
   ui.highlighted_text(game.frame()).lines()[1].words().list().join(" ")
 }
 
+fn highlighted_squares(edit game: Game) -> List<Square> {
+  shown = play.map_backgrounds(game.frame())
+  squares.filter(square => shown.at(square) == map.white.color())
+}
+
 // What the spots page shows with one row selected. `slept` is the night at the camp that it names.
 data Shown { row: Text, details: List<Text>, site: Camp, slept: Sleep }
 
@@ -52,6 +57,7 @@ fn read_spots(edit game: Game) -> List<Shown> {
     details = play.messages(game.press(if index == 0 { "2" } else { "j" }))
     site = camp_named(details[0])
     row = selected_row(edit game)
+    expect highlighted_squares(edit game) == [site.tent]
     shown.push(Shown { row, details, site, slept: sleep.judge(game.app.world, site) })
   }
 
@@ -174,6 +180,12 @@ fn expect_clues(edit game: Game, witness: Witness, site: Camp) -> Set<Bool> {
     if square != site.tent or not kinds.is_empty() { expect play.marks(glyphs.at(square), kinds) }
   }
 
+  // Just the clues that she missed are on red, unless they're selected.
+  (shown, selected) = (play.map_backgrounds(game.frame()), highlighted_squares(edit game))
+  for square in squares.filter(each => not selected.has(each)) {
+    expect (shown.at(square) == :rgb(150, 30, 30)) == missed.any(clue => clue.at == square)
+  }
+
   var rows = Set<Text>(), outcomes = Set<Bool>()
   for _ in listed {
     row = selected_row(edit game)
@@ -194,6 +206,7 @@ fn expect_clues(edit game: Game, witness: Witness, site: Camp) -> Set<Bool> {
         "Last night's weather didn't bring it on."
       }
 
+    expect highlighted_squares(edit game) == [clue.at]
     outcomes.add(was_real)
     _ = game.press("j")
   }
@@ -227,11 +240,15 @@ fn expect_own_night(edit game: Game, witness: Witness, site: Camp) -> hazards.Ha
   }
 
   expect page.contains("You wake rested.") == (slept.strike is none and slept.minutes() >= 420)
+  expect page.contains("but tired.") == (slept.strike is none and 300 <= slept.minutes() < 420)
   expect page.contains("This camp wasn't safe.") == (slept.strike is not none)
-  is_risky = world.past_dangers.any(
-    past => past.at == if past.hazard is :wildfire { site.fire } else { site.tent }
+  past = world.past_dangers.filter(
+    danger => danger.at == if danger.hazard is :wildfire { site.fire } else { site.tent }
   )
-  expect page.contains("Lucky this time.") == (slept.strike is none and is_risky)
+  risks = hazards.Hazard.all.filter(hazard => past.any(danger => danger.hazard == hazard))
+  is_lucky = slept.strike is none and not risks.is_empty()
+  expect page.contains("Lucky") == is_lucky
+  expect page.contains("It risks {risks.map(hazard => hazard.title).join(", ")}.") == is_lucky
 
   // The chart has two crosses for each quarter in bed from the emergency on.
   expect page.count("××") == 40 - max(slept.strike?.quarter else 40, 8)
@@ -279,4 +296,31 @@ test "the fire that the report suggests gives the sleep that it promises" {
     .contains("With a fire at D5, you'd have slept 8h 00m here.")
   better = camp_at(edit again, Camp { tent, fire: square_named("D5") })
   expect better.contains("You slept 8h 00m") and not better.contains("you'd have slept")
+}
+
+test "a poor night is charted quarter by quarter, and called tired" {
+  var game = Game.new(1)
+  _ = game.press("wt")
+  page = camp_at(edit game, Camp { tent: square_named("A7"), fire: none })
+  expect page.contains("You're safe, but tired.") and page.contains("You slept 5h 20m")
+
+  // The slope leaves her 11 minutes of each quarter, and a chilly start takes 8 of those at first.
+  expect page.lines().has("▁▁".repeat(4) + "▅▅".repeat(28))
+}
+
+test "of two warnings, the one that she saw is told" {
+  game = Game.new(8)
+  world = game.app.world
+  var cases = 0
+  for danger in world.dangers.filter(each => each.hazard is :flood and each.at.x < 8) {
+    var again = copy game, witness = Witness.new(game)
+    witness.watch(edit again, play.keys_between(world.valley.trailhead, danger.at) + "t")
+    (seen, missed) = (witness.seen(again), witness.walked_past(again))
+    if seen.any(clue => clue.warns_of(danger)) and missed.any(clue => clue.warns_of(danger)) {
+      site = Camp { tent: danger.at, fire: none }
+      if expect_own_night(edit again, witness, site) == hazards.Hazard.flood { cases += 1 }
+    }
+  }
+
+  expect cases > 0
 }

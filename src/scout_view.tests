@@ -183,3 +183,59 @@ test "the notes and the map give a square's cover, slope and height" {
   spot = game.app.scout.at
   expect play.map_glyphs(game.press("sm")).at(spot) == height
 }
+
+test "the map shows her trail and where she is, and the clock what it has cost" {
+  var game = Game.new(7)
+  var witness = Witness.new(game)
+  witness.watch(edit game, "wwddddww")
+  screen = game.screen()
+  (glyphs, marked) = (play.map_glyphs(screen), witness.seen(game).map(clue => clue.at))
+  for square in squares.filter(each => not marked.has(each)) {
+    expect (glyphs.at(square) == "@ ") == (square.label() == "E6")
+    expect (glyphs.at(square) is "• " | "@ ") == witness.stood.has(square)
+  }
+
+  expect screen.contains("54:22 of daylight ███████████░")
+  expect game.press("a").contains("53:52 of daylight")  // It's downhill, on meadow.
+}
+
+test "the cursor shows whether the tent or the fire may go there" {
+  (keys, glyph) = each(("t", "/\\"), ("ts", "><"), ("t\rs", "()"), ("t\rssss", "><"))
+  var game = Game.new(7)
+  glyphs = play.map_glyphs(game.press(keys))
+  :placing_tent(cursor) | :placing_fire(_, cursor) = game.app.stage else panic("she's placing")
+  expect glyphs.at(cursor) == glyph
+}
+
+test "a find is told with its own sight and lesson, where there's room" (number: u32, route: u32) {
+  set_time_limit(120s)
+  var game = Game.new(number), rng = random.new(route)
+  for _ in 0..12 {
+    told = play.messages(game.press(game.wander(edit rng))).join(" ")
+    :found(finds) = game.app.news else continue
+    kinds = Set.of(finds.map(clue => clue.hazard))
+    for hazard in Hazard.all {
+      sign = clues.sign_of(hazard)
+      expect told.contains(sign.sight) == (kinds.has(hazard) and kinds.size == 1)
+      expect told.contains(sign.lesson) == (kinds.has(hazard) and kinds.size <= 2)
+    }
+  }
+}
+
+test "a hollow is called a dip, and ground that drains isn't" {
+  var game = Game.new(7)
+  land = game.app.world.valley
+  _ = game.press("t" + "w".repeat(17))
+  var dips = 0
+  for site in squares {
+    is_dip = land.is_land(site)
+      and squares.all(
+        each => not is_within(each, site, 1) or land.ground.at(each) >= land.ground.at(site)
+      )
+    expect play.side_panel(game.screen()).has("A dip that can't drain") == is_dip
+    if is_dip { dips += 1 }
+    _ = game.press(if site.x < 25 { "d" } else { "s" + "a".repeat(25) })
+  }
+
+  expect dips > 0
+}
