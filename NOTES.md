@@ -12,15 +12,17 @@
 5. The report lists exactly the clues that I saw, and exactly those that I walked past unseen.
 6. The report never ranks a dangerous spot above a safe one.
 7. Every valley has somewhere safe to get a good night's sleep.
+8. While I scout, the screen shows the clues that I've seen and no others. Where it says "No warning signs", nothing serious strikes.
 
 ## Other rules
 - A valley is 26 by 18 squares, each about ten metres across. A step takes 30 seconds on meadow, 40 in forest, 45 on rock and 60 in the stream, and up to 20 more uphill.
 - Walking shows the clues within one square, or two for leaning trees. A look shows all within three.
+- A square of the map has room for two clues' symbols. The notes and the report list any more.
 - A look that there's no time for is refused. A step that there's no time for ends the day.
 - The tent goes on any dry square that she has stood on, and walking back to it is free. The fire goes on dry ground one to three squares from it.
 - The serious hazards are flood, swamping, falling limb, rockfall, gale, hard frost and wildfire. Wildfire starts at the fire's square, and the rest strike the tent's. She sleeps no more after one.
 - Clues come mostly from the valley's worst past nights, so a clue doesn't mean that its hazard comes tonight. The sky at dusk always tells truly which of five kinds of night it will be.
 - The night runs from 20:00 to 06:00. She puts the fire out and goes to bed at 22:00, so eight hours is the most that she can sleep.
 - Another spot gets its fire in the same place beside the tent as hers, or the nearest place that's allowed. If she had no fire, nor does it.
-- Spots rank by tonight's safety and then by sleep, and ties share a place. A safe spot that a worse night would have struck is called lucky, and keeps its rank.
+- Spots rank by tonight's safety and then by sleep, and ties share the first of their places. If none is safe, the report's "best" is the one with the most sleep before its emergency. A safe spot that a worse night would have struck is called lucky, and keeps its rank.
 - Nothing is saved between runs.
