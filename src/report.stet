@@ -107,6 +107,7 @@ pub fn Report.write(world: World, hiker: Scout, site: Camp) -> Report {
   }
 
   // A fire that it suggests is allowed beside her tent, is safe, and would have served her better.
+  claim result.better_fire == find_better_fire(world, result.own)
   claim if result.better_fire is some(better) {
     better.site.tent == site.tent
       and better.slept == sleep.judge(world, better.site)
