@@ -324,3 +324,10 @@ test "of two warnings, the one that she saw is told" {
 
   expect cases > 0
 }
+
+test "a trail that floods from end to end has no best spot" {
+  var game = Game.new(1)
+  page = game.press("ddt\rx\r")
+  expect not page.contains("The best was")
+  expect page.contains("None of the 3 spots on your trail was safe.")
+}
