@@ -57,6 +57,18 @@ pub fn Report.place_of(self, spot: Spot) -> Int {
   1 + @spots.count(other => other.beats(spot))
 }
 
+// The spot to tell her that she should have picked, if there is one.
+pub fn Report.better_spot(self) -> Spot? {
+  // She's never sent to a camp that the night struck, or to one that's no better than hers.
+  claim if result is some(best) { best.slept.is_safe() and is_better(best, @own) }
+  claim if @spots.first() is some(best) and best.slept.is_safe() and is_better(best, @own) {
+    result == best
+  }
+
+  best = @spots.first() else panic("her own spot is one of them")
+  if best.beats(@own) { best } else { none }
+}
+
 fn rank_spots(world: World, hiker: Scout, own: Camp) -> List<Spot> {
   hiker.trail
     .filter(tent => world.valley.is_land(tent))

@@ -117,11 +117,9 @@ fn luck(spot: Spot) {
 }
 
 fn comparison(report: Report) -> Text {
-  best = report.spots.first() else panic("her own spot is one of them")
   if report.spots.size == 1 { return "You passed no other spot to compare it with." }
-  if not best.beats(report.own) {
-    return "None of the {report.spots.size} spots on your trail was better."
-  }
+  best = report.better_spot()
+    else return "None of the {report.spots.size} spots on your trail was better."
 
   "It ranks {report.place_of(report.own)} of {report.spots.size} spots on your trail. The best was {best.site.tent.label()}, with {duration(best.slept.minutes())}."
 }
