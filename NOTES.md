@@ -24,5 +24,5 @@
 - Clues come mostly from the valley's worst past nights, so a clue doesn't mean that its hazard comes tonight. The sky at dusk always tells truly which of five kinds of night it will be.
 - The night runs from 20:00 to 06:00. She puts the fire out and goes to bed at 22:00, so eight hours is the most that she can sleep.
 - Another spot gets its fire in the same place beside the tent as hers, or the nearest place that's allowed. If she had no fire, nor does it.
-- Spots rank by tonight's safety and then by sleep, and ties share the first of their places. If none is safe, the report's "best" is the one with the most sleep before its emergency. A safe spot that a worse night would have struck is called lucky, and keeps its rank.
+- Spots rank by tonight's safety and then by sleep, and ties share the first of their places. If none is safe, the report says so and names no best. A safe spot that a worse night would have struck is called lucky, and keeps its rank.
 - Nothing is saved between runs.

@@ -66,7 +66,7 @@ pub fn Report.better_spot(self) -> Spot? {
   }
 
   best = @spots.first() else panic("her own spot is one of them")
-  if best.beats(@own) { best } else { none }
+  if best.slept.is_safe() and best.beats(@own) { best } else { none }
 }
 
 fn rank_spots(world: World, hiker: Scout, own: Camp) -> List<Spot> {

@@ -118,6 +118,10 @@ fn luck(spot: Spot) {
 
 fn comparison(report: Report) -> Text {
   if report.spots.size == 1 { return "You passed no other spot to compare it with." }
+  if not report.spots.any(spot => spot.slept.is_safe()) {
+    return "None of the {report.spots.size} spots on your trail was safe."
+  }
+
   best = report.better_spot()
     else return "None of the {report.spots.size} spots on your trail was better."
 

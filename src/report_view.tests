@@ -119,6 +119,8 @@ fn expect_comparison(edit game: Game, site: Camp) {
   expect first_page.has(
     if shown.size == 1 {
       "You passed no other spot to compare it with."
+    } else if shown.all(spot => spot.slept.strike is not none) {
+      "None of the {shown.size} spots on your trail was safe."
     } else if place == 1 {
       "None of the {shown.size} spots on your trail was better."
     } else {
