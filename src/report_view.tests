@@ -333,3 +333,9 @@ test "a trail that floods from end to end has no best spot" {
   expect not page.contains("The best was")
   expect page.contains("None of the 3 spots on your trail was safe.")
 }
+
+test "the suggested fire isn't in the dry needles, where one beside them is as warm" {
+  var game = Game.new(0)
+  page = game.press("sssst\rx\r")
+  expect page.contains("you'd have slept 7h 13m here.") and not page.contains("a fire at A12")
+}
