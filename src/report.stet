@@ -85,6 +85,14 @@ fn find_better_fire(world: World, own: Spot) -> Spot? {
     }
   }
 
+  // It's only in dry needles if every fire that's clear of them is worse.
+  claim every fire: Square {
+    if result is some(best) and camp.can_light(world.valley, own.site.tent, fire) {
+      other = try_camp(world, Camp { tent: own.site.tent, fire })
+      if best.risks.has(:wildfire) and not other.risks.has(:wildfire) { is_better(best, other) }
+    }
+  }
+
   tent = own.site.tent
   choices = camp.fire_places(world.valley, tent).map(fire => Camp { tent, fire })
     + [Camp { tent, fire: none }]

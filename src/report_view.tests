@@ -339,3 +339,28 @@ test "the suggested fire isn't in the dry needles, where one beside them is as w
   page = game.press("sssst\rx\r")
   expect page.contains("you'd have slept 7h 13m here.") and not page.contains("a fire at A12")
 }
+
+// Pitches beside dry needles with no fire, and then takes the report's advice. Returns whether that
+// risked a wildfire.
+fn expect_fire_advice(start: Game, tent: Square) -> Bool {
+  var game = copy start
+  _ = game.press(play.keys_between(game.app.scout.at, tent) + "t")
+  var again = copy game
+  advice = camp_at(edit game, Camp { tent, fire: none })
+  (_, some(rest)) = advice.cut_text("With a fire at ") else return false
+  followed = camp_at(edit again, Camp { tent, fire: square_named(rest.cut(',').0) })
+  is_risky = followed.contains("wildfire")
+  expect advice.contains("here, but risked a wildfire.") == is_risky
+  is_risky
+}
+
+test "advice on the fire says so if it risks a wildfire" (number: u32) {
+  set_time_limit(120s)
+  game = Game.new(number)
+  for patch in game.app.world.valley.tinder { _ = expect_fire_advice(game, patch) }
+}
+
+test "in the middle of dry needles, the warmest fire comes with a warning" {
+  game = Game.new(0)
+  expect game.app.world.valley.tinder.count(patch => expect_fire_advice(game, patch)) > 0
+}
