@@ -96,7 +96,9 @@ fn find_better_fire(world: World, own: Spot) -> Spot? {
   tent = own.site.tent
   choices = camp.fire_places(world.valley, tent).map(fire => Camp { tent, fire })
     + [Camp { tent, fire: none }]
-  best = try choices.map(site => try_camp(world, site)).min_by(spot => spot.key())
+  best = try choices
+    .map(site => try_camp(world, site))
+    .min_by(spot => (spot.key(), spot.risks.has(:wildfire)))
   if best.slept.is_safe() and best.beats(own) { best } else { none }
 }
 

@@ -150,9 +150,16 @@ fn night_page(world: World, report: Report) {
   if not troubles.is_empty() { blank_line() }
   ui.label(comparison(report))
   if report.better_fire is some(better) {
-    safely = if own.slept.is_safe() { "" } else { " safely" }
+    caveat = if better.risks.has(:wildfire) {
+      ", but risked a wildfire"
+    } else if own.slept.is_safe() {
+      ""
+    } else {
+      " safely"
+    }
+
     ui.label(
-      "With {fire_words(better)}, you'd have slept {duration(better.slept.minutes())} here{safely}."
+      "With {fire_words(better)}, you'd have slept {duration(better.slept.minutes())} here{caveat}."
     )
   }
 

@@ -336,8 +336,7 @@ test "a trail that floods from end to end has no best spot" {
 
 test "the suggested fire isn't in the dry needles, where one beside them is as warm" {
   var game = Game.new(0)
-  page = game.press("sssst\rx\r")
-  expect page.contains("you'd have slept 7h 13m here.") and not page.contains("a fire at A12")
+  expect game.press("ssssddt\rx\r").contains("With a fire at D12, you'd have slept 7h 13m here.")
 }
 
 // Pitches beside dry needles with no fire, and then takes the report's advice. Returns whether that
@@ -361,6 +360,5 @@ test "advice on the fire says so if it risks a wildfire" (number: u32) {
 }
 
 test "in the middle of dry needles, the warmest fire comes with a warning" {
-  game = Game.new(0)
-  expect game.app.world.valley.tinder.count(patch => expect_fire_advice(game, patch)) > 0
+  expect expect_fire_advice(Game.new(0), square_named("A13"))
 }
