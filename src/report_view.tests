@@ -362,3 +362,10 @@ test "advice on the fire says so if it risks a wildfire" (number: u32) {
 test "in the middle of dry needles, the warmest fire comes with a warning" {
   expect expect_fire_advice(Game.new(0), square_named("A13"))
 }
+
+test "a wildfire is blamed on the needles that caught, and not on others that she kept clear of" {
+  var game = Game.new(7)
+  page = game.press("dddddddddddsssst\raaa\r\r")
+  expect page.contains("at L14, with a fire at I14.")
+  expect page.contains("You walked past the warning: dry needles at I15.")
+}
