@@ -2,7 +2,7 @@
 import ./camp { Camp }
 import ./clues { Clue }
 import ./grid { Square }
-import ./hazards { Hazard }
+import ./hazards { Danger, Hazard }
 import ./scout { Scout }
 import ./sleep { Sleep }
 import ./world { World }
@@ -67,6 +67,26 @@ pub fn Report.better_spot(self) -> Spot? {
 
   best = @spots.first() else panic("her own spot is one of them")
   if best.slept.is_safe() and best.beats(@own) { best } else { none }
+}
+
+// The clue to tell her about after an emergency. One that she saw comes first.
+pub fn Report.warning_of(self, world: World, danger: Danger) -> Clue {
+  claim world.clues.has(result) and result.warns_of(danger)
+
+  // The lessons say to keep two squares from dead limbs and dry needles. She's never told off for
+  // ones that she kept clear of, when there were others that she didn't.
+  claim every clue in world.clues {
+    if danger.hazard is :limb | :wildfire
+        and clue.hazard == danger.hazard
+        and clue.at.distance(danger.at) < 2 {
+      result.at.distance(danger.at) < 2
+    }
+  }
+
+  warnings = world.clues.filter(clue => clue.warns_of(danger))
+  warnings.min_by(
+    clue => (not @seen.has(clue), not @walked_past.has(clue), clue.at.distance(danger.at))
+  ) else panic("every danger has a clue")
 }
 
 fn rank_spots(world: World, hiker: Scout, own: Camp) -> List<Spot> {

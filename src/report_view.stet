@@ -84,17 +84,10 @@ fn sleep_chart(slept: Sleep) {
   ui.label("{hours}06:00", style: faint)
 }
 
-// Tells the emergency, and what she made of its warning. A clue that she saw comes first.
+// Tells the emergency, and what she made of its warning.
 fn emergency(world: World, report: Report, danger: Danger) {
   ui.label("{weather.clock(danger.quarter)}  {danger.hazard.story}", style: alarm)
-  warnings = world.clues.filter(clue => clue.warns_of(danger))
-  clue = warnings.min_by(
-    each => (
-      not report.seen.has(each),
-      not report.walked_past.has(each),
-      each.at.distance(danger.at),
-    )
-  ) else panic("every danger has a clue")
+  clue = report.warning_of(world, danger)
   fate = if report.seen.has(clue) {
     "You saw"
   } else if report.walked_past.has(clue) {
