@@ -26,4 +26,5 @@
 - Another spot gets its fire in the same place beside the tent as hers, or the nearest place that's allowed. If she had no fire, nor does it.
 - Spots rank by tonight's safety and then by sleep, and ties share the first of their places. If none is safe, the report says so and names no best. A safe spot that a worse night would have struck is called lucky, and keeps its rank.
 - The report suggests a fire in dry needles only if it was safe tonight and every other would have cost more sleep, and then it says that she'd have risked a wildfire.
+- After an emergency the report names one warning, and prefers one that she saw. For a falling limb or a wildfire it's always a clue within one square, since two is far enough from those.
 - Nothing is saved between runs.

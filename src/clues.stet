@@ -68,6 +68,11 @@ pub fn Clue.warns_of(self, danger: Danger) -> Bool {
   @hazard == danger.hazard and @at.distance(danger.at) <= warning_range
 }
 
+// Dead limbs and dry needles only reach the squares beside them, so these ones didn't do it.
+pub fn Clue.is_too_far_to_cause(self, danger: Danger) -> Bool {
+  @hazard is :limb | :wildfire and @at.distance(danger.at) > 1
+}
+
 // Picks the place for a clue to `danger` that warns of the most in `unmarked`, so that a broad
 // hazard leaves a few clues and not dozens.
 fn best_clue(danger: Danger, unmarked: [Danger]) -> Clue {

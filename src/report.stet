@@ -69,7 +69,7 @@ pub fn Report.better_spot(self) -> Spot? {
   if best.slept.is_safe() and best.beats(@own) { best } else { none }
 }
 
-// The clue to tell her about after an emergency. One that she saw comes first.
+// The clue to tell her about after an emergency. Of those to blame, one that she saw comes first.
 pub fn Report.warning_of(self, world: World, danger: Danger) -> Clue {
   claim world.clues.has(result) and result.warns_of(danger)
 
@@ -85,7 +85,12 @@ pub fn Report.warning_of(self, world: World, danger: Danger) -> Clue {
 
   warnings = world.clues.filter(clue => clue.warns_of(danger))
   warnings.min_by(
-    clue => (not @seen.has(clue), not @walked_past.has(clue), clue.at.distance(danger.at))
+    clue => (
+      clue.is_too_far_to_cause(danger),
+      not @seen.has(clue),
+      not @walked_past.has(clue),
+      clue.at.distance(danger.at),
+    )
   ) else panic("every danger has a clue")
 }
 

@@ -261,9 +261,10 @@ fn expect_own_night(edit game: Game, witness: Witness, site: Camp) -> hazards.Ha
     ("You walked past", witness.walked_past(game)),
     ("You never went near", world.clues),
   ]
+  reach = if danger.hazard is :limb | :wildfire { 1 } else { 2 }
   for (fate, found) in fates {
     warnings =
-      found.filter(clue => clue.hazard == danger.hazard and is_within(clue.at, danger.at, 2))
+      found.filter(clue => clue.hazard == danger.hazard and is_within(clue.at, danger.at, reach))
     if warnings.is_empty() { continue }
     expect warnings.any(
       clue => page.contains("{fate} the warning: {clue.sign().title} at {clue.at.label()}.")
