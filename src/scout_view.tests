@@ -239,3 +239,9 @@ test "a hollow is called a dip, and ground that drains isn't" {
 
   expect dips > 0
 }
+
+test "before a dry wind from the south, she isn't told of a breeze up the valley" {
+  var game = Game.new(55)
+  expect play.side_panel(game.screen()).has("Steady wind ↑")
+  expect game.press("t\rs\r\r").contains("The wind held steady. Put the fire downwind of the tent.")
+}
