@@ -245,3 +245,28 @@ test "before a dry wind from the south, she isn't told of a breeze up the valley
   expect play.side_panel(game.screen()).has("Steady wind ↑")
   expect game.press("t\rs\r\r").contains("The wind held steady. Put the fire downwind of the tent.")
 }
+
+test "the notes' arrow is the wind that her fire is lit in, and a breeze is one that turns" (
+  number: u32,
+) {
+  var game = Game.new(number)
+  evening = game.app.world.night.scenes[..8].map(scene => scene.air.wind_to)
+  note = play.side_panel(game.press("t\r"))
+      .first_where(row => row.starts_with("Breeze ") or row.starts_with("Steady wind "))
+    else panic("the notes give the wind")
+  expect note.contains(arrow_for(evening[0]))
+  expect note.starts_with("Breeze") == evening.has(evening[0].opposite())
+}
+
+test "the report blames smoke on the breeze's turning only if it turned" (number: u32) {
+  var game = Game.new(number)
+  (tent, land) = (game.app.scout.at, game.app.world.valley)
+  evening = game.app.world.night.scenes[..8].map(scene => scene.air.wind_to)
+  _ = game.press("t\r")
+  for fire in camp.fire_places(land, tent).filter(place => is_within(place, tent, 1)) {
+    var again = copy game
+    page = again.press(play.keys_between(tent, fire) + "\r\r")
+    expect page.contains("The breeze turns")
+      == (page.contains("  Smoke  ") and evening.has(evening[0].opposite()))
+  }
+}
