@@ -22,6 +22,7 @@
 - The tent goes on any dry square that she has stood on, and walking back to it is free. The fire goes on dry ground one to three squares from it.
 - The serious hazards are flood, swamping, falling limb, rockfall, gale, hard frost and wildfire. Wildfire starts at the fire's square, and the rest strike the tent's. She sleeps no more after one.
 - Clues come mostly from the valley's worst past nights, so a clue doesn't mean that its hazard comes tonight. The sky at dusk always tells truly which of five kinds of night it will be.
+- The notes show the wind as it will be at 20:00. Before a dry, windy night that's a steady wind, which never turns. Otherwise it's the day's breeze.
 - The night runs from 20:00 to 06:00. She puts the fire out and goes to bed at 22:00, so eight hours is the most that she can sleep.
 - Another spot gets its fire in the same place beside the tent as hers, or the nearest place that's allowed. If she had no fire, nor does it.
 - Spots rank by tonight's safety and then by sleep, and ties share the first of their places. If none is safe, the report says so and names no best. A safe spot that a worse night would have struck is called lucky, and keeps its rank.

@@ -10,7 +10,7 @@ import ./map
 const advice = [
   "Every serious hazard has a clue within two squares. Walking shows the clues next to you, and a look shows all within three, so look before you pitch.",
   "Good ground is level, well above the stream, and sheltered. The sky hints at which hazards matter most tonight.",
-  "By day the breeze blows up the valley. After dark it turns and blows down.",
+  "By day the breeze blows up the valley. After dark it turns and blows down. A steady wind keeps its direction all night.",
 ]
 
 pub fn show(edit state: App) {

@@ -13,6 +13,9 @@ pub data Scene { air: Air, conditions: Grid<Conditions> }
 
 pub data Night { sky: weather.Sky, scenes: List<Scene> } where scenes.size == quarter_count
 
+// Whether a wind is already blowing at dusk, in place of the breeze that turns.
+pub fn Night.has_steady_wind(self) -> Bool { @scenes[0].air.wind > weather.breeze }
+
 // How many squares each fluid can cross in a quarter of an hour.
 const cold_air_moves = 4
 const water_moves = 2

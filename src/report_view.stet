@@ -121,6 +121,14 @@ fn comparison(report: Report) -> Text {
   "It ranks {report.place_of(report.own)} of {report.spots.size} spots on your trail. The best was {best.site.tent.label()}, with {duration(best.slept.minutes())}."
 }
 
+fn advice(world: World, trouble: sleep.Trouble) -> Str {
+  if trouble is :smoke and world.night.has_steady_wind() {
+    return "The wind held steady. Put the fire downwind of the tent."
+  }
+
+  trouble.advice
+}
+
 fn night_page(world: World, report: Report) {
   own = report.own
   blank_line()
@@ -137,7 +145,10 @@ fn night_page(world: World, report: Report) {
   troubles = own.slept.troubles()
   for trouble in troubles {
     cost = "-{duration(own.slept.lost_to(trouble))}  {trouble.title.pad_end(15)}"
-    ui.styled_text([Run { text: cost }, Run { text: trouble.advice, style: faint }], wraps: false)
+    ui.styled_text(
+      [Run { text: cost }, Run { text: advice(world, trouble), style: faint }],
+      wraps: false,
+    )
   }
 
   if not troubles.is_empty() { blank_line() }

@@ -9,9 +9,9 @@ import ./grid { Grid, Square, squares }
 import ./hazards { Hazard }
 import ./layout { blank_line, bold, faint, warning }
 import ./map { Tile }
+import ./night { Night }
 import ./scout
 import ./valley { Valley }
-import ./weather
 
 pub fn show_scouting(edit state: App) {
   layout.header("Where to Pitch Tonight · valley {state.world.number}", daylight_left(state))
@@ -118,6 +118,11 @@ fn ground_words(land: Valley, square: Square) -> Str {
   slope_words(land.slope(square))
 }
 
+fn wind_words(tonight: Night) -> Text {
+  arrow = tonight.scenes[0].air.wind_to.arrow
+  if tonight.has_steady_wind() { "Steady wind {arrow}" } else { "Breeze {arrow} up the valley" }
+}
+
 // What she knows about one square.
 fn field_notes(state: App, square: Square) {
   land = state.world.valley
@@ -129,7 +134,7 @@ fn field_notes(state: App, square: Square) {
   ui.label("Within two squares", style: bold)
   warning_signs(state, square)
   ui.spacer()
-  ui.label("Breeze {weather.breeze_to(land, 0).arrow} up the valley", style: faint)
+  ui.label(wind_words(state.world.night), style: faint)
   ui.text(state.world.night.sky.sign(), style: faint)
 }
 

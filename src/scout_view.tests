@@ -1,6 +1,7 @@
 import random
 import ./night
 import ./play { Game, Witness, is_within }
+import ./weather
 
 // The hiker, the tent or the cursor hides the squares in `covered`.
 fn expect_map(edit game: Game, witness: Witness, covered: [Square]) {
@@ -170,6 +171,7 @@ test "the stream's arrows point downhill, and the day's breeze the other way" (n
   screen = game.screen()
   expect screen.contains("~{down}") and not screen.contains("~{up}")
   expect play.side_panel(screen).has("Breeze {up} up the valley")
+    == (game.app.world.night.sky != :gusty)
 }
 
 test "the notes and the map give a square's cover, slope and height" {
