@@ -87,3 +87,10 @@ test "a night's diary has its weather, her troubles and its emergency, in order"
   expect entries.any(entry => entry.text == "The tent flaps and wakes you.")
   expect entries.count(entry => entry.is_emergency) == 1
 }
+
+test "a gale that blows straight down the valley is in the diary" {
+  stormy = World.invent(12)
+  site = Camp { tent: stormy.valley.trailhead, fire: none }
+  entries = write(stormy, site, sleep.judge(stormy, site))
+  expect entries.any(entry => entry.text == "A wind gets up from the west.")
+}
