@@ -94,3 +94,13 @@ test "a gale that blows straight down the valley is in the diary" {
   entries = write(stormy, site, sleep.judge(stormy, site))
   expect entries.any(entry => entry.text == "A wind gets up from the west.")
 }
+
+test "any wind of more than 12 km/h is told once, when it starts, with where it's from" {
+  set_time_limit(120s)
+  world = World.invent(u32(each(1..=40)))
+  told = weather_entries(world).filter(entry => entry.text.contains(" wind "))
+  start = world.night.scenes.find_where(scene => scene.air.wind > 12)
+  expect told.size <= 1 and told.first()?.quarter == start
+  from = world.valley.prevailing_wind.turned(4)
+  expect told.all(entry => entry.text.ends_with(" from the {from.title}."))
+}
