@@ -27,14 +27,15 @@ fn weather_entries(world: World) -> List<Entry> {
     entries.push(Entry { quarter, text: "The stream is rising, and getting louder." })
   }
 
+  if airs.find_where(air => air.wind > weather.light_air) is some(quarter) {
+    wind = if world.night.has_steady_wind() { "A steady wind blows" } else { "A wind gets up" }
+    from = airs[quarter].wind_to.opposite()
+    entries.push(Entry { quarter, text: "{wind} from the {from.title}." })
+  }
+
   for quarter in 1..quarter_count {
     (before, air) = (airs[quarter - 1], airs[quarter])
-    if air.wind > weather.breeze and air.wind_to != before.wind_to and air.wind > before.wind {
-      entries.push(Entry {
-        quarter,
-        text: "A wind gets up from the {air.wind_to.opposite().title}.",
-      })
-    } else if air.wind_to != before.wind_to and air.wind_to == world.valley.downstream {
+    if air.wind_to != before.wind_to and air.wind_to == world.valley.downstream {
       entries.push(Entry {
         quarter,
         text: "The breeze turns, and cool air slides down the valley.",

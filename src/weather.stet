@@ -51,6 +51,9 @@ pub type Strength = Int where 0 <= it <= 100
 const dusk_temperature = 110
 pub const breeze = 6
 
+// Any more than this is a wind, which blows the prevailing way whatever the breeze would do.
+pub const light_air = 2 * breeze
+
 // By day the breeze blows up the valley. Soon after sunset it swings round and blows down it.
 pub fn breeze_to(valley: Valley, quarter: Quarter) -> Direction {
   valley.downstream.opposite().turned(min(quarter * 2, 4))
@@ -71,7 +74,7 @@ pub fn Weather.new(valley: Valley, sky: Sky, strength: Strength, peak: Quarter) 
     remaining = quarter_count - 1 - quarter
     Air {
       temperature: dawn + (dusk_temperature - dawn) * remaining.pow(2) / (quarter_count - 1).pow(2),
-      wind_to: if gale > 2 * breeze { valley.prevailing_wind } else { breeze_to(valley, quarter) },
+      wind_to: if gale > light_air { valley.prevailing_wind } else { breeze_to(valley, quarter) },
       wind: max(gale, breeze),
       rain: sky.rain * strength * swell(quarter, peak, 9) / 10_000,
       stream_rise: sky.flood * strength * swell(quarter, peak + 5, 8) / 10_000,
