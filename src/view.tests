@@ -234,3 +234,31 @@ test "whatever is pressed, nothing is cut off and the night never changes" (
 }
 
 test "a spot with four troubles and a risk fits below the map" { mash_keys(3_253_726_145, 240) }
+
+// The rows below the map, as one text.
+fn told_after(number: u32, keys: Str) -> Text {
+  var game = Game.new(number)
+  play.messages(game.press(keys)).join(" ")
+}
+
+test "a crowded trailhead's clues are all told" {
+  expect told_after(498, "").contains("flood debris at Z10; broken rock at Y11.")
+}
+
+test "a long list of two kinds of clue is told to its end" {
+  told = told_after(288, "aaaaaaaaaaaaaaaasss ")
+  expect told.contains("frosted ferns at L10, I12, L13") and not told.contains("…")
+}
+
+test "the last light's finds stay whole when the tent is refused" {
+  told = told_after(7, "da".repeat(58) + " ss")
+  expect told.contains("only pitch where you've stood") and not told.contains("…")
+}
+
+test "a spot with six risks names them all" {
+  var game = Game.new(623)
+  _ = game.press("aaaaaaaaaaaaaaaaaaassssssst\rdddw\r\r2")
+  while not game.screen().contains("This was your camp.") { _ = game.press("j") }
+  expect game.screen().contains("flood, swamping, falling limb, rockfall, hard frost, wildfire.")
+  expect game.screen().contains("Minutes lost: ")
+}
