@@ -3,6 +3,7 @@ import random
 import ./clues
 import ./play { Game }
 import ./hazards
+import ./grid
 
 const escape = "\x1b"
 
@@ -261,4 +262,34 @@ test "a spot with six risks names them all" {
   while not game.screen().contains("This was your camp.") { _ = game.press("j") }
   expect game.screen().contains("flood, swamping, falling limb, rockfall, hard frost, wildfire.")
   expect game.screen().contains("Minutes lost: ")
+}
+
+// Presses a key, and checks that the screen names every clue that it turns up.
+fn expect_finds_told(edit game: Game, key: Str) {
+  known = game.app.seen_clues()
+  screen = game.press(key)
+  told = announced(screen)
+  expect not screen.contains("…")
+  for clue in game.app.seen_clues().filter(each => not known.has(each)) {
+    expect told.has("{clue.sign().title} at {clue.at.label()}")
+  }
+}
+
+test "every find is told in full, where clues are thickest and in the last light" {
+  set_time_limit(120s)
+  start = Game.new(u32(each(1, 7, 8, 15, 86, 288, 403, 637, 18_354)))
+  found = start.app.world.clues
+  thickest = grid.squares.sorted_by(square => -found.count(clue => clue.at.distance(square) <= 3))
+  for square in thickest.first_items(12) {
+    var game = copy start
+    _ = game.press(play.keys_between(game.app.scout.at, square))
+    expect_finds_told(edit game, " ")
+  }
+
+  // She paces until there's just time for a look, and then moves the tent off her trail.
+  var game = copy start
+  pace = if game.app.scout.at.x == 0 { "da" } else { "ad" }
+  _ = game.press(pace.repeat(58))
+  expect_finds_told(edit game, " ")
+  expect not game.press("ss").contains("…")
 }
