@@ -4,6 +4,9 @@ import extra/tui { Key, Run, Style }
 import ./grid { Direction, Grid }
 import ./map { Tile }
 
+pub const min_columns = 80
+pub const min_rows = 24
+
 pub const bold = Style { bold: true }
 pub const faint = Style { dim: true }
 pub const warning = Style { color: :yellow }
@@ -25,6 +28,22 @@ pub fn around_map(tiles: Grid<Tile>, side: fn(), below: fn()) {
   })
 
   ui.column(height: :fill, below)
+}
+
+pub type Paragraph = List<Run>
+
+pub fn paragraph(text: Str, style: Style = Style {}) -> Paragraph { [Run { text, style }] }
+
+// Shows the first paragraph, and as many of the next as there's room to show whole.
+pub fn show_what_fits(paragraphs: [Paragraph]) {
+  ui.with_size((columns, rows) => {
+    var needed = 0
+    for index, runs in paragraphs {
+      needed += tui.wrap(runs, columns).size
+      if index > 0 and needed > rows { return }
+      ui.styled_text(runs)
+    }
+  })
 }
 
 pub fn blank_line() { ui.label("") }

@@ -105,7 +105,9 @@ fn emergency(world: World, report: Report, danger: Danger) {
 fn luck(spot: Spot) {
   if spot.slept.is_safe() and not spot.risks.is_empty() {
     risks = spot.risks.map(hazard => hazard.title).join(", ")
-    ui.text("Lucky this time. It risks {risks}.", style: layout.warning)
+    full = "Lucky this time. It risks {risks}."
+    text = if full.size <= layout.min_columns { full } else { "Lucky. It risks {risks}." }
+    ui.text(text, style: layout.warning)
   }
 }
 

@@ -7,7 +7,7 @@ import ./clues { Clue }
 import ./flow
 import ./grid { Grid, Square, squares }
 import ./hazards { Hazard }
-import ./layout { blank_line, bold, faint, warning }
+import ./layout { Paragraph, blank_line, bold, faint, paragraph, warning }
 import ./map { Tile }
 import ./night { Night }
 import ./scout
@@ -17,7 +17,11 @@ pub fn show_scouting(edit state: App) {
   layout.header("Where to Pitch Tonight · valley {state.world.number}", daylight_left(state))
   var tiles = known_map(state)
   tiles.at(state.scout.at) = map.hiker
-  layout.around_map(tiles, () => field_notes(state, state.scout.at), () => news(state))
+  layout.around_map(
+    tiles,
+    () => field_notes(state, state.scout.at),
+    () => layout.show_what_fits(news(state)),
+  )
   layout.keys([("←↑↓→", "walk"), ("Space", "look"), ("t", "make camp"), ("m", "heights")])
 
   if layout.pressed_direction() is some(direction) { state.walk(direction) }
@@ -33,13 +37,7 @@ pub fn show_placing_tent(edit state: App, cursor: Square) {
   layout.around_map(
     tiles,
     () => field_notes(state, cursor),
-    () => {
-      dark = if state.scout.is_dark() { "It's too dark to scout any more. " } else { "" }
-      prompt(state, "{dark}Pick any dry spot on your trail.")
-      if state.scout.is_dark() and state.news is :found(finds) {
-        ui.text("In the last light you notice {list_finds(finds)}.", style: warning)
-      }
-    },
+    () => layout.show_what_fits(tent_prompt(state)),
   )
 
   var keys: List<(Str, Str)> = [("←↑↓→", "move"), ("Enter", "pitch here")]
@@ -61,7 +59,9 @@ pub fn show_placing_fire(edit state: App, tent: Square, cursor: Square) {
     tiles,
     () => field_notes(state, cursor),
     () => {
-      prompt(state, "A close fire sends you to bed warm. Where will its smoke go after dark?")
+      question =
+        paragraph("A close fire sends you to bed warm. Where will its smoke go after dark?")
+      layout.show_what_fits([question] + refusal(state))
     },
   )
 
@@ -70,9 +70,20 @@ pub fn show_placing_fire(edit state: App, tent: Square, cursor: Square) {
   handle_placing_keys(edit state)
 }
 
-fn prompt(state: App, question: Str) {
-  ui.text(question)
-  if state.refusal() is some(refusal) { ui.text(refusal.reason, style: warning) }
+// Why the cursor's square won't do, or nothing if it will.
+fn refusal(state: App) -> List<Paragraph> {
+  if state.refusal() is some(why) { [paragraph(why.reason, warning)] } else { [] }
+}
+
+fn tent_prompt(state: App) -> List<Paragraph> {
+  dark = if state.scout.is_dark() { "It's too dark to scout any more. " } else { "" }
+  question = paragraph("{dark}Pick any dry spot on your trail.")
+  if state.scout.is_dark() and state.news is :found(finds) {
+    last_finds = paragraph("In the last light you notice {list_finds(finds)}.", warning)
+    return [last_finds] + refusal(state) + [question]
+  }
+
+  [question] + refusal(state)
 }
 
 fn handle_placing_keys(edit state: App) {
@@ -204,29 +215,38 @@ fn list_finds(finds: [Clue]) -> Text {
   parts.join("; ")
 }
 
-fn news(state: App) {
+fn notice(finds: [Clue]) -> Paragraph { paragraph("You notice {list_finds(finds)}.", warning) }
+
+// What there is to tell her. The last of it may not fit.
+fn news(state: App) -> List<Paragraph> {
   match state.news {
     :arrived => {
-      ui.text(
-        "You're the @, with an hour to find a place to sleep. Walk close to things to notice clues, and stop for a two-minute look to see the ones you'd miss."
-      )
-      if not state.seen_clues().is_empty() {
-        ui.text("You notice {list_finds(state.seen_clues())}.", style: warning)
-      }
+      var told: List<Paragraph> = [
+        paragraph("You're the @, with an hour to find a place to sleep."),
+      ]
+      if not state.seen_clues().is_empty() { told.push(notice(state.seen_clues())) }
+      told + [
+        paragraph(
+          "Walk close to things to notice clues. A two-minute look shows those you'd miss."
+        ),
+      ]
     }
     :found(finds) => {
-      ui.text("You notice {list_finds(finds)}.", style: warning)
+      var told: List<Paragraph> = [notice(finds)]
       kinds = Set.of(finds.map(clue => clue.hazard)).keys()
-      if kinds is [only] { ui.text(clues.sign_of(only).sight) }
+      if kinds is [only] { told.push(paragraph(clues.sign_of(only).sight)) }
       if kinds.size <= 2 {  // There's no room for more.
         for kind in kinds {
-          ui.styled_text([map.clue_mark(kind), Run { text: " {clues.sign_of(kind).lesson}" }])
+          told.push([map.clue_mark(kind), Run { text: " {clues.sign_of(kind).lesson}" }])
         }
       }
+
+      told
     }
-    :darkness => {}
-    :found_nothing => ui.text("You look up, down and all around, and find nothing new.")
-    :too_late_to_look =>
-      ui.text("There isn't enough daylight left for a careful look. Press t to make camp.")
+    :darkness => []
+    :found_nothing => [paragraph("You look up, down and all around, and find nothing new.")]
+    :too_late_to_look => [
+      paragraph("There isn't enough daylight left for a careful look. Press t to make camp."),
+    ]
   }
 }

@@ -213,13 +213,16 @@ test "a find is told with its own sight and lesson, where there's room" (number:
   set_time_limit(120s)
   var game = Game.new(number), rng = random.new(route)
   for _ in 0..12 {
-    told = play.messages(game.press(game.wander(edit rng))).join(" ")
+    rows = play.messages(game.press(game.wander(edit rng)))
+    told = rows.join(" ")
     :found(finds) = game.app.news else continue
     kinds = Set.of(finds.map(clue => clue.hazard))
+    is_one_row = rows[0].ends_with(".")
     for hazard in Hazard.all {
       sign = clues.sign_of(hazard)
+      has_room = is_one_row or (kinds.size == 2 and hazard == finds[0].hazard)
       expect told.contains(sign.sight) == (kinds.has(hazard) and kinds.size == 1)
-      expect told.contains(sign.lesson) == (kinds.has(hazard) and kinds.size <= 2)
+      expect told.contains(sign.lesson) == (kinds.has(hazard) and kinds.size <= 2 and has_room)
     }
   }
 }

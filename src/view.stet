@@ -2,12 +2,10 @@
 import extra/term_ui as ui
 import ./app { App }
 import ./guide_view
+import ./layout { min_columns, min_rows }
 import ./night_view
 import ./report_view
 import ./scout_view
-
-const min_columns = 80
-const min_rows = 24
 
 // This runs again after every key or timer, so the state changes only inside a handler.
 pub fn show(edit state: App) {
