@@ -370,3 +370,21 @@ test "a wildfire is blamed on the needles that caught, and not on others that sh
   expect page.contains("at L14, with a fire at I14.")
   expect page.contains("You walked past the warning: dry needles at I15.")
 }
+
+// The text of each red row to the right of the map.
+fn red_rows(edit game: Game) -> List<Text> {
+  game.frame().runs()[2..20].filter_map(runs => {
+    red = runs.filter(run => run.style.color == :red).map(run => run.text).join("")
+    if red.is_blank() { none } else { red.words().list().join(" ") }
+  })
+}
+
+test "just the dangerous spots and the missed clues are listed in red" {
+  var game = Game.new(1)
+  _ = game.press("wwddddwwaaat\rx\r2")
+  expect red_rows(edit game) == ["12 A8 flood"]
+  rows = play.side_panel(game.press("3"))
+  missed = rows.filter(row => row.starts_with("!")).map(row => row.words().list().join(" "))
+  expect not missed.is_empty() and rows.any(row => row.starts_with("✓"))
+  expect red_rows(edit game) == missed
+}
