@@ -388,3 +388,46 @@ test "just the dangerous spots and the missed clues are listed in red" {
   expect not missed.is_empty() and rows.any(row => row.starts_with("✓"))
   expect red_rows(edit game) == missed
 }
+
+// The rows of the second page's list that are on the screen.
+fn listed_spots(edit game: Game) -> List<Text> {
+  play.side_panel(game.press("2"))[1..]
+    .filter(row => not row.is_empty())
+    .map(row => row.words().list().join(" "))
+}
+
+test "a camp above the flood flat isn't told that the flat was best" {
+  var game = Game.new(9)
+  page = game.press("ssstwww\rs\r\r")
+  expect page.contains("at Z9, with a fire at Z10.")
+  expect page.lines().has("It ranks 3 of 3 spots on your trail. Only lucky spots did better.")
+  expect listed_spots(edit game) == ["1 Z12 8h 00m lucky", "2 Z10 6h 48m lucky", "3 You 6h 24m"]
+}
+
+test "a lucky camp is told of the safe bet, though that gave less sleep" {
+  var game = Game.new(10)
+  page = game.press("wwwddddddt\rs\r\r")
+  expect page.contains("You slept 7h 39m of 8 hours at G4")
+  expect page.lines().has("Lucky this time. It risks falling limb.")
+  expect page.lines().has("It ranks 1 of 10 spots on your trail. The safe bet was E4, with 7h 37m.")
+  lucky = listed_spots(edit game).filter(row => row.ends_with(" lucky"))
+  expect lucky.filter_map(row => row.words().get(1)).sorted() == ["D4", "F4", "You"]
+}
+
+test "of spots that tie, the safe bet is the first that isn't lucky" {
+  var game = Game.new(3)
+  page = game.press("wwwt\rx\r")
+  expect page.lines().has("It ranks 4 of 4 spots on your trail. The safe bet was A7, with 6h 41m.")
+  expect listed_spots(edit game)
+    == ["1 A8 6h 41m lucky", "1 A7 6h 41m", "1 A6 6h 41m", "4 You 6h 39m"]
+}
+
+test "where only lucky spots were safe, none is named, and a swamped camp isn't called lucky" {
+  var game = Game.new(4)
+  page = game.press("ssst\rx\r")
+  expect page.lines().has("It ranks 3 of 3 spots on your trail. None was safe without luck.")
+  rows = listed_spots(edit game)
+  lucky = rows.filter(row => row.ends_with(" lucky"))
+  expect lucky.filter_map(row => row.words().get(1)).sorted() == ["Z7", "Z8"]
+  expect rows[2] == "3 You swamping"
+}
