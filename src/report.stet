@@ -39,6 +39,9 @@ pub spec fn is_better(spot: Spot, other: Spot) -> Bool {
   }
 }
 
+// A sound spot was safe tonight, and not by luck.
+pub spec fn is_sound(spot: Spot) -> Bool { spot.slept.strike is none and spot.risks.is_empty() }
+
 pub fn Spot.beats(self, other: Spot) -> Bool {
   claim result == is_better(self, other)
   claim if @slept.strike is none and other.slept.strike is not none { result }
@@ -59,6 +62,10 @@ pub fn Report.place_of(self, spot: Spot) -> Int {
 
 // The spot to tell her that she should have picked, if there is one.
 pub fn Report.better_spot(self) -> Spot? {
+  // She's only ever sent to a sound spot, and she's sent to one whenever her own camp wasn't.
+  claim if result is some(named) { @spots.has(named) and is_sound(named) }
+  claim if not is_sound(@own) and @spots.any(spot => is_sound(spot)) { result is not none }
+
   // She's never sent to a camp that the night struck, or to one that's no better than hers.
   claim if result is some(best) { best.slept.is_safe() and is_better(best, @own) }
   claim if @spots.first() is some(best) and best.slept.is_safe() and is_better(best, @own) {
@@ -127,6 +134,13 @@ fn find_better_fire(world: World, own: Spot) -> Spot? {
   if best.slept.is_safe() and best.beats(own) { best } else { none }
 }
 
+// Whether tonight, the worst storm and the worst frost all leave this camp alone.
+spec fn is_always_spared(world: World, site: Camp) -> Bool {
+  every danger in world.dangers + world.past_dangers {
+    if danger.hazard is :wildfire { site.fire != danger.at } else { site.tent != danger.at }
+  }
+}
+
 spec fn came_near(hiker: Scout, clue: Clue) -> Bool {
   any spot in hiker.trail { spot.distance(clue.at) <= 3 }
 }
@@ -135,6 +149,10 @@ pub fn Report.write(world: World, hiker: Scout, site: Camp) -> Report {
   // Her camp and every other are judged against the world's one night.
   claim result.own.site == site and result.own.slept == sleep.judge(world, site)
   claim every spot in result.spots { spot.slept == sleep.judge(world, spot.site) }
+
+  // A camp counts as sound just when none of those three nights would have harmed it.
+  claim is_sound(result.own) == is_always_spared(world, site)
+  claim every spot in result.spots { is_sound(spot) == is_always_spared(world, spot.site) }
 
   // The spots are the dry squares of her trail, and no dangerous one comes before a safe one.
   claim every spot in result.spots {

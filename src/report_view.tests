@@ -48,8 +48,18 @@ fn highlighted_squares(edit game: Game) -> List<Square> {
   squares.filter(square => shown.at(square) == map.white.color())
 }
 
+// The hazards that the valley's worst nights would have brought to this camp.
+fn past_hazards(world: World, site: Camp) -> List<hazards.Hazard> {
+  past = world.past_dangers.filter(
+    danger => danger.at == if danger.hazard is :wildfire { site.fire } else { site.tent }
+  )
+  hazards.Hazard.all.filter(hazard => past.any(danger => danger.hazard == hazard))
+}
+
 // What the spots page shows with one row selected. `slept` is the night at the camp that it names.
-data Shown { row: Text, details: List<Text>, site: Camp, slept: Sleep }
+data Shown { row: Text, details: List<Text>, site: Camp, slept: Sleep, is_lucky: Bool }
+
+fn Shown.is_sound(self) -> Bool { @slept.strike is none and not @is_lucky }
 
 fn read_spots(edit game: Game) -> List<Shown> {
   var shown = List<Shown>()
@@ -58,7 +68,9 @@ fn read_spots(edit game: Game) -> List<Shown> {
     site = camp_named(details[0])
     row = selected_row(edit game)
     expect highlighted_squares(edit game) == [site.tent]
-    shown.push(Shown { row, details, site, slept: sleep.judge(game.app.world, site) })
+    slept = sleep.judge(game.app.world, site)
+    is_lucky = slept.strike is none and not past_hazards(game.app.world, site).is_empty()
+    shown.push(Shown { row, details, site, slept, is_lucky })
   }
 
   shown
@@ -76,7 +88,8 @@ fn place_among(shown: [Shown], slept: Sleep) -> Int {
 fn expect_spot(spot: Shown, own: Shown, place: Int) {
   (minutes, own_minutes) = (spot.slept.minutes(), own.slept.minutes())
   name = if spot.site == own.site { "You" } else { spot.site.tent.label() }
-  expect spot.row == "{place} {name} {spot.slept.strike?.hazard.title else duration(minutes)}"
+  result = spot.slept.strike?.hazard.title else duration(minutes)
+  expect spot.row == "{place} {name} {result}{if spot.is_lucky { " lucky" } else { "" }}"
 
   difference = if spot.site == own.site {
     "This was your camp."
@@ -100,6 +113,27 @@ fn expect_spot(spot: Shown, own: Shown, place: Int) {
   }
 }
 
+fn expected_comparison(shown: [Shown], own: Shown) -> Text {
+  if shown.size == 1 { return "You passed no other spot to compare it with." }
+  if shown.all(spot => spot.slept.strike is not none) {
+    return "None of the {shown.size} spots on your trail was safe."
+  }
+
+  place = place_among(shown, own.slept)
+  rank = "It ranks {place} of {shown.size} spots on your trail."
+  sound = shown.filter(spot => spot.is_sound())
+  if sound.is_empty() { return "{rank} None was safe without luck." }
+  if own.is_sound() and sound.all(spot => spot.slept.minutes() <= own.slept.minutes()) {
+    if place == 1 {
+      return "None of the {shown.size} spots on your trail was better."
+    }
+
+    return "{rank} Only lucky spots did better."
+  }
+
+  "{rank} The safe bet was {sound[0].site.tent.label()}, with {duration(sound[0].slept.minutes())}."
+}
+
 // Checks every row of the spots page, its map, and what the first page says of them.
 fn expect_comparison(edit game: Game, site: Camp) {
   first_page = camp_at(edit game, site).lines().map(line => "{line}")
@@ -115,18 +149,7 @@ fn expect_comparison(edit game: Game, site: Camp) {
     expect glyphs.at(spot.site.tent) == if spot.site == site { "/\\" } else { hours }
   }
 
-  (best, place) = (shown[0], place_among(shown, own.slept))
-  expect first_page.has(
-    if shown.size == 1 {
-      "You passed no other spot to compare it with."
-    } else if shown.all(spot => spot.slept.strike is not none) {
-      "None of the {shown.size} spots on your trail was safe."
-    } else if place == 1 {
-      "None of the {shown.size} spots on your trail was better."
-    } else {
-      "It ranks {place} of {shown.size} spots on your trail. The best was {best.site.tent.label()}, with {duration(best.slept.minutes())}."
-    }
-  )
+  expect first_page.has(expected_comparison(shown, own))
 }
 
 test "the report ranks each spot by its own night, and compares it with hers" (
@@ -244,10 +267,7 @@ fn expect_own_night(edit game: Game, witness: Witness, site: Camp) -> hazards.Ha
   expect page.contains("You wake rested.") == (slept.strike is none and slept.minutes() >= 420)
   expect page.contains("but tired.") == (slept.strike is none and 300 <= slept.minutes() < 420)
   expect page.contains("This camp wasn't safe.") == (slept.strike is not none)
-  past = world.past_dangers.filter(
-    danger => danger.at == if danger.hazard is :wildfire { site.fire } else { site.tent }
-  )
-  risks = hazards.Hazard.all.filter(hazard => past.any(danger => danger.hazard == hazard))
+  risks = past_hazards(world, site)
   is_lucky = slept.strike is none and not risks.is_empty()
   expect page.contains("Lucky") == is_lucky
   expect page.contains("It risks {risks.map(hazard => hazard.title).join(", ")}.") == is_lucky
