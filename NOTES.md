@@ -4,7 +4,6 @@
 - **What does "walked past unseen" cover?** Here it's a clue that she came within three squares of, where a careful look would have shown it, and never saw. Clues that she never came near are counted separately.
 - **Is the hour real time?** Here it isn't. Steps and looks spend it, and thinking is free.
 - **Should a flood reach a hollow that the stream can't?** Here a square floods whenever the stream rises above it, whatever lies between, and flood debris warns of it. In valley 18, J4 floods behind a bank a metre above the water. The alternative is to flood only ground that the water can get to, which would change about one valley in fifteen.
-- **Should a lucky spot be called the best?** Here it can be, since only tonight's safety counts, and only the report's second page says that it was lucky. The alternative is to rank it below spots that are safe on any night.
 - **Should the map show that a square has a third clue?** Here it doesn't, and about one valley in eight has such a square. The alternative is a mark that means "more".
 
 ## Rules that must always hold
@@ -16,6 +15,9 @@
 6. The report never ranks a dangerous spot above a safe one.
 7. Every valley has somewhere safe to get a good night's sleep.
 8. While I scout, the screen shows the clues that I've seen and no others. Where it says "No warning signs", nothing serious strikes.
+9. A spot that the report's first page names as a better place for my tent is sound: it was safe tonight, and isn't lucky.
+10. If my camp wasn't sound and a spot on my trail was, the first page names one.
+11. Nothing is cut off in a window of 80 by 24.
 
 ## Other rules
 - A valley is 26 by 18 squares, each about ten metres across. A step takes 30 seconds on meadow, 40 in forest, 45 on rock and 60 in the stream, and up to 20 more uphill.
@@ -29,7 +31,12 @@
 - The notes show the wind as it will be at 20:00. Before a dry, windy night that's a steady wind, which never turns. Otherwise it's the day's breeze.
 - The night runs from 20:00 to 06:00. She puts the fire out and goes to bed at 22:00, so eight hours is the most that she can sleep.
 - Another spot gets its fire in the same place beside the tent as hers, or the nearest place that's allowed. If she had no fire, nor does it.
-- Spots rank by tonight's safety and then by sleep, and ties share the first of their places. If none is safe, the report says so and names no best. A safe spot that the valley's worst storm or worst frost would have struck is called lucky, and keeps its rank.
+- Spots rank by tonight's safety and then by sleep, and ties share the first of their places. A safe spot that the valley's worst storm or worst frost would have struck is lucky. It keeps its rank, and its row in the list ends in "lucky".
+- The report's first page compares her camp by the first of these that applies:
+  - There's no other spot, or no spot was safe. It says so, and gives no rank.
+  - No spot is sound: her rank, and "None was safe without luck."
+  - Her camp is sound, and no sound spot gave more sleep. If she ranks first, it says that none was better. If not: her rank, and "Only lucky spots did better."
+  - Otherwise: her rank, and the first sound spot in the list as "The safe bet", even if it gave less sleep than her own lucky camp.
 - The report suggests a fire in dry needles only if it was safe tonight and every fire clear of them would have cost more sleep, and then it says that she'd have risked a wildfire.
 - After an emergency the report names one warning, and prefers one that she saw. For a falling limb or a wildfire it's always a clue within one square, since two is far enough from those.
 - Nothing is saved between runs.

@@ -21,7 +21,17 @@ pub data Report {
   never_near: List<Clue>,
 }
 
+// Whether tonight, the worst storm and the worst frost all leave this camp alone.
+spec fn is_always_spared(world: World, site: Camp) -> Bool {
+  every danger in world.dangers + world.past_dangers {
+    if danger.hazard is :wildfire { site.fire != danger.at } else { site.tent != danger.at }
+  }
+}
+
 fn try_camp(world: World, site: Camp) -> Spot {
+  claim result.site == site and result.slept == sleep.judge(world, site)
+  claim is_sound(result) == is_always_spared(world, site)
+
   past = world.past_dangers.filter(danger => sleep.threatens(danger, site))
   risks = Hazard.all.filter(hazard => past.any(danger => danger.hazard == hazard))
   Spot { site, slept: sleep.judge(world, site), risks }
@@ -42,6 +52,25 @@ pub spec fn is_better(spot: Spot, other: Spot) -> Bool {
 // A sound spot was safe tonight, and not by luck.
 pub spec fn is_sound(spot: Spot) -> Bool { spot.slept.strike is none and spot.risks.is_empty() }
 
+pub fn Spot.is_lucky(self) -> Bool {
+  claim result == (@slept.strike is none and not is_sound(self))
+
+  @slept.is_safe() and not @risks.is_empty()
+}
+
+pub fn Spot.is_sound(self) -> Bool {
+  claim result == is_sound(self)
+
+  @slept.is_safe() and not @is_lucky()
+}
+
+// No spot comes before a better one.
+pub spec fn is_best_first(spots: [Spot]) -> Bool {
+  every i in 0..spots.size {
+    every j in i..spots.size { not is_better(spots[j], spots[i]) }
+  }
+}
+
 pub fn Spot.beats(self, other: Spot) -> Bool {
   claim result == is_better(self, other)
   claim if @slept.strike is none and other.slept.strike is not none { result }
@@ -61,19 +90,24 @@ pub fn Report.place_of(self, spot: Spot) -> Int {
 }
 
 // The spot to tell her that she should have picked, if there is one.
-pub fn Report.better_spot(self) -> Spot? {
+pub fn Report.safe_bet(self) -> Spot? {
   // She's only ever sent to a sound spot, and she's sent to one whenever her own camp wasn't.
   claim if result is some(named) { @spots.has(named) and is_sound(named) }
   claim if not is_sound(@own) and @spots.any(spot => is_sound(spot)) { result is not none }
 
-  // She's never sent to a camp that the night struck, or to one that's no better than hers.
-  claim if result is some(best) { best.slept.is_safe() and is_better(best, @own) }
-  claim if @spots.first() is some(best) and best.slept.is_safe() and is_better(best, @own) {
-    result == best
+  // From a sound camp she's sent elsewhere just when that would have given her more sleep.
+  claim if is_sound(@own) {
+    (result is not none) == @spots.any(spot => is_sound(spot) and is_better(spot, @own))
   }
 
-  best = @spots.first() else panic("her own spot is one of them")
-  if best.slept.is_safe() and best.beats(@own) { best } else { none }
+  claim if is_sound(@own) and result is some(named) { is_better(named, @own) }
+
+  // It's the first sound spot in the list, given the order that `Report.write` claims.
+  claim if result is some(named) and is_best_first(@spots) {
+    @spots.first_where(spot => is_sound(spot)) == named
+  }
+
+  @spots.first_where(spot => spot.is_sound() and (not @own.is_sound() or spot.beats(@own)))
 }
 
 // The clue to tell her about after an emergency. Of those to blame, one that she saw comes first.
@@ -134,13 +168,6 @@ fn find_better_fire(world: World, own: Spot) -> Spot? {
   if best.slept.is_safe() and best.beats(own) { best } else { none }
 }
 
-// Whether tonight, the worst storm and the worst frost all leave this camp alone.
-spec fn is_always_spared(world: World, site: Camp) -> Bool {
-  every danger in world.dangers + world.past_dangers {
-    if danger.hazard is :wildfire { site.fire != danger.at } else { site.tent != danger.at }
-  }
-}
-
 spec fn came_near(hiker: Scout, clue: Clue) -> Bool {
   any spot in hiker.trail { spot.distance(clue.at) <= 3 }
 }
@@ -188,9 +215,7 @@ pub fn Report.write(world: World, hiker: Scout, site: Camp) -> Report {
   }
 
   // Nor does any spot come before a better one, so the first is the best.
-  claim every i in 0..result.spots.size {
-    every j in i..result.spots.size { not is_better(result.spots[j], result.spots[i]) }
-  }
+  claim is_best_first(result.spots)
 
   claim every clue: Clue {
     result.seen.has(clue) == (world.clues.has(clue) and hiker.saw(clue))

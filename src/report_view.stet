@@ -103,7 +103,7 @@ fn emergency(world: World, report: Report, danger: Danger) {
 
 // A trainer shouldn't praise a camp that only got away with it.
 fn luck(spot: Spot) {
-  if spot.slept.is_safe() and not spot.risks.is_empty() {
+  if spot.is_lucky() {
     risks = spot.risks.map(hazard => hazard.title).join(", ")
     full = "Lucky this time. It risks {risks}."
     text = if full.size <= layout.min_columns { full } else { "Lucky. It risks {risks}." }
@@ -117,10 +117,17 @@ fn comparison(report: Report) -> Text {
     return "None of the {report.spots.size} spots on your trail was safe."
   }
 
-  best = report.better_spot()
-    else return "None of the {report.spots.size} spots on your trail was better."
-
-  "It ranks {report.place_of(report.own)} of {report.spots.size} spots on your trail. The best was {best.site.tent.label()}, with {duration(best.slept.minutes())}."
+  place = report.place_of(report.own)
+  rank = "It ranks {place} of {report.spots.size} spots on your trail."
+  if report.safe_bet() is some(bet) {
+    "{rank} The safe bet was {bet.site.tent.label()}, with {duration(bet.slept.minutes())}."
+  } else if not report.own.is_sound() {
+    "{rank} None was safe without luck."
+  } else if place > 1 {
+    "{rank} Only lucky spots did better."
+  } else {
+    "None of the {report.spots.size} spots on your trail was better."
+  }
 }
 
 fn advice(world: World, trouble: sleep.Trouble) -> Str {
@@ -227,10 +234,9 @@ fn spot_row(report: Report, spot: Spot) {
   place = "{report.place_of(spot)}".pad_start(3)
   is_own = spot.site == report.own.site
   style = Style { color: if spot.slept.is_safe() { :usual } else { :red }, bold: is_own }
-  ui.label(
-    "{place} {if is_own { "You" } else { spot.site.tent.label().pad_end(3) }} {outcome(spot.slept)}",
-    style: style,
-  )
+  name = if is_own { "You" } else { spot.site.tent.label().pad_end(3) }
+  caveat = if spot.is_lucky() { " lucky" } else { "" }
+  ui.label("{place} {name} {outcome(spot.slept)}{caveat}", style: style)
 }
 
 fn spot_details(report: Report, spot: Spot) {

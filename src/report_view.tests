@@ -165,11 +165,12 @@ test "a middling camp is compared with better spots that tie, and with worse one
   var game = Game.new(1)
   _ = game.press("wwddddwwaaat")
   first = camp_at(edit game, Camp { tent: square_named("E4"), fire: square_named("D4") })
-  expect first.contains("It ranks 10 of 12 spots on your trail. The best was A6, with 8h 00m.")
+  expect first.contains("It ranks 10 of 12 spots on your trail. The safe bet was B6, with 8h 00m.")
   rows = read_spots(edit game)
+  expect rows[0].row == "1 A6 8h 00m lucky" and rows[1].row == "1 B6 8h 00m"
   expect rows[8].row == "1 B4 8h 00m" and rows[8].details[0].ends_with("1h 04m more than you had.")
   expect rows[9].row == "10 You 6h 56m" and rows[11].row == "12 A8 flood"
-  expect rows[10].row == "11 A7 5h 52m"
+  expect rows[10].row == "11 A7 5h 52m lucky"
     and rows[10].details[0].ends_with("1h 04m less than you had.")
 }
 
@@ -185,7 +186,7 @@ test "camping at a spot in the report gives the night that it promised" {
     expect page.contains(
       "You slept {promised} of 8 hours at {spot.site.tent.label()}, with {camp_fire(spot.site)}."
     )
-    expect page.contains("wasn't safe") == not spot.row.ends_with(promised)
+    expect page.contains("wasn't safe") == not spot.row.trim_suffix(" lucky").ends_with(promised)
     expect page.contains("Lucky") == spot.details.any(line => line.starts_with("Lucky"))
   }
 }
@@ -351,7 +352,7 @@ test "of two warnings, the one that she saw is told" {
 test "a trail that floods from end to end has no best spot" {
   var game = Game.new(1)
   page = game.press("ddt\rx\r")
-  expect not page.contains("The best was")
+  expect not page.contains("The safe bet")
   expect page.contains("None of the 3 spots on your trail was safe.")
 }
 
@@ -450,4 +451,16 @@ test "where only lucky spots were safe, none is named, and a swamped camp isn't 
   lucky = rows.filter(row => row.ends_with(" lucky"))
   expect lucky.filter_map(row => row.words().get(1)).sorted() == ["Z7", "Z8"]
   expect rows[2] == "3 You swamping"
+}
+
+test "the safe bet and the lucky rows fit, after a trail of over a hundred spots" {
+  set_time_limit(120s)
+  var game = Game.new(1)
+  var witness = Witness.new(game)
+  witness.watch(edit game, ("d".repeat(25) + "w" + "a".repeat(25) + "w").repeat(3))
+  first_page = camp_at(edit game, Camp { tent: square_named("A8"), fire: none })
+  expect first_page.contains("The safe bet was") and not first_page.contains("…")
+  rows = read_spots(edit game)
+  expect rows.size > 100 and rows.any(spot => spot.is_lucky)
+  expect rows.all(spot => spot.row.ends_with(" lucky") == spot.is_lucky)
 }
