@@ -275,3 +275,12 @@ test "the report blames smoke on the breeze's turning only if it turned" (number
       == (page.contains("  Smoke  ") and evening.has(evening[0].opposite()))
   }
 }
+
+const nothing_new = "You look up, down and all around, and find nothing new."
+
+test "a look that found nothing is told until she steps off its square" {
+  var game = Game.new(19)
+  expect game.press("  ").contains(nothing_new)
+  expect game.press("a").contains(nothing_new)  // The map's edge is in the way.
+  expect not game.press("d").contains(nothing_new)
+}
