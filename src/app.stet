@@ -43,6 +43,8 @@ pub type App {
     :night(playback) => playback.site.is_allowed(@world.valley, @scout)
     :morning(morning) => morning.report.own.site.is_allowed(@world.valley, @scout)
   }
+  // She's only told that a look found nothing while she stands where she made it.
+  claim if @news is :found_nothing { @scout.looks.last() == @scout.at }
   // Nothing that she does changes the night, or gives her daylight back.
   claim every method {
     identical(@world, old @world) and @scout.daylight <= old @scout.daylight

@@ -284,3 +284,23 @@ test "a look that found nothing is told until she steps off its square" {
   expect game.press("a").contains(nothing_new)  // The map's edge is in the way.
   expect not game.press("d").contains(nothing_new)
 }
+
+test "a step that finds nothing takes away \"nothing new\", and leaves any other message" (
+  number: u32,
+  route: u32,
+) {
+  set_time_limit(120s)
+  var game = Game.new(number), rng = random.new(route)
+  var witness = Witness.new(game)
+  for _ in 0..12 {
+    for key in game.wander(edit rng).chars {
+      (from, known) = (game.app.scout.at, witness.seen(game))
+      before = play.messages(game.screen())
+      witness.watch(edit game, "{key}")
+      if key == ' ' or witness.seen(game) != known or game.app.scout.is_dark() { continue }
+
+      is_stale = before.has(nothing_new) and game.app.scout.at != from
+      expect play.messages(game.screen()) == if is_stale { ["", "", ""] } else { before }
+    }
+  }
+}
