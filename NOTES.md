@@ -24,6 +24,7 @@
 - Walking shows the clues within one square, or two for leaning trees. A look shows all within three.
 - A square of the map has room for two clues' symbols. The notes and the report list any more.
 - Below the map, the list of what she has just found comes before any lesson or prompt that there's no room for.
+- A look that finds nothing new says so until her first step to another square. A list of finds stays as she walks on.
 - A look that there's no time for is refused. A step that there's no time for ends the day.
 - The tent goes on any dry square that she has stood on, and walking back to it is free. The fire goes on dry ground one to three squares from it.
 - The serious hazards are flood, swamping, falling limb, rockfall, gale, hard frost and wildfire. Wildfire starts at the fire's square, and the rest strike the tent's. She sleeps no more after one.

@@ -8,7 +8,13 @@ import ./weather { Quarter }
 import ./world { ValleyNumber, World }
 
 // The last thing that there was to tell her.
-pub type News = arrived | found(List<Clue>) | found_nothing | too_late_to_look | darkness
+pub type News =
+  | arrived
+  | found(List<Clue>)
+  | found_nothing
+  | walked_on
+  | too_late_to_look
+  | darkness
 
 pub data Playback { site: Camp, quarter: Quarter = 0, is_paused: Bool = false }
 
@@ -78,8 +84,9 @@ fn App.take_stock(edit self, known: [Clue]) {
 }
 
 pub fn App.walk(edit self, direction: Direction) {
-  known = @seen_clues()
+  (known, from) = (@seen_clues(), @scout.at)
   @scout.walk(@world.valley, direction)
+  if @news is :found_nothing and @scout.at != from { @news = :walked_on }
   @take_stock(known)
 }
 

@@ -243,7 +243,7 @@ fn news(state: App) -> List<Paragraph> {
 
       told
     }
-    :darkness => []
+    :walked_on | :darkness => []
     :found_nothing => [paragraph("You look up, down and all around, and find nothing new.")]
     :too_late_to_look => [
       paragraph("There isn't enough daylight left for a careful look. Press t to make camp."),
