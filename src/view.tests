@@ -293,3 +293,13 @@ test "every find is told in full, where clues are thickest and in the last light
   expect_finds_told(edit game, " ")
   expect not game.press("ss").contains("…")
 }
+
+test "a game can be played with Caps Lock on" {
+  var game = Game.new(9), small = Game.new(9)
+  expect game.press("SSSTWWW\rS\r\r") == small.press("ssstwww\rs\r\r")
+  expect game.app.stage is :morning(_) and game.app == small.app
+  _ = game.press("R")
+  expect game.app == App.new(9)
+  _ = game.press("Q")
+  expect game.session.has_quit()
+}
