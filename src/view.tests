@@ -303,3 +303,23 @@ test "a game can be played with Caps Lock on" {
   _ = game.press("Q")
   expect game.session.has_quit()
 }
+
+test "on every screen, each capital does what its small letter does" {
+  set_time_limit(120s)
+  morning = "wwdddt\rx\r"
+  keys = each("", "?", "t", "t\r", "t\rx d", morning, "{morning}2j", "{morning}3j")
+  var start = Game.new(7)
+  _ = start.press(keys)
+  start.session.resize(each((80, 24), (79, 24)))
+  _ = start.screen()
+  for letter in "abcdefghijklmnopqrstuvwxyz".chars {
+    var small = copy start, capital = copy start
+    (expected, shown) = (small.press("{letter}"), capital.press("{letter}".upper_ascii()))
+    expect capital.session.has_quit() == small.session.has_quit()
+    if small.app.world.number == 7 {
+      expect shown == expected and capital.app == small.app
+    } else {  // Each has picked a new valley at random.
+      expect capital.app.world.number != 7 and capital.app == App.new(capital.app.world.number)
+    }
+  }
+}
