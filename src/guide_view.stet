@@ -34,5 +34,5 @@ pub fn show(edit state: App) {
   ui.spacer()
   layout.keys([("Esc", "back")])
 
-  if ui.is_pressed(:escape) or ui.is_pressed(:enter) { state.shows_guide = false }
+  if layout.is_pressed(:escape) or layout.is_pressed(:enter) { state.shows_guide = false }
 }

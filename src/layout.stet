@@ -58,6 +58,11 @@ pub fn keys(pairs: [(Str, Str)]) {
   ui.styled_text(runs, wraps: false)
 }
 
+// A small letter stands for its capital too, since Caps Lock may be on.
+pub fn is_pressed(key: Key) -> Bool {
+  ui.is_pressed(key) or (key is :char(letter) and ui.is_pressed(:char(letter.upper_ascii())))
+}
+
 const movement_keys: List<(Direction, [Key; 3])> = [
   (:north, [:up, :char('w'), :char('k')]),
   (:south, [:down, :char('s'), :char('j')]),
@@ -69,7 +74,7 @@ pub fn pressed_direction(wanted: [Direction] = Direction.all) -> Direction? {
   for (direction, choices) in movement_keys {
     if not wanted.has(direction) { continue }
     for key in choices {
-      if ui.is_pressed(key) { return direction }
+      if is_pressed(key) { return direction }
     }
   }
 

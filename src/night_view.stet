@@ -41,9 +41,9 @@ pub fn show(edit state: App, playback: Playback) {
   ])
 
   if not playback.is_paused and ui.every("night", quarter_time) { state.pass_quarter() }
-  if ui.is_pressed(:char(' ')) { state.toggle_pause() }
+  if layout.is_pressed(:char(' ')) { state.toggle_pause() }
   if layout.pressed_direction() is some(direction) { state.step_night(direction.dx) }
-  if ui.is_pressed(:enter) { state.wake() }
+  if layout.is_pressed(:enter) { state.wake() }
 }
 
 pub fn diary_line(entry: diary.Entry) {

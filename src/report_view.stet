@@ -29,12 +29,12 @@ pub fn show(edit state: App, morning: Morning) {
 
   if layout.pressed_direction([:west, :east]) is some(direction) { state.turn_page(direction.dx) }
   for page in Page.all {
-    if ui.is_pressed(:char(Char(u8('1' + Int(page))))) { state.open_page(page) }
+    if layout.is_pressed(:char(Char(u8('1' + Int(page))))) { state.open_page(page) }
   }
 
-  if ui.is_pressed(:char('v')) { state.watch_again() }
-  if ui.is_pressed(:char('r')) { state = App.new(state.world.number) }
-  if ui.is_pressed(:char('n')) { state = App.new(app.random_valley()) }
+  if layout.is_pressed(:char('v')) { state.watch_again() }
+  if layout.is_pressed(:char('r')) { state = App.new(state.world.number) }
+  if layout.is_pressed(:char('n')) { state = App.new(app.random_valley()) }
 }
 
 fn page_tabs(world: World, current: Page) {

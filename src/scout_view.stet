@@ -25,9 +25,9 @@ pub fn show_scouting(edit state: App) {
   layout.keys([("←↑↓→", "walk"), ("Space", "look"), ("t", "make camp"), ("m", "heights")])
 
   if layout.pressed_direction() is some(direction) { state.walk(direction) }
-  if ui.is_pressed(:char(' ')) { state.look() }
-  if ui.is_pressed(:char('t')) { state.make_camp() }
-  if ui.is_pressed(:char('m')) { state.shows_heights = not state.shows_heights }
+  if layout.is_pressed(:char(' ')) { state.look() }
+  if layout.is_pressed(:char('t')) { state.make_camp() }
+  if layout.is_pressed(:char('m')) { state.shows_heights = not state.shows_heights }
 }
 
 pub fn show_placing_tent(edit state: App, cursor: Square) {
@@ -66,7 +66,7 @@ pub fn show_placing_fire(edit state: App, tent: Square, cursor: Square) {
   )
 
   layout.keys([("←↑↓→", "move"), ("Enter", "light it"), ("x", "no fire"), ("Esc", "move tent")])
-  if ui.is_pressed(:char('x')) { state.do_without_fire() }
+  if layout.is_pressed(:char('x')) { state.do_without_fire() }
   handle_placing_keys(edit state)
 }
 
@@ -88,9 +88,9 @@ fn tent_prompt(state: App) -> List<Paragraph> {
 
 fn handle_placing_keys(edit state: App) {
   if layout.pressed_direction() is some(direction) { state.move_cursor(direction) }
-  if ui.is_pressed(:enter) { state.place() }
-  if ui.is_pressed(:escape) { state.go_back() }
-  if ui.is_pressed(:char('m')) { state.shows_heights = not state.shows_heights }
+  if layout.is_pressed(:enter) { state.place() }
+  if layout.is_pressed(:escape) { state.go_back() }
+  if layout.is_pressed(:char('m')) { state.shows_heights = not state.shows_heights }
 }
 
 fn daylight_left(state: App) -> Text {

@@ -24,7 +24,7 @@ pub fn show(edit state: App) {
       }
     }
 
-    if ui.is_pressed(:char('?')) { state.shows_guide = not state.shows_guide }
-    if ui.is_pressed(:char('q')) { ui.quit() }
+    if layout.is_pressed(:char('?')) { state.shows_guide = not state.shows_guide }
+    if layout.is_pressed(:char('q')) { ui.quit() }
   })
 }
