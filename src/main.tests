@@ -2,6 +2,8 @@
 import sockets { FakeSignals }
 import system { FakeEnv, FakeLog, FakeStdin, FakeStdout }
 import unix { FakeTerminal }
+import extra/tui
+import ./play { square_named }
 
 with Env = FakeEnv.new(),
   Log = FakeLog.new(),
@@ -35,4 +37,24 @@ test "the terminal is put back after SIGTERM" {
 test "it says so if there's no terminal" {
   Terminal.attached = false
   expect main() == 1 and Log.lines.any(line => line.contains("can't use the terminal"))
+}
+
+test "with 256 colors, the meadow that she has searched is green" {
+  run_as_written()
+  Env.vars["TERM"] = "xterm-256color"
+  Env.arguments = ["8"]
+  Stdin.after(1s, each("", "t\rx\rr") + "ddddd ")  // A retry is on the same terminal.
+  Stdin.after(2s, "q")
+  expect main() == 0
+
+  var pane = tui.Pane.new(80, 24, 0)
+  _ = pane.push(Stdout.out.cut_bytes("\x1b[?1049l").0)  // That's where it leaves the full screen.
+  shown = play.map_backgrounds(pane.frame(0))
+  for label in ["C11", "D11", "E11", "F11", "G11", "H11", "I11"] {
+    searched = shown.at(square_named(label))
+    expect play.is_green_or_olive(searched)
+    expect ["B11", "J11"].all(
+      other => play.are_plainly_different(searched, shown.at(square_named(other)))
+    )
+  }
 }

@@ -99,6 +99,38 @@ pub fn map_backgrounds(frame: Frame) -> Grid<Color> {
   Grid.of(square => rows[2 + square.y][3 + 2 * square.x])
 }
 
+// The red, green and blue of a true color, or of one of xterm's last 240.
+fn channels(color: Color) -> (Int, Int, Int) {
+  levels = [0, 95, 135, 175, 215, 255]
+  match color {
+    :rgb(red, green, blue) => (red, green, blue)
+    :numbered(number) if number >= 232 => {
+      grey = 8 + 10 * (Int(number) - 232)
+      (grey, grey, grey)
+    }
+    :numbered(number) if number >= 16 => {
+      place = Int(number) - 16
+      (levels[place / 36], levels[place / 6 % 6], levels[place % 6])
+    }
+    else => panic("{color} is up to the terminal")
+  }
+}
+
+pub fn is_green_or_olive(color: Color) -> Bool {
+  (red, green, blue) = channels(color)
+  green >= red and green >= blue + 80
+}
+
+// They're at least two of the 256 colors' steps apart.
+pub fn are_plainly_different(a: Color, b: Color) -> Bool {
+  (first, second) = (channels(a), channels(b))
+  (first.0 - second.0).abs() + (first.1 - second.1).abs() + (first.2 - second.2).abs() >= 80
+}
+
+pub fn square_named(label: Str) -> Square {
+  grid.squares.first_where(square => square.label() == label) else panic("{label} isn't a square")
+}
+
 // Whether a square's glyph marks just these clues. It only has room for two.
 pub fn marks(glyph: Str, kinds: [Hazard]) -> Bool {
   shown = Hazard.all.filter(hazard => glyph.contains(clues.sign_of(hazard).glyph))

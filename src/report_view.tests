@@ -1,6 +1,6 @@
 import random
 import ./camp { Camp }
-import ./play { Game, Witness, is_within }
+import ./play { Game, Witness, is_within, square_named }
 
 // A game at the choice of a tent's place, after a short walk, and a camp that she could make.
 fn scouted(number: u32, route: u32) -> (Game, Witness, Camp) {
@@ -19,10 +19,6 @@ fn scouted(number: u32, route: u32) -> (Game, Witness, Camp) {
 fn camp_at(edit game: Game, site: Camp) -> Text {
   fire_keys = if site.fire is some(fire) { play.keys_between(site.tent, fire) + "\r" } else { "x" }
   game.press("{play.keys_between(game.app.scout.at, site.tent)}\r{fire_keys}\r")
-}
-
-fn square_named(label: Str) -> Square {
-  squares.first_where(square => square.label() == label) else panic("{label} isn't a square")
 }
 
 // Reads the camp from a line such as "D6, with a fire at C6: 8h 00m of sleep."
