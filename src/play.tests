@@ -1,7 +1,8 @@
 // Plays the game with no terminal, and reads its screens, for the tests of the views.
+import colors { ColorSupport }
 import random { Rng }
 import extra/term_ui as ui
-import extra/tui { Color, Frame }
+import extra/tui { Color, Frame, Style }
 import ./app { App }
 import ./camp { Camp }
 import ./clues { Clue }
@@ -11,7 +12,7 @@ import ./sleep
 import ./view
 import ./world { World }
 
-pub data Game { app: App, session: ui.Session }
+pub data Game { app: App, session: ui.Session, palette: ColorSupport = :true_color }
 
 pub fn Game.new(number: u32, size: (Int, Int) = (80, 24)) -> Game {
   var game = Game { app: App.new(number), session: ui.Session.new(size) }
@@ -22,6 +23,13 @@ pub fn Game.new(number: u32, size: (Int, Int) = (80, 24)) -> Game {
 pub fn Game.frame(edit self) -> Frame {
   edit state = @app
   @session.render((edit provider) => with ui.View = edit provider { view.show(edit state) })
+}
+
+// The frame as her terminal shows it, with each color rounded to one that it has.
+pub fn Game.on_terminal(edit self) -> Frame {
+  var display = tui.Display.new(tui.Modes { palette: @palette }), pane = tui.Pane.new(80, 24, 0)
+  _ = pane.push(display.draw(@frame()))
+  pane.frame(0)
 }
 
 pub fn Game.screen(edit self) -> Text { @frame().text() }
@@ -93,10 +101,14 @@ pub fn map_glyphs(screen: Str) -> Grid<Text> {
   })
 }
 
-pub fn map_backgrounds(frame: Frame) -> Grid<Color> {
-  rows = frame.runs()
-    .map(runs => runs.flat_map(run => List.filled(run.text.char_count(), run.style.background)))
+pub fn map_styles(frame: Frame) -> Grid<Style> {
+  rows = frame.runs().map(runs => runs.flat_map(run => List.filled(run.text.char_count(), run.style)))
   Grid.of(square => rows[2 + square.y][3 + 2 * square.x])
+}
+
+pub fn map_backgrounds(frame: Frame) -> Grid<Color> {
+  styles = map_styles(frame)
+  Grid.of(square => styles.at(square).background)
 }
 
 // The red, green and blue of a true color, or of one of xterm's last 240.

@@ -54,6 +54,44 @@ test "just the ground that she hasn't searched is dim" {
   }
 }
 
+// The hiker, the tent or the cursor hides the squares in `covered`.
+fn expect_greens(edit game: Game, witness: Witness, covered: [Square]) {
+  frame = game.on_terminal()
+  (styles, glyphs) = (play.map_styles(frame), play.map_glyphs(frame.text()))
+  showing = squares.filter(square => not covered.has(square))
+  unsearched = Set.of(
+    showing
+      .filter(square => not witness.has_searched(square))
+      .map(square => styles.at(square).background)
+  )
+  expect not unsearched.any(color => play.is_green_or_olive(color))
+  for square in showing.filter(each => witness.has_searched(each)) {
+    if game.app.world.valley.cover.at(square) is :rock | :stream { continue }
+    (ink, paper) = (styles.at(square).color, styles.at(square).background)
+    expect play.is_green_or_olive(paper)
+    expect unsearched.all(color => play.are_plainly_different(paper, color))
+    expect glyphs.at(square).is_blank() or ink != paper
+  }
+}
+
+test "with 256 colors, searched meadow and forest are green and stand out, all hour" (
+  number: u32,
+  route: u32,
+) {
+  set_time_limit(120s)
+  var game = Game { ..Game.new(number), palette: :ansi256 }, rng = random.new(route)
+  var witness = Witness.new(game)
+  while game.app.stage is :scouting {
+    var aside = copy game
+    for key in ["", "m", "t", "m", "\r"] {
+      _ = aside.press(key)
+      expect_greens(edit aside, witness, [game.app.scout.at])
+    }
+
+    for _ in 0..5 { witness.watch(edit game, game.wander(edit rng)) }
+  }
+}
+
 // What the notes should say under "Within two squares", less the leaning trees' arrow.
 fn Witness.notes(self, game: Game, site: Square) -> List<Text> {
   nearby = @seen(game).filter(clue => is_within(clue.at, site, 2))
