@@ -23,6 +23,7 @@
 - A valley is 26 by 18 squares, each about ten metres across. A step takes 30 seconds on meadow, 40 in forest, 45 on rock and 60 in the stream, and up to 20 more uphill.
 - Walking shows the clues within one square, or two for leaning trees. A look shows all within three.
 - A square of the map has room for two clues' symbols. The notes and the report list any more.
+- On a terminal with 256 colors, searched meadow and forest are green or olive while she scouts and makes camp, and unsearched ground never is. Under a clue, or out of the fire's range, they're the darkest green.
 - Below the map, the list of what she has just found comes before any lesson or prompt that there's no room for.
 - A look that finds nothing new says so until her first step to another square. A list of finds stays as she walks on.
 - A look that there's no time for is refused. A step that there's no time for ends the day.

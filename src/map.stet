@@ -29,9 +29,43 @@ pub fn Tint.toward(self, other: Tint, percent: Int) -> Tint {
 pub fn Tint.color(self) -> Color { :rgb(u8(@red), u8(@green), u8(@blue)) }
 
 // One square of the picture. Its two characters tell it apart even where there's no color.
-pub data Tile { glyph: Text, ink: Tint, paper: Tint, is_bold: Bool = false }
+pub data Tile {
+  glyph: Text,
+  ink: Tint,
+  paper: Tint,
+  is_bold: Bool = false,
+  stays_green: Bool = false,
+}
+
+// A terminal with 256 colors rounds the ground's soft greens to grey, so these are greens that it
+// has. A tint gets one by how much green it holds, and the darkest is kept for dimmed squares.
+const darkest_green = tint(0, 95, 0)
+
+table plain_green(green: Int) -> Tint {
+  ..=84     => tint(0, 135, 0)
+  85..=114  => tint(95, 135, 0)
+  115..=134 => tint(135, 175, 95)
+  else      => tint(175, 175, 95)
+}
+
+// Gives the tile one of those greens. Its ink moves as far, so that it stands out as it did.
+pub fn Tile.keep_green(edit self) {
+  paper = plain_green(@paper.green)
+  @ink = Tint {
+    red: (@ink.red + paper.red - @paper.red).clamp(0, 255),
+    green: (@ink.green + paper.green - @paper.green).clamp(0, 255),
+    blue: (@ink.blue + paper.blue - @paper.blue).clamp(0, 255),
+  }
+
+  (@paper, @stays_green) = (paper, true)
+}
 
 pub fn Tile.darken(edit self, percent: Int) {
+  if @stays_green {
+    (@ink, @paper) = (@ink.toward(darkest_green, percent), darkest_green)
+    return
+  }
+
   night = tint(8, 10, 28)
   @ink = @ink.toward(night, percent)
   @paper = @paper.toward(night, percent)
@@ -123,8 +157,14 @@ pub fn add_clue(edit tiles: Grid<Tile>, clue: Clue) {
   if tile.is_bold {
     tile.glyph = "{clue.sign().glyph}{tile.glyph.char_list()[0]}"
   } else {
-    paper = tile.paper.toward(black, 55)
-    tile = Tile { glyph: "{clue.sign().glyph} ", ink: clue_tint(clue.hazard), paper, is_bold: true }
+    paper = if tile.stays_green { darkest_green } else { tile.paper.toward(black, 55) }
+    tile = Tile {
+      ..tile,
+      glyph: "{clue.sign().glyph} ",
+      ink: clue_tint(clue.hazard),
+      paper,
+      is_bold: true,
+    }
   }
 }
 

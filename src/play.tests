@@ -22,7 +22,10 @@ pub fn Game.new(number: u32, size: (Int, Int) = (80, 24)) -> Game {
 
 pub fn Game.frame(edit self) -> Frame {
   edit state = @app
-  @session.render((edit provider) => with ui.View = edit provider { view.show(edit state) })
+  palette = @palette
+  @session.render((edit provider) => with ui.View = edit provider {
+    view.show(edit state, palette)
+  })
 }
 
 // The frame as her terminal shows it, with each color rounded to one that it has.
@@ -102,7 +105,8 @@ pub fn map_glyphs(screen: Str) -> Grid<Text> {
 }
 
 pub fn map_styles(frame: Frame) -> Grid<Style> {
-  rows = frame.runs().map(runs => runs.flat_map(run => List.filled(run.text.char_count(), run.style)))
+  rows =
+    frame.runs().map(runs => runs.flat_map(run => List.filled(run.text.char_count(), run.style)))
   Grid.of(square => rows[2 + square.y][3 + 2 * square.x])
 }
 

@@ -1,4 +1,5 @@
 // The screens for the hour of daylight, and for making camp.
+import colors { ColorSupport }
 import extra/term_ui as ui
 import extra/tui { Run, Style }
 import ./app { App }
@@ -13,9 +14,9 @@ import ./night { Night }
 import ./scout
 import ./valley { Valley }
 
-pub fn show_scouting(edit state: App) {
+pub fn show_scouting(edit state: App, palette: ColorSupport) {
   layout.header("Where to Pitch Tonight · valley {state.world.number}", daylight_left(state))
-  var tiles = known_map(state)
+  var tiles = known_map(state, palette)
   tiles.at(state.scout.at) = map.hiker
   layout.around_map(
     tiles,
@@ -30,9 +31,9 @@ pub fn show_scouting(edit state: App) {
   if layout.is_pressed(:char('m')) { state.shows_heights = not state.shows_heights }
 }
 
-pub fn show_placing_tent(edit state: App, cursor: Square) {
+pub fn show_placing_tent(edit state: App, palette: ColorSupport, cursor: Square) {
   layout.header("Where will you pitch your tent?", daylight_left(state))
-  var tiles = known_map(state)
+  var tiles = known_map(state, palette)
   tiles.at(cursor) = if state.refusal() is none { map.tent } else { map.refused }
   layout.around_map(
     tiles,
@@ -46,9 +47,9 @@ pub fn show_placing_tent(edit state: App, cursor: Square) {
   handle_placing_keys(edit state)
 }
 
-pub fn show_placing_fire(edit state: App, tent: Square, cursor: Square) {
+pub fn show_placing_fire(edit state: App, palette: ColorSupport, tent: Square, cursor: Square) {
   layout.header("Where will you light your fire?", daylight_left(state))
-  var tiles = known_map(state)
+  var tiles = known_map(state, palette)
   for square in squares {
     if square.distance(tent) > camp.fire_range { tiles.at(square).darken(45) }
   }
@@ -100,7 +101,7 @@ fn daylight_left(state: App) -> Text {
 }
 
 // The map as she knows it. Ground that might still hide a clue is dim, and it all fades at dusk.
-fn known_map(state: App) -> Grid<Tile> {
+fn known_map(state: App, palette: ColorSupport) -> Grid<Tile> {
   claim every clue: Clue {
     (map.add_clue(_, clue) called) == (state.world.clues.has(clue) and state.scout.saw(clue))
   }
@@ -109,7 +110,13 @@ fn known_map(state: App) -> Grid<Tile> {
   if not state.shows_heights { map.add_trail(edit tiles, state.scout.trail) }
   dusk = max(900 - state.scout.daylight, 0) / 40
   for square in squares {
-    tiles.at(square).darken(dusk + if state.scout.has_searched(square) { 0 } else { 38 })
+    is_searched = state.scout.has_searched(square)
+    tiles.at(square).darken(dusk + if is_searched { 0 } else { 38 })
+    if palette is :ansi256
+        and is_searched
+        and state.world.valley.cover.at(square) is :meadow | :forest {
+      tiles.at(square).keep_green()
+    }
   }
 
   for clue in state.seen_clues() { map.add_clue(edit tiles, clue) }

@@ -1,4 +1,5 @@
 // What the screen shows, and the keys that work everywhere.
+import colors { ColorSupport }
 import extra/term_ui as ui
 import ./app { App }
 import ./guide_view
@@ -8,7 +9,7 @@ import ./report_view
 import ./scout_view
 
 // This runs again after every key or timer, so the state changes only inside a handler.
-pub fn show(edit state: App) {
+pub fn show(edit state: App, palette: ColorSupport) {
   ui.with_size((columns, rows) => {
     if columns < min_columns or rows < min_rows {
       ui.text("Please make the window at least {min_columns} columns by {min_rows} rows.")
@@ -16,9 +17,10 @@ pub fn show(edit state: App) {
       guide_view.show(edit state)
     } else {
       match state.stage {
-        :scouting => scout_view.show_scouting(edit state)
-        :placing_tent(cursor) => scout_view.show_placing_tent(edit state, cursor)
-        :placing_fire(tent, cursor) => scout_view.show_placing_fire(edit state, tent, cursor)
+        :scouting => scout_view.show_scouting(edit state, palette)
+        :placing_tent(cursor) => scout_view.show_placing_tent(edit state, palette, cursor)
+        :placing_fire(tent, cursor) =>
+          scout_view.show_placing_fire(edit state, palette, tent, cursor)
         :night(playback) => night_view.show(edit state, playback)
         :morning(morning) => report_view.show(edit state, morning)
       }
