@@ -132,6 +132,12 @@ fn channels(color: Color) -> (Int, Int, Int) {
   }
 }
 
+// How pale a color looks, by the weights of Rec. 709.
+pub fn paleness(color: Color) -> Int {
+  (red, green, blue) = channels(color)
+  2126 * red + 7152 * green + 722 * blue
+}
+
 pub fn is_green_or_olive(color: Color) -> Bool {
   (red, green, blue) = channels(color)
   green >= red and green >= blue + 80

@@ -1,0 +1,52 @@
+import random
+import ./play { Game, paleness, square_named }
+import ./valley { Cover }
+
+test "meadow that's 4 m above the stream is paler than meadow that's 1 m above it" {
+  var game = Game.new(8)
+  (high, low) = (square_named("B15"), square_named("C11"))
+  shown = play.map_backgrounds(game.frame())
+  expect paleness(shown.at(high)) > paleness(shown.at(low))
+
+  heights = play.map_glyphs(game.press("m"))
+  expect heights.at(high) == " 4" and heights.at(low) == " 1"
+  expect [high, low].all(square => game.app.world.valley.cover.at(square) is :meadow)
+}
+
+// Above this height, in centimetres, a cover is as pale as it gets.
+table palest_at(cover: Cover) -> Int {
+  :meadow => 700
+  :forest => 900
+  :rock   => 1400
+  :stream => 0
+}
+
+// The whole valley is lifted, so every slope is lit as it was and only the heights change.
+test "meadow, forest and rock are paler when they're a metre higher, and never darker" (
+  number: u32,
+) {
+  var rng = random.new(number)
+  land = Valley.invent(edit rng)
+  lifted = Valley { ..land, ground: Grid.of(square => land.ground.at(square) + 100) }
+  (lower, higher) = (terrain(land), terrain(lifted))
+  for square in squares {
+    var low = copy lower.at(square), high = copy higher.at(square)
+    gain = paleness(high.paper.color()) - paleness(low.paper.color())
+    expect gain >= 0
+    expect gain > 0 or lifted.above_stream(square) > palest_at(land.cover.at(square))
+
+    // The greens for 256 colors are too few to show every metre.
+    low.keep_green()
+    high.keep_green()
+    expect paleness(high.paper.color()) >= paleness(low.paper.color())
+  }
+}
+
+test "with 256 colors, searched meadow on the bench is paler than on the flat" {
+  var game = Game { ..Game.new(8), palette: :ansi256 }
+  _ = game.press("ddddd ssssssaaa ")
+  shown = play.map_backgrounds(game.on_terminal())
+  (high, low) = (shown.at(square_named("B15")), shown.at(square_named("C11")))
+  expect play.is_green_or_olive(high) and play.is_green_or_olive(low)
+  expect paleness(high) > paleness(low)
+}
