@@ -1,10 +1,7 @@
 # Notes
 
 ## Open questions
-- **What does "walked past unseen" cover?** Here it's a clue that she came within three squares of, where a careful look would have shown it, and never saw. Clues that she never came near are counted separately.
-- **Is the hour real time?** Here it isn't. Steps and looks spend it, and thinking is free.
-- **Should a flood reach a hollow that the stream can't?** Here a square floods whenever the stream rises above it, whatever lies between, and flood debris warns of it. In valley 18, J4 floods behind a bank a metre above the water. The alternative is to flood only ground that the water can get to, which would change about one valley in fifteen.
-- **Should the map show that a square has a third clue?** Here it doesn't, and about one valley in eight has such a square. The alternative is a mark that means "more".
+None.
 
 ## Rules that must always hold
 1. Nothing serious happens to my camp without warning. Its clue lies within two squares, and a careful look from that spot shows it.
@@ -21,14 +18,17 @@
 
 ## Other rules
 - A valley is 26 by 18 squares, each about ten metres across. A step takes 30 seconds on meadow, 40 in forest, 45 on rock and 60 in the stream, and up to 20 more uphill.
+- Steps and looks spend the hour, and thinking is free.
 - Walking shows the clues within one square, or two for leaning trees. A look shows all within three.
-- A square of the map has room for two clues' symbols. The notes and the report list any more.
+- A clue is "walked past unseen" if she came within three squares of it and never saw it. Clues that she never came near are counted separately.
+- A square shows two clues' symbols at most, and the notes and the report list the rest.
 - On a terminal with 256 colors, searched meadow and forest are green or olive while she scouts and makes camp, and unsearched ground never is. Under a clue, or out of the fire's range, they're the darkest green.
 - Below the map, the list of what she has just found comes before any lesson or prompt that there's no room for.
 - A look that finds nothing new says so until her first step to another square. A list of finds stays as she walks on.
 - A look that there's no time for is refused. A step that there's no time for ends the day.
 - The tent goes on any dry square that she has stood on, and walking back to it is free. The fire goes on dry ground one to three squares from it.
 - The serious hazards are flood, swamping, falling limb, rockfall, gale, hard frost and wildfire. Wildfire starts at the fire's square, and the rest strike the tent's. She sleeps no more after one.
+- A hollow behind a bank floods when the stream rises above it, as water seeps into low ground.
 - Clues come mostly from the valley's worst past nights, so a clue doesn't mean that its hazard comes tonight. The sky at dusk always tells truly which of five kinds of night it will be.
 - The notes show the wind as it will be at 20:00. Before a dry, windy night that's a steady wind, which never turns. Otherwise it's the day's breeze.
 - The night runs from 20:00 to 06:00. She puts the fire out and goes to bed at 22:00, so eight hours is the most that she can sleep.
