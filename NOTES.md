@@ -4,17 +4,19 @@
 None.
 
 ## Rules that must always hold
-1. Nothing serious happens to my camp without warning. Its clue lies within two squares, and a careful look from that spot shows it.
+1. Nothing serious happens to my camp without warning, on any of the six nights. Its clue lies within two squares, and a careful look from that spot shows it.
 2. I can reach and see any clue from the trailhead before dark.
 3. I get one hour of daylight, and I find nothing after it.
 4. Every spot is judged against the same night. What the report says of a spot is what I'd have got by camping there.
 5. The report lists exactly the clues that I saw, and exactly those that I walked past unseen.
 6. The report never ranks a dangerous spot above a safe one.
 7. Every valley has somewhere safe to get a good night's sleep.
-8. While I scout, the screen shows the clues that I've seen and no others. Where it says "No warning signs", nothing serious strikes.
+8. While I scout, the screen shows the clues that I've seen and no others. Where it says "No warning signs", nothing serious strikes on any of the six nights.
 9. A spot that the report's first page names as a better place for my tent is sound: it was safe tonight, and isn't lucky.
 10. If my camp wasn't sound and a spot on my trail was, the first page names one.
 11. Nothing is cut off in a window of 80 by 24.
+12. Looking at other nights and spots never changes my own night or its report.
+13. A spot is sound exactly when none of its six rows on the report's fourth page is an emergency.
 
 ## Other rules
 - A valley is 26 by 18 squares, each about ten metres across. A step takes 30 seconds on meadow, 40 in forest, 45 on rock and 60 in the stream, and up to 20 more uphill.
@@ -29,11 +31,13 @@ None.
 - The tent goes on any dry square that she has stood on, and walking back to it is free. The fire goes on dry ground one to three squares from it.
 - The serious hazards are flood, swamping, falling limb, rockfall, gale, hard frost and wildfire. Wildfire starts at the fire's square, and the rest strike the tent's. She sleeps no more after one.
 - A hollow behind a bank floods when the stream rises above it, as water seeps into low ground.
+- The six nights are her own and five past ones: each kind of night at full strength, with its wind and rain hardest at 01:00.
+- Clues are laid for the worst storm and frost, then for tonight, and then for the other three past nights, each only where a danger still lacks one.
 - Clues come mostly from the valley's worst past nights, so a clue doesn't mean that its hazard comes tonight. The sky at dusk always tells truly which of five kinds of night it will be.
 - The notes show the wind as it will be at 20:00. Before a dry, windy night that's a steady wind, which never turns. Otherwise it's the day's breeze.
 - The night runs from 20:00 to 06:00. She puts the fire out and goes to bed at 22:00, so eight hours is the most that she can sleep.
-- Another spot gets its fire in the same place beside the tent as hers, or the nearest place that's allowed. If she had no fire, nor does it.
-- Spots rank by tonight's safety and then by sleep, and ties share the first of their places. A safe spot that the valley's worst storm or worst frost would have struck is lucky. It keeps its rank, and its row in the list ends in "lucky".
+- Another spot gets its fire in the same place beside the tent as hers, or else the nearest in a straight line, of the places that are allowed and two squares or more from every clue of dry needles, seen or not. Ties go north, then west. If there's no such place, or she had no fire, it has none. Her own square always keeps her own fire, even as one of the valley's squares.
+- Spots rank by tonight's safety and then by sleep, and ties share the first of their places. A safe spot that any of the five past nights would have struck is lucky, and risks every hazard that they bring there. It keeps its rank, and its row in the list ends in "lucky".
 - The report's first page compares her camp by the first of these that applies:
   - There's no other spot, or no spot was safe. It says so, and gives no rank.
   - No spot is sound: her rank, and "None was safe without luck."
@@ -41,4 +45,9 @@ None.
   - Otherwise: her rank, and the first sound spot in the list as "The safe bet", even if it gave less sleep than her own lucky camp.
 - The report suggests a fire in dry needles only if it was safe tonight and every fire clear of them would have cost more sleep, and then it says that she'd have risked a wildfire.
 - After an emergency the report names one warning, and prefers one that she saw. For a falling limb or a wildfire it's always a clue within one square, since two is far enough from those.
+- The fourth page, "What if", gives a camp's sleep or first hazard on each of the six nights. Enter on the second page opens it for the selected spot, and only then does Esc go back, to that row. Reached any other way, even by 4 while it's open, it's about her own camp.
+- Its map marks every square that the selected night strikes, with another symbol where that's only a wildfire. It shows the tent in place of its square's mark, and doesn't show the fire.
+- That map also shows each clue that she saw or walked past and that has a strike of its kind within two squares. One clue takes half of a mark or of the tent, and two leave only its color.
+- v there plays the selected night over that camp, and comes back to the same spot and row. On other pages it plays her own night, and comes back to the first page.
+- "Best in any weather" is the sound spot whose poorest of the six nights gives the most sleep, on her trail and among all dry squares. Ties go to the fewest squares from her own tent, where a diagonal is one, then north, then west.
 - Nothing is saved between runs.
