@@ -21,19 +21,32 @@ pub data Report {
   never_near: List<Clue>,
 }
 
-// Whether tonight, the worst storm and the worst frost all leave this camp alone.
-spec fn is_always_spared(world: World, site: Camp) -> Bool {
-  every danger in world.dangers + world.past_dangers {
+spec fn is_spared(dangers: [Danger], site: Camp) -> Bool {
+  every danger in dangers {
     if danger.hazard is :wildfire { site.fire != danger.at } else { site.tent != danger.at }
   }
+}
+
+// Whether tonight and the five past nights all leave this camp alone.
+spec fn is_always_spared(world: World, site: Camp) -> Bool {
+  is_spared(world.dangers, site)
+    and every past in world.past_nights { is_spared(past.dangers, site) }
 }
 
 fn try_camp(world: World, site: Camp) -> Spot {
   claim result.site == site and result.slept == sleep.judge(world, site)
   claim is_sound(result) == is_always_spared(world, site)
+  claim every hazard: Hazard {
+    result.risks.has(hazard) == any past in world.past_nights {
+      any danger in past.dangers { danger.hazard == hazard and sleep.threatens(danger, site) }
+    }
+  }
 
-  past = world.past_dangers.filter(danger => sleep.threatens(danger, site))
-  risks = Hazard.all.filter(hazard => past.any(danger => danger.hazard == hazard))
+  risks = Hazard.all.filter(
+    hazard => world.past_nights.any(
+      past => past.dangers.any(danger => danger.hazard == hazard and sleep.threatens(danger, site))
+    )
+  )
   Spot { site, slept: sleep.judge(world, site), risks }
 }
 
@@ -177,7 +190,7 @@ pub fn Report.write(world: World, hiker: Scout, site: Camp) -> Report {
   claim result.own.site == site and result.own.slept == sleep.judge(world, site)
   claim every spot in result.spots { spot.slept == sleep.judge(world, spot.site) }
 
-  // A camp counts as sound just when none of those three nights would have harmed it.
+  // A camp counts as sound just when none of the six nights would have harmed it.
   claim is_sound(result.own) == is_always_spared(world, site)
   claim every spot in result.spots { is_sound(spot) == is_always_spared(world, spot.site) }
 

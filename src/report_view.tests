@@ -46,9 +46,9 @@ fn highlighted_squares(edit game: Game) -> List<Square> {
 
 // The hazards that the valley's worst nights would have brought to this camp.
 fn past_hazards(world: World, site: Camp) -> List<hazards.Hazard> {
-  past = world.past_dangers.filter(
-    danger => danger.at == if danger.hazard is :wildfire { site.fire } else { site.tent }
-  )
+  past = world.past_nights
+    .flat_map(each => each.dangers)
+    .filter(danger => danger.at == if danger.hazard is :wildfire { site.fire } else { site.tent })
   hazards.Hazard.all.filter(hazard => past.any(danger => danger.hazard == hazard))
 }
 
@@ -459,4 +459,11 @@ test "the safe bet and the lucky rows fit, after a trail of over a hundred spots
   rows = read_spots(edit game)
   expect rows.size > 100 and rows.any(spot => spot.is_lucky)
   expect rows.all(spot => spot.row.ends_with(" lucky") == spot.is_lucky)
+}
+
+test "a camp that only showers would swamp is lucky" {
+  var game = Game.new(85)
+  page = game.press("wddt\rx\r")
+  expect page.lines().has("Lucky this time. It risks swamping.")
+  expect page.lines().has("It ranks 1 of 4 spots on your trail. None was safe without luck.")
 }

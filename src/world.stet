@@ -1,4 +1,5 @@
-// A valley, its clues and its one night. All of it is settled before she takes a step.
+// A valley, its clues, its night and its worst past nights. All of it is settled before she takes a
+// step.
 import random
 import ./clues { Clue }
 import ./hazards { Danger }
@@ -9,13 +10,18 @@ import ./weather { Sky, Weather }
 // The same number always gives the same valley and the same night.
 pub type ValleyNumber = u32
 
+// One kind of night, at the worst that the valley has had it.
+pub data PastNight { night: Night, dangers: List<Danger> }
+
+// There's one for each Sky, in that order.
+pub type PastNights = List<PastNight> where it.size == Sky.all.size
+
 pub type World {
   pub readonly number: ValleyNumber,
   pub readonly valley: Valley,
   pub readonly night: Night,
   pub readonly dangers: List<Danger>,
-  // The dangers of the worst storm and the worst frost that the valley has had.
-  pub readonly past_dangers: List<Danger>,
+  pub readonly past_nights: PastNights,
   pub readonly clues: List<Clue>,
 }
   // Every serious hazard leaves a clue within two squares.
@@ -25,16 +31,17 @@ pub type World {
     }
   }
 
-fn worst_dangers(land: Valley, sky: Sky) -> List<Danger> {
-  hazards.find_dangers(land, Night.run(land, Weather.new(land, sky, 100, 20)))
+fn PastNight.new(land: Valley, sky: Sky) -> PastNight {
+  worst = Night.run(land, Weather.new(land, sky, 100, 20))
+  PastNight { night: worst, dangers: hazards.find_dangers(land, worst) }
 }
 
 // Clues come from the worst nights of past seasons, so they show what the land can do and don't
 // give away tonight's weather.
-fn old_clues(land: Valley, past_dangers: [Danger]) -> List<Clue> {
+fn old_clues(land: Valley, past_nights: PastNights) -> List<Clue> {
   var found = land.dead_trees.map(tree => Clue { hazard: :limb, at: tree.at })
   found += land.tinder.map(patch => Clue { hazard: :wildfire, at: patch })
-  clues.mark(edit found, past_dangers)
+  clues.mark(edit found, past_nights[Int(Sky.storm)].dangers + past_nights[Int(Sky.clear)].dangers)
   found
 }
 
@@ -43,8 +50,8 @@ pub fn World.invent(number: ValleyNumber) -> World {
   land = Valley.invent(edit rng)
   tonight = Night.run(land, Weather.invent(land, edit rng))
   dangers = hazards.find_dangers(land, tonight)
-  past_dangers = worst_dangers(land, :storm) + worst_dangers(land, :clear)
-  var found = old_clues(land, past_dangers)
+  past_nights = Sky.all.map(sky => PastNight.new(land, sky))
+  var found = old_clues(land, past_nights)
   clues.mark(edit found, dangers)  // Tonight may reach a square that those nights didn't.
-  World { number, valley: land, night: tonight, dangers, past_dangers, clues: found }
+  World { number, valley: land, night: tonight, dangers, past_nights, clues: found }
 }

@@ -36,14 +36,11 @@ test "the world's dangers are those of its own night" (number: u32) {
   expect world.dangers == hazards.find_dangers(world.valley, world.night)
 }
 
-test "a camp is only lucky to escape the worst storm or the worst frost" {
+test "the past nights are the five kinds at full strength, hardest at 01:00" {
   world = World.invent(1)
-  worst = [Sky.storm, :clear].flat_map(sky => {
-    hazards.find_dangers(
-      world.valley,
-      Night.run(world.valley, Weather.new(world.valley, sky, 100, 20)),
-    )
-  })
-
-  expect Set.of(world.past_dangers) == Set.of(worst)
+  for index, sky in [Sky.clear, :showers, :storm, :gusty, :thunder] {
+    worst = Night.run(world.valley, Weather.new(world.valley, sky, 100, 20))
+    expect world.past_nights[index].night == worst
+    expect world.past_nights[index].dangers == hazards.find_dangers(world.valley, worst)
+  }
 }
