@@ -91,6 +91,13 @@ fn is_marked(danger: Danger, clues: [Clue]) -> Bool { clues.any(clue => clue.war
 pub fn mark(edit clues: List<Clue>, dangers: [Danger]) {
   claim every danger in dangers { is_marked(danger, clues) }
 
+  // No clue is lost, and each new one warns of a danger that had none.
+  claim every clue in old clues { clues.has(clue) }
+  claim every clue in clues {
+    (old clues).has(clue)
+      or any danger in dangers { clue.warns_of(danger) and not is_marked(danger, old clues) }
+  }
+
   for danger in dangers {
     if not is_marked(danger, clues) {
       unmarked = dangers.filter(other => not is_marked(other, clues))

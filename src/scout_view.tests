@@ -115,6 +115,9 @@ fn expect_notes(edit game: Game, witness: Witness, site: Square) -> List<Text> {
   expect notes == witness.notes(game, site)
   if notes.has("No warning signs") {
     expect not game.app.world.dangers.any(danger => danger.at == site)
+    for past in game.app.world.past_nights {
+      expect not past.dangers.any(danger => danger.at == site)
+    }
   }
 
   notes

@@ -30,6 +30,14 @@ pub type World {
       clue.hazard == danger.hazard and clue.at.distance(danger.at) <= 2
     }
   }
+  // So does every serious hazard of the five past nights.
+  claim every past in @past_nights {
+    every danger in past.dangers {
+      any clue in @clues {
+        clue.hazard == danger.hazard and clue.at.distance(danger.at) <= 2
+      }
+    }
+  }
 
 fn PastNight.new(land: Valley, sky: Sky) -> PastNight {
   worst = Night.run(land, Weather.new(land, sky, 100, 20))
@@ -53,5 +61,8 @@ pub fn World.invent(number: ValleyNumber) -> World {
   past_nights = Sky.all.map(sky => PastNight.new(land, sky))
   var found = old_clues(land, past_nights)
   clues.mark(edit found, dangers)  // Tonight may reach a square that those nights didn't.
+
+  // The other kinds of night come last, or they'd move the clues that players know a valley by.
+  for past in past_nights { clues.mark(edit found, past.dangers) }
   World { number, valley: land, night: tonight, dangers, past_nights, clues: found }
 }
