@@ -55,28 +55,35 @@ pub fn fire_places(land: Valley, tent: Square) -> List<Square> {
   squares.filter(fire => fire_refusal(land, tent, fire) is none)
 }
 
+// Where the report may put a fire that she didn't light herself.
+pub spec fn can_copy_fire(land: Valley, tent: Square, fire: Square) -> Bool {
+  can_light(land, tent, fire) and every needles in land.tinder { needles.distance(fire) >= 2 }
+}
+
 // The same camp at another spot. Its fire keeps its place beside the tent, or takes the nearest one
-// if that's in the stream or off the map.
+// if that's in the stream, off the map or by dry needles. If there's no such place, it's left out.
 pub fn Camp.moved_to(self, land: Valley, tent: Square) -> Camp {
   claim result.tent == tent
+  claim if tent == @tent { result == self }
   claim if @fire is none { result.fire is none }
-  claim if result.fire is some(fire) { can_light(land, tent, fire) }
-  claim if @fire is some(lit) {
+  claim if tent != @tent and result.fire is some(fire) { can_copy_fire(land, tent, fire) }
+  claim if tent != @tent and @fire is some(lit) {
     every fire: Square {
-      if fire.x - tent.x == lit.x - @tent.x
-          and fire.y - tent.y == lit.y - @tent.y
-          and can_light(land, tent, fire) {
-        result.fire == fire
+      if can_copy_fire(land, tent, fire) {
+        result.fire is not none
+          and if fire.x - tent.x == lit.x - @tent.x and fire.y - tent.y == lit.y - @tent.y {
+            result.fire == fire
+          }
       }
     }
   }
 
+  if tent == @tent { return self }
   own = @fire else return Camp { tent, fire: none }
   (x, y) = (tent.x + own.x - @tent.x, tent.y + own.y - @tent.y)
-  Camp {
-    tent,
-    fire: fire_places(land, tent).min_by(fire => (fire.x - x).pow(2) + (fire.y - y).pow(2)),
-  }
+  places =
+    fire_places(land, tent).filter(fire => land.tinder.all(patch => patch.distance(fire) > 1))
+  Camp { tent, fire: places.min_by(fire => (fire.x - x).pow(2) + (fire.y - y).pow(2)) }
 }
 
 // How thick the smoke is on a square, from 0 to 100. It spreads and thins as it goes downwind.

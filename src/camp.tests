@@ -8,7 +8,7 @@ fn at(x: Int, y: Int) -> Square { Square { x, y } }
 fn riverside() -> Valley {
   var rng = random.new(1)
   cover = Grid.of(square => if square.y == 9 { Cover.stream } else { Cover.meadow })
-  Valley { ..Valley.invent(edit rng), cover }
+  Valley { ..Valley.invent(edit rng), cover, tinder: [] }
 }
 
 test "a tent goes on dry ground where she has stood" {
@@ -36,6 +36,23 @@ test "a camp that's moved keeps its layout, as far as the ground allows" {
   expect own.moved_to(land, at(10, 7)).fire == at(11, 8)
   expect own.moved_to(land, at(25, 3)).fire == at(25, 5)
   expect Camp { ..own, fire: none }.moved_to(land, at(10, 3)).fire is none
+}
+
+test "a copied fire keeps two squares from dry needles, and her own stays in them" {
+  land = Valley { ..riverside(), tinder: [at(5, 2), at(12, 3)] }
+  own = Camp { tent: at(4, 2), fire: at(5, 2) }
+  expect own.moved_to(land, own.tent) == own
+  expect own.moved_to(land, at(9, 3)).fire == at(10, 3)
+  expect own.moved_to(land, at(12, 3)).fire == at(14, 3)
+
+  // Of places that are as near, it takes the northmost, and then the westmost.
+  expect own.moved_to(land, at(11, 3)).fire == at(12, 1)
+  expect own.moved_to(Valley { ..land, tinder: [at(12, 0)] }, at(11, 0)).fire == at(10, 0)
+}
+
+test "a copied fire is left out where every place is by dry needles" {
+  land = Valley { ..riverside(), tinder: [at(0, 0), at(3, 0), at(0, 3), at(3, 3)] }
+  expect Camp { tent: at(10, 2), fire: at(11, 2) }.moved_to(land, at(0, 0)).fire is none
 }
 
 test "smoke goes downwind, thinning, and never upwind or straight across" (wind_to: Direction) {

@@ -467,3 +467,18 @@ test "a camp that only showers would swamp is lucky" {
   expect page.lines().has("Lucky this time. It risks swamping.")
   expect page.lines().has("It ranks 1 of 4 spots on your trail. None was safe without luck.")
 }
+
+test "other spots aren't condemned by a fire that's copied into dry needles" {
+  var game = Game.new(90)
+  page = game.press("ddtaa\rd\r\r")
+  expect page.lines().has("It ranks 1 of 3 spots on your trail. The safe bet was C6, with 5h 41m.")
+  rows = read_spots(edit game)
+  expect rows[1].row == "2 B6 5h 48m lucky" and rows[1].site.fire == square_named("B5")
+  expect rows[2].row == "3 C6 5h 41m" and rows[2].site.fire == square_named("D4")
+}
+
+test "her own fire stays in the dry needles where she lit it" {
+  var game = Game.new(90)
+  expect game.press("ddt\rd\r\r").contains("at C6, with a fire at D6.")
+  expect listed_spots(edit game).has("3 You wildfire")
+}
