@@ -5,7 +5,7 @@ import ./clues { Clue }
 import ./grid { Direction, Square }
 import ./scout { Scout }
 import ./sleep
-import ./world { World }
+import ./world { Scenario, World }
 
 spec fn steps_between(from: Square, to: Square) -> Int {
   (from.x - to.x).abs() + (from.y - to.y).abs()
@@ -40,11 +40,12 @@ pub fn can_find_before_dark(world: World, clue: Clue) -> Bool {
   hiker.look() and hiker.has_seen(clue) and not hiker.is_dark()
 }
 
-// If a hazard strikes a camp, a look from the square that it strikes would have shown a clue to it.
-pub fn look_gives_warning(world: World, site: Camp, take hiker: Scout) -> Bool {
+// If a hazard strikes a camp on any of the six nights, a look from the square that it strikes would
+// have shown a clue to it.
+pub fn look_gives_warning(world: World, site: Camp, scenario: Scenario, take hiker: Scout) -> Bool {
   claim result
 
-  strike = sleep.judge(world, site).strike else return true
+  strike = sleep.judge(world, site, scenario).strike else return true
   if hiker.at != strike.at or not hiker.look() { return true }
   world.clues.any(clue => clue.hazard == strike.hazard and hiker.has_seen(clue))
 }

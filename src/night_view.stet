@@ -127,7 +127,7 @@ fn picture(world: World, site: Camp, quarter: Quarter) -> Grid<Tile> {
   }
 
   tiles.at(site.tent) = map.tent
-  if sleep.first_strike(world, site) is some(strike) and strike.quarter <= quarter {
+  if sleep.first_strike(world, site, :tonight) is some(strike) and strike.quarter <= quarter {
     tiles.at(strike.at) = map.emergency
   }
 

@@ -1,10 +1,10 @@
-// How she sleeps at a camp. This only reads the world's one night, so every camp meets the same
+// How she sleeps at a camp. This only reads the world's nights, so every camp meets the same
 // weather.
 import ./camp { Camp }
 import ./grid { Square }
 import ./hazards { Danger }
 import ./weather { Quarter, bedtime, quarter_count, quarter_minutes }
-import ./world { World }
+import ./world { Scenario, World }
 
 // From 22:00 to 06:00.
 pub const minutes_in_bed = (quarter_count - bedtime) * quarter_minutes
@@ -50,32 +50,39 @@ pub fn threatens(danger: Danger, site: Camp) -> Bool {
   if danger.hazard is :wildfire { site.fire == danger.at } else { site.tent == danger.at }
 }
 
-pub fn first_strike(world: World, site: Camp) -> Danger? {
-  claim (result is none) == not world.dangers.any(danger => threatens(danger, site))
-  claim if result is some(danger) { world.dangers.has(danger) and threatens(danger, site) }
+pub fn first_strike(world: World, site: Camp, scenario: Scenario) -> Danger? {
+  claim (result is none) == not world.dangers_in(scenario).any(danger => threatens(danger, site))
+  claim if result is some(danger) {
+    world.dangers_in(scenario).has(danger) and threatens(danger, site)
+  }
+
   claim if result is some(first) {
-    every danger in world.dangers {
+    every danger in world.dangers_in(scenario) {
       if threatens(danger, site) { first.quarter <= danger.quarter }
     }
   }
 
-  world.dangers.filter(danger => threatens(danger, site)).min_by(danger => danger.quarter)
+  world.dangers_in(scenario)
+    .filter(danger => threatens(danger, site))
+    .min_by(danger => danger.quarter)
 }
 
 // How smoky the evening leaves the tent, from 0 to 100.
-fn smoke_in_tent(world: World, tent: Square, fire: Square) -> Int {
-  world.night.scenes[..bedtime].sum(scene => camp.smoke(fire, scene.air.wind_to, tent)) / bedtime
+fn smoke_in_tent(world: World, scenario: Scenario, tent: Square, fire: Square) -> Int {
+  world.night_in(scenario).scenes[..bedtime].sum(scene => camp.smoke(fire, scene.air.wind_to, tent))
+    / bedtime
 }
 
 // How many minutes of this quarter the trouble would keep her awake for, if it were the only one.
 fn wakefulness(
   world: World,
+  scenario: Scenario,
   site: Camp,
   quarter: Quarter,
   trouble: Trouble,
   strike: Danger?,
 ) -> Int {
-  here = world.night.scenes[quarter].conditions.at(site.tent)
+  here = world.night_in(scenario).scenes[quarter].conditions.at(site.tent)
   in_bed = quarter - bedtime
   match trouble {
     :emergency => if strike is some(danger) and danger.quarter <= quarter {
@@ -91,7 +98,7 @@ fn wakefulness(
       min(max(world.valley.slope(site.tent) - 2, 0) / 3, 9) + stones
     }
     :smoke => if in_bed < 12 and site.fire is some(fire) {
-      max(smoke_in_tent(world, site.tent, fire) - 15, 0) / 10
+      max(smoke_in_tent(world, scenario, site.tent, fire) - 15, 0) / 10
     } else {
       0
     }
@@ -105,16 +112,16 @@ fn wakefulness(
   }
 }
 
-pub fn judge(world: World, site: Camp) -> Sleep {
-  claim result.strike == first_strike(world, site)
+pub fn judge(world: World, site: Camp, scenario: Scenario = :tonight) -> Sleep {
+  claim result.strike == first_strike(world, site, scenario)
   claim 0 <= result.minutes() <= 480
 
   // A camp is called safe just when no wildfire starts at its fire, and nothing else hits its tent.
-  claim result.is_safe() == every danger in world.dangers {
+  claim result.is_safe() == every danger in world.dangers_in(scenario) {
     if danger.hazard is :wildfire { site.fire != danger.at } else { site.tent != danger.at }
   }
 
-  strike = first_strike(world, site)
+  strike = first_strike(world, site, scenario)
   var losses = List<Loss>()
   for quarter in bedtime..quarter_count {
     invariant 0 <= losses.sum(loss => loss.minutes) <= 15 * (quarter - bedtime)
@@ -125,7 +132,7 @@ pub fn judge(world: World, site: Camp) -> Sleep {
       invariant 0 <= asleep <= 15
       invariant 0 <= losses.sum(loss => loss.minutes) <= 15 * (quarter - bedtime + 1) - asleep
 
-      minutes = min(wakefulness(world, site, quarter, trouble, strike), asleep)
+      minutes = min(wakefulness(world, scenario, site, quarter, trouble, strike), asleep)
       if minutes > 0 {
         losses.push(Loss { quarter, trouble, minutes })
         asleep -= minutes

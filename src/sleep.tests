@@ -1,5 +1,7 @@
 import ./grid { squares }
 import ./hazards { Hazard }
+import ./night { Night }
+import ./weather { Sky, Weather }
 
 // Valley 3 has a clear night, 8 a storm and 20 a dry wind.
 
@@ -60,29 +62,43 @@ test "a fire warms her more the nearer it is" {
 }
 
 // What keeps her awake in one quarter, before the losses are held to its fifteen minutes.
-fn discomfort(world: World, site: Camp, quarter: Quarter) -> Int {
-  here = world.night.scenes[quarter].conditions.at(site.tent)
+fn discomfort(world: World, played: Night, site: Camp, quarter: Quarter) -> Int {
+  here = played.scenes[quarter].conditions.at(site.tent)
   var minutes = max(here.water - 4, 0) / 2 + max(45 - here.temperature, 0) / 9
   minutes += max(here.wind - 18, 0) / 4 + ((world.valley.slope(site.tent) - 2) / 3).clamp(0, 9)
   if world.valley.cover.at(site.tent) is :rock { minutes += 2 }
   fire = site.fire else return minutes + if quarter < 12 { 8 } else { 0 }
 
-  smoke = world.night.scenes[..8].sum(scene => camp.smoke(fire, scene.air.wind_to, site.tent)) / 8
+  smoke = played.scenes[..8].sum(scene => camp.smoke(fire, scene.air.wind_to, site.tent)) / 8
   if quarter < 20 { minutes += max(smoke - 15, 0) / 10 }
   if quarter < 12 { minutes += 2 * (fire.distance(site.tent) - 1) }
   minutes
 }
 
-test "her sleep agrees with a plain sum of the discomforts at her tent, under each sky" {
-  world = World.invent(each(1, 2, 3, 8, 20))
+fn expect_plain_sum(world: World, scenario: Scenario, played: Night) {
   for index, tent in squares {
     site = Camp { tent, fire: tent.toward(grid.Direction.all[index % 8], 1 + index % 3) }
-    slept = judge(world, site)
+    slept = judge(world, site, scenario)
     var minutes = 0
     for quarter in 8..(slept.strike?.quarter else 40) {
-      minutes += max(15 - discomfort(world, site, quarter), 0)
+      minutes += max(15 - discomfort(world, played, site, quarter), 0)
     }
 
     expect slept.minutes() == minutes
+  }
+}
+
+test "her sleep agrees with a plain sum of the discomforts at her tent, under each sky" {
+  world = World.invent(each(1, 2, 3, 8, 20))
+  expect_plain_sum(world, :tonight, world.night)
+}
+
+test "each past night is judged by the same rules, in its own weather" {
+  world = World.invent(each(3, 20))
+  for index, sky in [Sky.clear, :showers, :storm, :gusty, :thunder] {
+    scenario = Scenario.all[1 + index]
+    worst = Night.run(world.valley, Weather.new(world.valley, sky, 100, 20))
+    expect world.dangers_in(scenario) == hazards.find_dangers(world.valley, worst)
+    expect_plain_sum(world, scenario, worst)
   }
 }

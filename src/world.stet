@@ -16,6 +16,16 @@ pub data PastNight { night: Night, dangers: List<Danger> }
 // There's one for each Sky, in that order.
 pub type PastNights = List<PastNight> where it.size == Sky.all.size
 
+// The six nights that a camp can be judged by: her own, and the past night of each kind.
+pub table Scenario | title: Str   | past: Sky? {
+  tonight          | "Last night" | none
+  clear            | "Clear"      | :clear
+  showers          | "Showers"    | :showers
+  storm            | "Storm"      | :storm
+  gusty            | "Dry wind"   | :gusty
+  thunder          | "Cloudburst" | :thunder
+}
+
 pub type World {
   pub readonly number: ValleyNumber,
   pub readonly valley: Valley,
@@ -38,6 +48,14 @@ pub type World {
       }
     }
   }
+
+pub fn World.night_in(self, scenario: Scenario) -> read Night {
+  if scenario.past is some(sky) { @past_nights[Int(sky)].night } else { @night }
+}
+
+pub fn World.dangers_in(self, scenario: Scenario) -> [Danger] {
+  if scenario.past is some(sky) { @past_nights[Int(sky)].dangers } else { @dangers }
+}
 
 fn PastNight.new(land: Valley, sky: Sky) -> PastNight {
   worst = Night.run(land, Weather.new(land, sky, 100, 20))
