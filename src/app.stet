@@ -22,6 +22,7 @@ pub table Page | title: Str {
   night        | "Your night"
   spots        | "Other spots"
   clues        | "Clues"
+  what_if      | "What if"
 }
 
 // `selected` is a row of the page's list.

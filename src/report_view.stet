@@ -2,6 +2,7 @@
 import extra/term_ui as ui
 import extra/tui { Run, Style }
 import ./app { App, Morning, Page }
+import ./camp { Camp }
 import ./clues { Clue }
 import ./grid { Grid, Square, squares }
 import ./hazards { Danger }
@@ -11,7 +12,7 @@ import ./report { Report, Spot }
 import ./scout { Scout }
 import ./sleep { Sleep, duration }
 import ./weather { bedtime, quarter_count, quarter_minutes }
-import ./world { World }
+import ./world { Scenario, World }
 
 pub fn show(edit state: App, morning: Morning) {
   page_tabs(state.world, morning.page)
@@ -20,6 +21,7 @@ pub fn show(edit state: App, morning: Morning) {
     :night => ui.column(height: :fill, () => night_page(state.world, morning.report))
     :spots => spots_page(state.world, morning.report, edit selected)
     :clues => clues_page(state.world, state.scout, morning.report, edit selected)
+    :what_if => what_if_page(state.world, morning.report, morning.report.own.site, edit selected)
   }
 
   state.select(selected)
@@ -47,8 +49,12 @@ fn page_tabs(world: World, current: Page) {
   })
 }
 
-fn fire_words(spot: Spot) -> Text {
-  if spot.site.fire is some(fire) { "a fire at {fire.label()}" } else { "no fire" }
+fn fire_words(site: Camp) -> Text {
+  if site.fire is some(fire) { "a fire at {fire.label()}" } else { "no fire" }
+}
+
+fn camp_summary(site: Camp, slept: Sleep) -> Text {
+  "{site.tent.label()}, with {fire_words(site)}: {duration(slept.minutes())} of sleep."
 }
 
 fn verdict(slept: Sleep) -> Run {
@@ -85,9 +91,8 @@ fn sleep_chart(slept: Sleep) {
 }
 
 // Tells the emergency, and what she made of its warning.
-fn emergency(world: World, report: Report, danger: Danger) {
+fn emergency(report: Report, danger: Danger, clue: Clue) {
   ui.label("{weather.clock(danger.quarter)}  {danger.hazard.story}", style: alarm)
-  clue = report.warning_of(world, danger)
   fate = if report.seen.has(clue) {
     "You saw"
   } else if report.walked_past.has(clue) {
@@ -97,8 +102,6 @@ fn emergency(world: World, report: Report, danger: Danger) {
   }
 
   ui.label("{fate} the warning: {clue.sign().title} at {clue.at.label()}.")
-  ui.styled_text([map.clue_mark(clue.hazard), Run { text: " {clue.sign().lesson}" }])
-  blank_line()
 }
 
 // A trainer shouldn't praise a camp that only got away with it.
@@ -143,14 +146,20 @@ fn night_page(world: World, report: Report) {
   blank_line()
   ui.styled_text([Run { text: "{world.night.sky.title}. " }, verdict(own.slept)])
   ui.label(
-    "You slept {duration(own.slept.minutes())} of 8 hours at {own.site.tent.label()}, with {fire_words(own)}.",
+    "You slept {duration(own.slept.minutes())} of 8 hours at {own.site.tent.label()}, with {fire_words(own.site)}.",
     style: bold,
   )
   luck(own)
   blank_line()
   sleep_chart(own.slept)
   blank_line()
-  if own.slept.strike is some(danger) { emergency(world, report, danger) }
+  if own.slept.strike is some(danger) {
+    clue = report.warning_of(world, danger)
+    emergency(report, danger, clue)
+    ui.styled_text([map.clue_mark(clue.hazard), Run { text: " {clue.sign().lesson}" }])
+    blank_line()
+  }
+
   troubles = own.slept.troubles()
   for trouble in troubles {
     cost = "-{duration(own.slept.lost_to(trouble))}  {trouble.title.pad_end(15)}"
@@ -172,7 +181,7 @@ fn night_page(world: World, report: Report) {
     }
 
     ui.label(
-      "With {fire_words(better)}, you'd have slept {duration(better.slept.minutes())} here{caveat}."
+      "With {fire_words(better.site)}, you'd have slept {duration(better.slept.minutes())} here{caveat}."
     )
   }
 
@@ -249,18 +258,19 @@ fn spot_details(report: Report, spot: Spot) {
     "That's {duration(gain.abs())} {if gain > 0 { "more" } else { "less" }} than you had."
   }
 
-  ui.label(
-    "{spot.site.tent.label()}, with {fire_words(spot)}: {duration(spot.slept.minutes())} of sleep. {difference}",
-    style: bold,
-  )
+  ui.label("{camp_summary(spot.site, spot.slept)} {difference}", style: bold)
   if spot.slept.strike is some(danger) {
     ui.label("{weather.clock(danger.quarter)}  {danger.hazard.story}", style: alarm)
   }
 
-  discomforts = spot.slept.troubles().filter(trouble => trouble != :emergency)
-  costs = discomforts.map(trouble => "{trouble.name} {spot.slept.lost_to(trouble)}")
-  if not costs.is_empty() { ui.label("Minutes lost: {costs.join(", ")}") }
+  minutes_lost(spot.slept)
   luck(spot)
+}
+
+fn minutes_lost(slept: Sleep) {
+  discomforts = slept.troubles().filter(trouble => trouble != :emergency)
+  costs = discomforts.map(trouble => "{trouble.name} {slept.lost_to(trouble)}")
+  if not costs.is_empty() { ui.label("Minutes lost: {costs.join(", ")}") }
 }
 
 fn clues_page(world: World, hiker: Scout, report: Report, edit selected: Size) {
@@ -311,4 +321,39 @@ fn clue_details(world: World, report: Report, clue: Clue) {
     },
     style: faint,
   )
+}
+
+fn what_if_page(world: World, report: Report, site: Camp, edit selected: Size) {
+  chosen = Scenario.all[selected]
+  var tiles = faded_map(world)
+  tiles.at(site.tent) = map.tent
+  layout.around_map(
+    tiles,
+    () => {
+      ui.label("Six nights at {site.tent.label()}", style: bold)
+      side_list(
+        "nights",
+        Scenario.all.size,
+        edit selected,
+        row => night_row(world, site, Scenario.all[row]),
+      )
+    },
+    () => night_details(world, report, site, chosen),
+  )
+}
+
+fn night_row(world: World, site: Camp, scenario: Scenario) {
+  slept = sleep.judge(world, site, scenario)
+  style = Style { color: if slept.is_safe() { :usual } else { :red } }
+  ui.label("{scenario.title.pad_end(11)}{outcome(slept)}", style: style)
+}
+
+fn night_details(world: World, report: Report, site: Camp, scenario: Scenario) {
+  slept = sleep.judge(world, site, scenario)
+  ui.label(camp_summary(site, slept), style: bold)
+  if slept.strike is some(danger) {
+    emergency(report, danger, report.warning_of(world, danger))
+  } else {
+    minutes_lost(slept)
+  }
 }

@@ -142,7 +142,9 @@ test "left and right go round the report's pages" {
   first = game.press("t\rx\r")
   expect game.press("\x1b[C").contains("Sleep, the same night")
   expect game.press("\x1b[C").contains("3 unseen (!), 1 seen")
+  expect game.press("\x1b[C").contains("Six nights at")
   expect game.press("\x1b[C") == first
+  expect game.press("\x1b[D").contains("Six nights at")
   expect game.press("\x1b[D").contains("You walked past the")
 }
 
@@ -217,7 +219,7 @@ test "the clues page lists just what was announced, and what else she came near"
 fn mash_keys(number: u32, route: u32) {
   var game = Game.new(number), rng = random.new(route)
   tonight = game.app.world
-  keys = "wasdwasd txm??23v\r\r\r\x1b".char_list()
+  keys = "wasdwasd txm??234v\r\r\r\x1b".char_list()
   for _ in 0..150 {
     // A widget that has no room for its text ends in an ellipsis.
     expect not game.press("{keys[rng.below(keys.size)]}").contains("…")
@@ -307,7 +309,7 @@ test "a game can be played with Caps Lock on" {
 test "on every screen, each capital does what its small letter does" {
   set_time_limit(120s)
   morning = "wwdddt\rx\r"
-  keys = each("", "?", "t", "t\r", "t\rx d", morning, "{morning}2j", "{morning}3j")
+  keys = each("", "?", "t", "t\r", "t\rx d", morning, "{morning}2j", "{morning}3j", "{morning}4j")
   var start = Game.new(7)
   _ = start.press(keys)
   start.session.resize(each((80, 24), (79, 24)))
