@@ -48,6 +48,10 @@ pub fn show_what_fits(paragraphs: [Paragraph]) {
 
 pub fn blank_line() { ui.label("") }
 
+pub fn legend_line(glyph: Str, ink: map.Tint, meaning: Str) {
+  ui.styled_text([map.swatch(glyph, ink), Run { text: " {meaning}", style: faint }])
+}
+
 // The bottom row, which pairs each key with what it does, and ends with those that work everywhere.
 pub fn keys(pairs: [(Str, Str)]) {
   everywhere: List<(Str, Str)> = [("?", "guide"), ("q", "quit")]

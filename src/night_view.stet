@@ -5,7 +5,7 @@ import ./app { App, Playback }
 import ./camp { Camp }
 import ./diary
 import ./grid { Grid, Square, squares }
-import ./layout { blank_line, bold, faint }
+import ./layout { blank_line, bold, faint, legend_line }
 import ./map { Tile, tint }
 import ./night { Scene }
 import ./sleep
@@ -135,10 +135,6 @@ fn picture(world: World, site: Camp, quarter: Quarter) -> Grid<Tile> {
 }
 
 fn degrees(tenths: Int) -> Text { "{(F64(tenths) / 10.0).to_fixed(1)}°C" }
-
-fn legend_line(glyph: Str, ink: map.Tint, meaning: Str) {
-  ui.styled_text([map.swatch(glyph, ink), Run { text: " {meaning}", style: faint }])
-}
 
 fn readings(world: World, site: Camp, quarter: Quarter) {
   scene = world.night.scenes[quarter]

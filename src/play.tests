@@ -7,7 +7,7 @@ import ./app { App }
 import ./camp { Camp }
 import ./clues { Clue }
 import ./grid { Grid, Square }
-import ./hazards { Hazard }
+import ./hazards { Danger, Hazard }
 import ./sleep
 import ./view
 import ./world { World }
@@ -197,4 +197,41 @@ pub fn Witness.walked_past(self, game: Game) -> List<Clue> {
   game.app.world.clues.filter(
     clue => not seen.has(clue) and @stood.any(spot => is_within(spot, clue.at, 3))
   )
+}
+
+// The sentences that the report may choose from, to tell her of this danger's warning.
+pub fn Witness.warnings_of(self, game: Game, danger: Danger) -> List<Text> {
+  fates: List<(Str, List<Clue>)> = [
+    ("You saw", @seen(game)),
+    ("You walked past", @walked_past(game)),
+    ("You never went near", game.app.world.clues),
+  ]
+  reach = if danger.hazard is :limb | :wildfire { 1 } else { 2 }
+  for (fate, found) in fates {
+    warnings =
+      found.filter(clue => clue.hazard == danger.hazard and is_within(clue.at, danger.at, reach))
+    if warnings.is_empty() { continue }
+    return warnings.map(clue => "{fate} the warning: {clue.sign().title} at {clue.at.label()}.")
+  }
+
+  panic("it struck without a warning")
+}
+
+// A game at the choice of a tent's place, after a short walk, and a camp that she could make.
+pub fn scouted(number: u32, route: u32) -> (Game, Witness, Camp) {
+  var game = Game.new(number), rng = random.new(route)
+  var witness = Witness.new(game)
+  for _ in 0..10 { witness.watch(edit game, game.wander(edit rng)) }
+  _ = game.press("t")
+  land = game.app.world.valley
+  tent = rng.choice(game.app.scout.trail.filter(square => land.is_land(square)))
+    else panic("the trailhead is dry")
+  fire = if rng.chance(0.25) { none } else { rng.choice(camp.fire_places(land, tent)) }
+  (game, witness, Camp { tent, fire })
+}
+
+// Makes this camp, and returns the first page of the report.
+pub fn camp_at(edit game: Game, site: Camp) -> Text {
+  fire_keys = if site.fire is some(fire) { keys_between(site.tent, fire) + "\r" } else { "x" }
+  game.press("{keys_between(game.app.scout.at, site.tent)}\r{fire_keys}\r")
 }

@@ -6,7 +6,7 @@ import ./camp { Camp }
 import ./clues { Clue }
 import ./grid { Grid, Square, squares }
 import ./hazards { Danger }
-import ./layout { alarm, blank_line, bold, faint }
+import ./layout { alarm, blank_line, bold, faint, legend_line }
 import ./map { Tile, tint }
 import ./report { Report, Spot }
 import ./scout { Scout }
@@ -323,12 +323,34 @@ fn clue_details(world: World, report: Report, clue: Clue) {
   )
 }
 
+const tent_danger = Tile { glyph: "××", ink: tint(235, 95, 80), paper: tint(115, 20, 20) }
+const fire_danger = Tile { glyph: "++", ink: tint(255, 175, 70), paper: tint(135, 85, 0) }
+
+fn strike_map(world: World, report: Report, tent: Square, dangers: [Danger]) -> Grid<Tile> {
+  var marks = Map<Square, Tile>()
+  for danger in dangers.filter(each => each.hazard is :wildfire) { marks[danger.at] = fire_danger }
+  for danger in dangers.filter(each => each.hazard != :wildfire) { marks[danger.at] = tent_danger }
+  marks[tent] = map.tent
+
+  var tiles = faded_map(world)
+  for square, mark in marks { tiles.at(square) = Tile { ..mark, is_bold: false } }
+  for clue in report.walked_past + report.seen {
+    if dangers.any(danger => clue.warns_of(danger)) { map.add_clue(edit tiles, clue) }
+  }
+
+  // A lone clue leaves room for the right half of what's under it.
+  for square, mark in marks {
+    edit tile = tiles.at(square)
+    tile.glyph = tile.glyph.replace(" ", "{mark.glyph.char_list()[1]}")
+  }
+
+  tiles
+}
+
 fn what_if_page(world: World, report: Report, site: Camp, edit selected: Size) {
   chosen = Scenario.all[selected]
-  var tiles = faded_map(world)
-  tiles.at(site.tent) = map.tent
   layout.around_map(
-    tiles,
+    strike_map(world, report, site.tent, world.dangers_in(chosen)),
     () => {
       ui.label("Six nights at {site.tent.label()}", style: bold)
       side_list(
@@ -337,6 +359,9 @@ fn what_if_page(world: World, report: Report, site: Camp, edit selected: Size) {
         edit selected,
         row => night_row(world, site, Scenario.all[row]),
       )
+      legend_line(map.tent.glyph, map.tent.paper, "the tent")
+      legend_line(tent_danger.glyph, tent_danger.ink, "danger to a tent")
+      legend_line(fire_danger.glyph, fire_danger.ink, "danger to a fire only")
     },
     () => night_details(world, report, site, chosen),
   )

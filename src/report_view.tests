@@ -1,25 +1,5 @@
-import random
 import ./camp { Camp }
-import ./play { Game, Witness, is_within, square_named }
-
-// A game at the choice of a tent's place, after a short walk, and a camp that she could make.
-fn scouted(number: u32, route: u32) -> (Game, Witness, Camp) {
-  var game = Game.new(number), rng = random.new(route)
-  var witness = Witness.new(game)
-  for _ in 0..10 { witness.watch(edit game, game.wander(edit rng)) }
-  _ = game.press("t")
-  land = game.app.world.valley
-  tent = rng.choice(game.app.scout.trail.filter(square => land.is_land(square)))
-    else panic("the trailhead is dry")
-  fire = if rng.chance(0.25) { none } else { rng.choice(camp.fire_places(land, tent)) }
-  (game, witness, Camp { tent, fire })
-}
-
-// Makes this camp, and returns the first page of the report.
-fn camp_at(edit game: Game, site: Camp) -> Text {
-  fire_keys = if site.fire is some(fire) { play.keys_between(site.tent, fire) + "\r" } else { "x" }
-  game.press("{play.keys_between(game.app.scout.at, site.tent)}\r{fire_keys}\r")
-}
+import ./play { Game, Witness, camp_at, is_within, scouted, square_named }
 
 // Reads the camp from a line such as "D6, with a fire at C6: 8h 00m of sleep."
 fn camp_named(line: Str) -> Camp {
@@ -273,23 +253,8 @@ fn expect_own_night(edit game: Game, witness: Witness, site: Camp) -> hazards.Ha
   expect page.count("××") == 40 - max(slept.strike?.quarter else 40, 8)
   danger = try slept.strike
   expect page.contains("{weather.clock(danger.quarter)}  {danger.hazard.story}")
-  fates: List<(Str, List<Clue>)> = [
-    ("You saw", witness.seen(game)),
-    ("You walked past", witness.walked_past(game)),
-    ("You never went near", world.clues),
-  ]
-  reach = if danger.hazard is :limb | :wildfire { 1 } else { 2 }
-  for (fate, found) in fates {
-    warnings =
-      found.filter(clue => clue.hazard == danger.hazard and is_within(clue.at, danger.at, reach))
-    if warnings.is_empty() { continue }
-    expect warnings.any(
-      clue => page.contains("{fate} the warning: {clue.sign().title} at {clue.at.label()}.")
-    )
-    return danger.hazard
-  }
-
-  panic("it struck without a warning")
+  expect witness.warnings_of(game, danger).any(warning => page.contains(warning))
+  danger.hazard
 }
 
 test "the first page tells her own night" (number: u32, route: u32) {

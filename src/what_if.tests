@@ -1,5 +1,10 @@
 // Plays the report's fourth page.
-import ./play { Game, is_within, square_named }
+import ./grid { Square, squares }
+import ./hazards { Danger }
+import ./play { Game, Witness, camp_at, is_within, scouted, square_named }
+import ./sleep { Sleep, duration }
+import ./weather
+import ./world { Scenario }
 
 // Valley 10, with the tent at G4 and the fire at G5, under dead limbs.
 const under_limbs = "wwwddddddt\rs\r\r"
@@ -64,4 +69,67 @@ test "a square that only showers swamp has a warning, which a look from it shows
   _ = careful.press("dddds ")
   expect careful.app.seen_clues().any(clue => clue.hazard is :runoff and clue.at == grass)
   expect play.side_panel(careful.screen()).has("= flattened grass")
+}
+
+test "the map marks what the selected night strikes, and has a legend" {
+  var game = Game.new(10)
+  limbs = ["E4", "F4", "G4", "H4", "G5"].map(label => square_named(label))
+  storm = play.map_glyphs(game.press("{under_limbs}4sss"))
+  expect not storm.at(limbs[0]).contains("×")
+  expect limbs[1..].map(square => storm.at(square)).join(" ") == "×× /\\ ×× Y×"
+
+  clear = play.map_glyphs(game.press("ww"))
+  expect limbs[..4].all(square => clear.at(square) is not "××" | "++")
+  expect clear.at(square_named("I4")) == "++" and not clear.at(limbs[4]).contains("Y")
+  expect play.side_panel(game.screen()).last_items(3).join("|")
+    == "/\\ the tent|×× danger to a tent|++ danger to a fire only"
+}
+
+fn expect_strikes_mapped(edit game: Game, witness: Witness, tent: Square, dangers: [Danger]) {
+  glyphs = play.map_glyphs(game.screen())
+  warnings = (witness.seen(game) + witness.walked_past(game)).filter(
+    clue => dangers.any(danger => danger.hazard == clue.hazard and is_within(danger.at, clue.at, 2))
+  )
+  for square in squares {
+    kinds = warnings.filter(clue => clue.at == square).map(clue => clue.hazard)
+    here = dangers.filter(danger => danger.at == square)
+    is_fire_only = here.size == 1 and here[0].hazard is :wildfire
+    glyph = glyphs.at(square)
+    if square == tent and kinds.is_empty() {
+      expect glyph == "/\\"
+    } else {
+      expect play.marks(glyph, kinds)
+    }
+
+    if kinds.size >= 2 { continue }
+    expect glyph.ends_with("\\") == (square == tent)
+    expect glyph.ends_with("+") == (square != tent and is_fire_only)
+    expect glyph.ends_with("×") == (square != tent and not here.is_empty() and not is_fire_only)
+  }
+}
+
+fn expect_night_told(edit game: Game, witness: Witness, slept: Sleep) {
+  told = play.messages(game.screen())
+  expect told[0].ends_with(": {duration(slept.minutes())} of sleep.")
+  danger = slept.strike else {
+    expect told[1].starts_with("Minutes lost: ") == (slept.minutes() < 480) and told[2] == ""
+    return
+  }
+
+  expect told[1] == "{weather.clock(danger.quarter)}  {danger.hazard.story}"
+  expect witness.warnings_of(game, danger).has(told[2])
+}
+
+test "each row has its own night's outcome, map and story" (number: u32, route: u32) {
+  set_time_limit(120s)
+  var (game, witness, site) = scouted(number, route)
+  _ = camp_at(edit game, site)
+  (rows, world) = (outcomes(game.press("4")), game.app.world)
+  for row, scenario in Scenario.all {
+    slept = sleep.judge(world, site, scenario)
+    expect rows[row] == (slept.strike?.hazard.title else duration(slept.minutes()))
+    expect_strikes_mapped(edit game, witness, site.tent, world.dangers_in(scenario))
+    expect_night_told(edit game, witness, slept)
+    expect not game.press("s").contains("…")
+  }
 }
