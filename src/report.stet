@@ -1,8 +1,9 @@
 // The morning report: her night beside the other spots that she passed, and the clues.
 import ./camp { Camp }
 import ./clues { Clue }
-import ./grid { Square }
+import ./grid { Square, squares }
 import ./hazards { Danger, Hazard }
+import ./refuge { Refuge }
 import ./scout { Scout }
 import ./sleep { Sleep }
 import ./world { World }
@@ -16,6 +17,8 @@ pub data Report {
   spots: List<Spot>,
   // Her tent with the fire that would have served it best, if that's safe and beats her own.
   better_fire: Spot?,
+  trail_refuge: Refuge?,
+  valley_refuge: Refuge?,
   seen: List<Clue>,
   walked_past: List<Clue>,
   never_near: List<Clue>,
@@ -230,6 +233,9 @@ pub fn Report.write(world: World, hiker: Scout, site: Camp) -> Report {
   // Nor does any spot come before a better one, so the first is the best.
   claim is_best_first(result.spots)
 
+  claim result.trail_refuge == refuge.find(world, site, hiker.trail)
+  claim result.valley_refuge == refuge.find(world, site, squares)
+
   claim every clue: Clue {
     result.seen.has(clue) == (world.clues.has(clue) and hiker.saw(clue))
   }
@@ -249,6 +255,8 @@ pub fn Report.write(world: World, hiker: Scout, site: Camp) -> Report {
     own,
     spots: rank_spots(world, hiker, site),
     better_fire: find_better_fire(world, own),
+    trail_refuge: refuge.find(world, site, hiker.trail),
+    valley_refuge: refuge.find(world, site, squares),
     seen: world.clues.filter(clue => hiker.has_seen(clue)),
     walked_past: unseen.filter(clue => hiker.has_passed(clue.at)),
     never_near: unseen.filter(clue => not hiker.has_passed(clue.at)),

@@ -97,6 +97,8 @@ test "spots that tie share the first of their places" {
     own: struck,
     spots: spots + [struck, struck],
     better_fire: none,
+    trail_refuge: none,
+    valley_refuge: none,
     seen: [],
     walked_past: [],
     never_near: [],

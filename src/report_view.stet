@@ -8,6 +8,7 @@ import ./grid { Grid, Square, squares }
 import ./hazards { Danger }
 import ./layout { alarm, blank_line, bold, faint, legend_line }
 import ./map { Tile, tint }
+import ./refuge { Refuge }
 import ./report { Report, Spot }
 import ./scout { Scout }
 import ./sleep { Sleep, duration }
@@ -353,12 +354,20 @@ fn what_if_page(world: World, report: Report, site: Camp, edit selected: Size) {
     strike_map(world, report, site.tent, world.dangers_in(chosen)),
     () => {
       ui.label("Six nights at {site.tent.label()}", style: bold)
-      side_list(
-        "nights",
-        Scenario.all.size,
-        edit selected,
-        row => night_row(world, site, Scenario.all[row]),
-      )
+      ui.column(height: :fixed(Scenario.all.size), () => {
+        side_list(
+          "nights",
+          Scenario.all.size,
+          edit selected,
+          row => night_row(world, site, Scenario.all[row]),
+        )
+      })
+
+      blank_line()
+      ui.label("Best in any weather", style: bold)
+      ui.label("Trail {refuge_words(report.trail_refuge)}")
+      ui.label("Valley {refuge_words(report.valley_refuge)}")
+      ui.spacer()
       legend_line(map.tent.glyph, map.tent.paper, "the tent")
       legend_line(tent_danger.glyph, tent_danger.ink, "danger to a tent")
       legend_line(fire_danger.glyph, fire_danger.ink, "danger to a fire only")
@@ -371,6 +380,10 @@ fn night_row(world: World, site: Camp, scenario: Scenario) {
   slept = sleep.judge(world, site, scenario)
   style = Style { color: if slept.is_safe() { :usual } else { :red } }
   ui.label("{scenario.title.pad_end(11)}{outcome(slept)}", style: style)
+}
+
+fn refuge_words(refuge: Refuge?) -> Text {
+  if refuge is some(best) { "{best.tent.label()} {duration(best.minutes)}" } else { "none" }
 }
 
 fn night_details(world: World, report: Report, site: Camp, scenario: Scenario) {

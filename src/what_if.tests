@@ -1,10 +1,11 @@
 // Plays the report's fourth page.
+import ./camp { Camp }
 import ./grid { Square, squares }
 import ./hazards { Danger }
 import ./play { Game, Witness, camp_at, is_within, scouted, square_named }
 import ./sleep { Sleep, duration }
 import ./weather
-import ./world { Scenario }
+import ./world { Scenario, World }
 
 // Valley 10, with the tent at G4 and the fire at G5, under dead limbs.
 const under_limbs = "wwwddddddt\rs\r\r"
@@ -132,4 +133,79 @@ test "each row has its own night's outcome, map and story" (number: u32, route: 
     expect_night_told(edit game, witness, slept)
     expect not game.press("s").contains("…")
   }
+}
+
+// The two rows under "Best in any weather".
+fn best_spots(screen: Str) -> Text {
+  rows = play.side_panel(screen)
+  heading = rows.find("Best in any weather") else panic("it has the heading")
+  "{rows[heading + 1]}, {rows[heading + 2]}"
+}
+
+test "the best spots in any weather are named, for her trail and for the valley" {
+  (number, keys, named) = each(
+    (10, under_limbs, "Trail E4 7h 19m, Valley I3 7h 20m"),
+    (9, on_the_flat, "Trail Z9 3h 11m, Valley X14 7h 20m"),
+    (10, "wwwwddddddddt\ras\r\r", "Trail I3 7h 20m, Valley I3 7h 20m"),
+    (85, "wddt\rx\r", "Trail none, Valley F12 6h 48m"),
+    (90, "ddt\rd\r\r", "Trail none, Valley O4 7h 20m"),
+  )
+  var game = Game.new(u32(number))
+  expect best_spots(game.press("{keys}4")) == named
+}
+
+test "a camp that's lucky for showers alone has that one emergency" {
+  var game = Game.new(85)
+  page = game.press("wddt\rx\r4")
+  expect outcomes(page) == ["7h 28m", "6h 32m", "swamping", "7h 22m", "7h 28m", "7h 28m"]
+}
+
+// Her camp at another square, by the rule in NOTES.md.
+fn plain_copy(world: World, own: Camp, tent: Square) -> Camp {
+  if tent == own.tent { return own }
+  lit = own.fire else return Camp { tent, fire: none }
+  var fire: Square? = none, least_gap = Int.max_value()
+  for place in squares {
+    if place == tent or not is_within(place, tent, 3) or not world.valley.is_land(place) {
+      continue
+    }
+
+    if world.clues.any(clue => clue.hazard is :wildfire and is_within(clue.at, place, 1)) {
+      continue
+    }
+
+    gap = (place.x - tent.x - (lit.x - own.tent.x)).pow(2)
+      + (place.y - tent.y - (lit.y - own.tent.y)).pow(2)
+    if gap < least_gap { (fire, least_gap) = (place, gap) }
+  }
+
+  Camp { tent, fire }
+}
+
+// Tries the squares in the order that breaks ties, and keeps the first of the best.
+fn plain_best(world: World, own: Camp, tents: [Square]) -> Text {
+  var best = "none", most = -1
+  for tent in squares.sorted_by(
+    each => max((each.x - own.tent.x).abs(), (each.y - own.tent.y).abs())
+  ) {
+    if not tents.has(tent) or not world.valley.is_land(tent) { continue }
+    site = plain_copy(world, own, tent)
+    nights = Scenario.all.map(scenario => sleep.judge(world, site, scenario))
+    if nights.all(slept => slept.strike is none and slept.minutes() > most) {
+      most = nights.map(slept => slept.minutes()).sorted()[0]
+      best = "{tent.label()} {duration(most)}"
+    }
+  }
+
+  best
+}
+
+test "the best spots agree with a plain search" (number: u32, route: u32) {
+  set_time_limit(120s)
+  var (game, _, site) = scouted(number, route)
+  _ = camp_at(edit game, site)
+  world = game.app.world
+  (trail, valley) =
+    (plain_best(world, site, game.app.scout.trail), plain_best(world, site, squares))
+  expect best_spots(game.press("4")) == "Trail {trail}, Valley {valley}"
 }

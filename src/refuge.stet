@@ -1,0 +1,56 @@
+// The best spot in any weather: the one whose poorest of the six nights gives the most sleep.
+import ./camp { Camp }
+import ./grid { Square }
+import ./sleep
+import ./world { Scenario, World }
+
+// A spot that's safe on all six nights, and its sleep on the poorest of them.
+pub data Refuge { tent: Square, minutes: Int }
+
+// Returns none if any of the nights ends in an emergency.
+pub fn poorest_sleep(world: World, site: Camp) -> Int? {
+  claim (result is not none)
+    == every scenario: Scenario { sleep.judge(world, site, scenario).strike is none }
+  claim if result is some(minutes) {
+    (every scenario: Scenario { minutes <= sleep.judge(world, site, scenario).minutes() })
+      and any scenario: Scenario { minutes == sleep.judge(world, site, scenario).minutes() }
+  }
+
+  if Scenario.all.any(scenario => sleep.first_strike(world, site, scenario) is not none) {
+    return none
+  }
+
+  Scenario.all.map(scenario => sleep.judge(world, site, scenario).minutes()).min()
+}
+
+// Ties go to the fewest squares from her own tent, then to the northmost, then to the westmost.
+spec fn wins_tie(tent: Square, other: Square, own: Square) -> Bool {
+  if tent.distance(own) != other.distance(own) { return tent.distance(own) < other.distance(own) }
+  if tent.y != other.y { tent.y < other.y } else { tent.x <= other.x }
+}
+
+// The best of these squares to move her camp to.
+pub fn find(world: World, own: Camp, tents: [Square]) -> Refuge? {
+  claim if result is some(best) {
+    tents.has(best.tent)
+      and world.valley.is_land(best.tent)
+      and poorest_sleep(world, own.moved_to(world.valley, best.tent)) == best.minutes
+  }
+
+  claim every tent in tents {
+    if world.valley.is_land(tent)
+        and poorest_sleep(world, own.moved_to(world.valley, tent)) is some(minutes) {
+      result is some(best)
+        and best.minutes >= minutes
+        and if best.minutes == minutes { wins_tie(best.tent, tent, own.tent) }
+    }
+  }
+
+  tents
+    .filter(tent => world.valley.is_land(tent))
+    .filter_map(tent => Refuge {
+      tent,
+      minutes: try poorest_sleep(world, own.moved_to(world.valley, tent)),
+    })
+    .min_by(each => (-each.minutes, each.tent.distance(own.tent), each.tent.y, each.tent.x))
+}
