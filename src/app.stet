@@ -25,8 +25,19 @@ pub table Page | title: Str {
   what_if      | "What if"
 }
 
-// `selected` is a row of the page's list.
-pub data Morning { report: Frozen<Report>, page: Page = :night, selected: Size = 0 }
+pub data Morning {
+  report: Frozen<Report>,
+  page: Page = :night,
+  // A row of the page's list.
+  selected: Size = 0,
+  // The row of the spots page that she opened the what-if page from, if she did.
+  opened_spot: Size? = none,
+}
+
+// The camp that the what-if page is about.
+pub fn Morning.site(self) -> Camp {
+  if @opened_spot is some(row) { @report.spots[row].site } else { @report.own.site }
+}
 
 pub type Stage =
   | scouting
@@ -142,6 +153,8 @@ pub fn App.go_back(edit self) {
   match @stage {
     :placing_tent(_) if not @scout.is_dark() => @stage = :scouting
     :placing_fire(tent, _) => @stage = :placing_tent(tent)
+    :morning(morning) if morning.opened_spot is some(row) =>
+      @stage = :morning(Morning { report: morning.report, page: :spots, selected: row })
     else => {}
   }
 }
@@ -185,7 +198,16 @@ pub fn App.watch_again(edit self) {
 }
 
 pub fn App.open_page(edit self, page: Page) {
-  if edit @stage is :morning(morning) { (morning.page, morning.selected) = (page, 0) }
+  if edit @stage is :morning(morning) {
+    (morning.page, morning.selected, morning.opened_spot) = (page, 0, none)
+  }
+}
+
+// Opens the what-if page for the selected spot.
+pub fn App.open_spot(edit self) {
+  if edit @stage is :morning(morning) and morning.page is :spots {
+    (morning.page, morning.selected, morning.opened_spot) = (:what_if, 0, morning.selected)
+  }
 }
 
 pub fn App.turn_page(edit self, count: Int) {

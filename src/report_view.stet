@@ -22,22 +22,33 @@ pub fn show(edit state: App, morning: Morning) {
     :night => ui.column(height: :fill, () => night_page(state.world, morning.report))
     :spots => spots_page(state.world, morning.report, edit selected)
     :clues => clues_page(state.world, state.scout, morning.report, edit selected)
-    :what_if => what_if_page(state.world, morning.report, morning.report.own.site, edit selected)
+    :what_if => what_if_page(state.world, morning.report, morning.site(), edit selected)
   }
 
   state.select(selected)
-  var keys: List<(Str, Str)> = [("←→", "page")]
-  if morning.page != :night { keys.push(("↑↓", "select")) }
-  layout.keys(keys + [("v", "view night"), ("r", "retry"), ("n", "new valley")])
+  page_keys(morning)
 
   if layout.pressed_direction([:west, :east]) is some(direction) { state.turn_page(direction.dx) }
   for page in Page.all {
     if layout.is_pressed(:char(Char(u8('1' + Int(page))))) { state.open_page(page) }
   }
 
+  if layout.is_pressed(:enter) { state.open_spot() }
+  if layout.is_pressed(:escape) { state.go_back() }
   if layout.is_pressed(:char('v')) { state.watch_again() }
   if layout.is_pressed(:char('r')) { state = App.new(state.world.number) }
   if layout.is_pressed(:char('n')) { state = App.new(app.random_valley()) }
+}
+
+fn page_keys(morning: Morning) {
+  var keys: List<(Str, Str)> = [("←→", "page")]
+  if morning.page != :night { keys.push(("↑↓", "select")) }
+  if morning.page is :spots { keys.push(("Enter", "what if")) }
+  if morning.opened_spot is not none { keys.push(("Esc", "back")) }
+
+  // A third key only leaves room for shorter words.
+  (view, new) = if keys.size > 2 { ("view", "new") } else { ("view night", "new valley") }
+  layout.keys(keys + [("v", view), ("r", "retry"), ("n", new)])
 }
 
 fn page_tabs(world: World, current: Page) {

@@ -13,6 +13,7 @@ const under_limbs = "wwwddddddt\rs\r\r"
 // Valley 9, with the tent at Z12 and the fire at Z13, on the flood flat.
 const on_the_flat = "ssst\rs\r\r"
 
+const escape = "\x1b"
 const night_names = ["Last night", "Clear", "Showers", "Storm", "Dry wind", "Cloudburst"]
 
 // What each of the six rows says after its night's name.
@@ -208,4 +209,62 @@ test "the best spots agree with a plain search" (number: u32, route: u32) {
   (trail, valley) =
     (plain_best(world, site, game.app.scout.trail), plain_best(world, site, squares))
   expect best_spots(game.press("4")) == "Trail {trail}, Valley {valley}"
+}
+
+test "Enter opens the page for another spot, and Esc goes back to its row" {
+  var game = Game.new(10)
+  own = game.press("{under_limbs}4")
+  spots = game.press("2s")
+  expect spots.lines()[23].contains("Enter what if") and spots.lines()[23].contains("q quit")
+  page = game.press("\r")
+  expect play.messages(page)[0] == "E4, with a fire at E5: 7h 37m of sleep."
+  expect outcomes(page) == ["7h 37m", "7h 19m", "8h 00m", "8h 00m", "8h 00m", "8h 00m"]
+  expect best_spots(page) == "Trail E4 7h 19m, Valley I3 7h 20m"
+  expect page.lines()[23].contains("Esc back") and page.lines()[23].contains("q quit")
+  expect play.map_glyphs(page).at(square_named("E4")) == "/\\"
+  expect game.press("sss{escape}") == spots
+  expect game.press("4") == own
+}
+
+test "reached any other way, the page is about her own camp, and Esc stays there" {
+  var game = Game.new(10)
+  own = game.press("{under_limbs}4")
+  expect game.press("2s" + each("4", "dd", "\r4", "\rad", "\rda", "\r14")) == own
+  expect not own.contains("Esc") and game.press(escape) == own
+}
+
+test "Enter does nothing on the other pages" {
+  var game = Game.new(10)
+  page = game.press(under_limbs + each("1", "3s", "4s", "2s\rs"))
+  expect game.press("\r") == page
+}
+
+test "Esc brings a row far down a long list back into view" {
+  var game = Game.new(1)
+  spots = game.press("ww{"d".repeat(25)}t\rx\r2{"s".repeat(22)}")
+  _ = game.press("\r")
+  back = game.press(escape)
+  expect play.messages(back) == play.messages(spots)
+  label = play.messages(back)[0].cut(',').0
+  expect play.side_panel(back).any(row => row.contains(" {label} "))
+}
+
+test "a spot is sound exactly when none of its six rows is an emergency" (number: u32, route: u32) {
+  set_time_limit(120s)
+  var (game, _, site) = scouted(number, route)
+  first_page = camp_at(edit game, site)
+  best = best_spots(game.press("4"))
+  :morning(morning) = copy game.app.stage else panic("it's morning")
+  _ = game.press("2")
+  for spot in morning.report.spots {
+    listed = play.messages(game.screen())
+    page = game.press("\r")
+    expect listed[0].starts_with(play.messages(page)[0]) and best_spots(page) == best
+    expect spot.site == plain_copy(game.app.world, site, spot.site.tent)
+    expect spot.is_sound() == outcomes(page).all(outcome => outcome[0].is_digit())
+    _ = game.press(escape)
+    _ = game.press("s")
+  }
+
+  expect game.press("1") == first_page
 }
