@@ -5,7 +5,7 @@ import ./grid { Direction, Square }
 import ./report { Report }
 import ./scout { Scout }
 import ./weather { Quarter }
-import ./world { ValleyNumber, World }
+import ./world { Scenario, ValleyNumber, World }
 
 // The last thing that there was to tell her.
 pub type News =
@@ -16,7 +16,14 @@ pub type News =
   | too_late_to_look
   | darkness
 
-pub data Playback { site: Camp, quarter: Quarter = 0, is_paused: Bool = false }
+pub data Playback {
+  site: Camp,
+  scenario: Scenario = :tonight,
+  quarter: Quarter = 0,
+  is_paused: Bool = false,
+  // Where she goes back to afterward, if she's watching from the report.
+  returns_to: Morning? = none,
+}
 
 pub table Page | title: Str {
   night        | "Your night"
@@ -185,16 +192,30 @@ pub fn App.step_night(edit self, quarters: Int) {
 
 pub fn App.wake(edit self) {
   // The report is about this night, her own walk and the camp that she slept at.
-  claim if old @stage is :night(playback) {
+  claim if old @stage is :night(playback) and playback.returns_to is none {
     @stage is :morning(morning) and morning.report == Report.write(@world, @scout, playback.site)
   }
 
+  claim if old @stage is :night(playback) and playback.returns_to is some(morning) {
+    @stage == :morning(morning)
+  }
+
   :night(playback) = @stage else return
-  @stage = :morning(Morning { report: Frozen.of(Report.write(@world, @scout, playback.site)) })
+  morning = playback.returns_to
+    else Morning { report: Frozen.of(Report.write(@world, @scout, playback.site)) }
+  @stage = :morning(morning)
 }
 
-pub fn App.watch_again(edit self) {
-  if @stage is :morning(morning) { @turn_in(morning.report.own.site) }
+// Plays the night that's selected on the what-if page, or from any other page her own.
+pub fn App.watch(edit self) {
+  :morning(morning) = @stage else return
+  playback = if morning.page is :what_if {
+    Playback { site: morning.site(), scenario: Scenario.all[morning.selected], returns_to: morning }
+  } else {
+    Playback { site: morning.report.own.site, returns_to: Morning { report: morning.report } }
+  }
+
+  @stage = :night(playback)
 }
 
 pub fn App.open_page(edit self, page: Page) {

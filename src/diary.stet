@@ -2,7 +2,7 @@
 import ./camp { Camp }
 import ./sleep { Sleep, Trouble }
 import ./weather { Quarter, bedtime, quarter_count }
-import ./world { World }
+import ./world { Scenario, World }
 
 pub data Entry { quarter: Quarter, text: Text, is_emergency: Bool = false }
 
@@ -16,8 +16,9 @@ table complaint(trouble: Trouble) -> Str? {
   :chilled   => "You're slow to warm up."
 }
 
-fn weather_entries(world: World) -> List<Entry> {
-  airs = world.night.scenes.map(scene => scene.air)
+fn weather_entries(world: World, scenario: Scenario) -> List<Entry> {
+  played = world.night_in(scenario)
+  airs = played.scenes.map(scene => scene.air)
   var entries = List<Entry>()
   if airs.find_where(air => air.rain > 0) is some(quarter) {
     entries.push(Entry { quarter, text: "It starts to rain." })
@@ -28,7 +29,7 @@ fn weather_entries(world: World) -> List<Entry> {
   }
 
   if airs.find_where(air => air.wind > weather.light_air) is some(quarter) {
-    wind = if world.night.has_steady_wind() { "A steady wind blows" } else { "A wind gets up" }
+    wind = if played.has_steady_wind() { "A steady wind blows" } else { "A wind gets up" }
     from = airs[quarter].wind_to.opposite()
     entries.push(Entry { quarter, text: "{wind} from the {from.title}." })
   }
@@ -47,7 +48,7 @@ fn weather_entries(world: World) -> List<Entry> {
 }
 
 // The entries are in order of time.
-pub fn write(world: World, site: Camp, slept: Sleep) -> List<Entry> {
+pub fn write(world: World, site: Camp, slept: Sleep, scenario: Scenario = :tonight) -> List<Entry> {
   has_fire = site.fire is not none
   var entries: List<Entry> = [
     Entry {
@@ -55,7 +56,7 @@ pub fn write(world: World, site: Camp, slept: Sleep) -> List<Entry> {
       text: if has_fire { "You light the fire." } else { "You eat a cold supper." },
     },
   ]
-  entries += weather_entries(world)
+  entries += weather_entries(world, scenario)
   if not (slept.strike is some(early) and early.quarter <= bedtime) {
     text = if has_fire { "You douse the fire and go to bed." } else { "You go to bed." }
     entries.push(Entry { quarter: bedtime, text })
@@ -99,9 +100,15 @@ test "a gale that blows straight down the valley is in the diary" {
 test "any wind of more than 12 km/h is told once, when it starts, with where it's from" {
   set_time_limit(120s)
   world = World.invent(u32(each(1..=40)))
-  told = weather_entries(world).filter(entry => entry.text.contains(" wind "))
+  told = weather_entries(world, :tonight).filter(entry => entry.text.contains(" wind "))
   start = world.night.scenes.find_where(scene => scene.air.wind > 12)
   expect told.size <= 1 and told.first()?.quarter == start
   from = world.valley.prevailing_wind.turned(4)
   expect told.all(entry => entry.text.ends_with(" from the {from.title}."))
+}
+
+test "a past night's diary has that night's weather" {
+  stormy = World.invent(8)
+  dry = weather_entries(stormy, :gusty)
+  expect dry.size == 1 and dry[0].text.starts_with("A steady wind blows")
 }

@@ -10,7 +10,7 @@ import ./map { Tile, tint }
 import ./night { Scene }
 import ./sleep
 import ./weather { Quarter }
-import ./world { World }
+import ./world { Scenario, World }
 
 const quarter_time = 500ms
 
@@ -21,15 +21,16 @@ const wind_tint = tint(225, 235, 225)
 const danger_tint = tint(255, 95, 80)
 
 pub fn show(edit state: App, playback: Playback) {
-  (site, quarter) = (playback.site, playback.quarter)
-  slept = sleep.judge(state.world, site)
+  (site, scenario, quarter) = (playback.site, playback.scenario, playback.quarter)
+  slept = sleep.judge(state.world, site, scenario)
   paused = if playback.is_paused { "paused · " } else { "" }
-  layout.header(state.world.night.sky.title, "{paused}{weather.clock(quarter)}")
+  layout.header(title(state.world, scenario), "{paused}{weather.clock(quarter)}")
   layout.around_map(
-    picture(state.world, site, quarter),
-    () => readings(state.world, site, quarter),
+    picture(state.world, scenario, site, quarter),
+    () => readings(state.world, scenario, site, quarter),
     () => {
-      so_far = diary.write(state.world, site, slept).filter(entry => entry.quarter <= quarter)
+      so_far =
+        diary.write(state.world, site, slept, scenario).filter(entry => entry.quarter <= quarter)
       for entry in so_far.last_items(3) { diary_line(entry) }
     },
   )
@@ -44,6 +45,11 @@ pub fn show(edit state: App, playback: Playback) {
   if layout.is_pressed(:char(' ')) { state.toggle_pause() }
   if layout.pressed_direction() is some(direction) { state.step_night(direction.dx) }
   if layout.is_pressed(:enter) { state.wake() }
+}
+
+fn title(world: World, scenario: Scenario) -> Text {
+  prefix = if scenario is :tonight { "" } else { "What if · " }
+  "{prefix}{world.night_in(scenario).sky.title}"
 }
 
 pub fn diary_line(entry: diary.Entry) {
@@ -106,8 +112,8 @@ fn add_fire(edit tiles: Grid<Tile>, scene: Scene, fire: Square, quarter: Quarter
   tiles.at(fire) = map.fire
 }
 
-fn picture(world: World, site: Camp, quarter: Quarter) -> Grid<Tile> {
-  scene = world.night.scenes[quarter]
+fn picture(world: World, scenario: Scenario, site: Camp, quarter: Quarter) -> Grid<Tile> {
+  scene = world.night_in(scenario).scenes[quarter]
   var tiles = map.terrain(world.valley)
   darkness = min(35 + 4 * min(quarter, weather.quarter_count - 1 - quarter), 55)
   for square in squares {
@@ -115,7 +121,7 @@ fn picture(world: World, site: Camp, quarter: Quarter) -> Grid<Tile> {
     add_weather(edit tiles.at(square), scene, square, quarter, world.valley.is_land(square))
   }
 
-  for danger in world.dangers {
+  for danger in world.dangers_in(scenario) {
     if danger.quarter <= quarter and danger.hazard is :limb | :rockfall {
       edit tile = tiles.at(danger.at)
       (tile.glyph, tile.ink) = ("× ", danger_tint)
@@ -127,7 +133,7 @@ fn picture(world: World, site: Camp, quarter: Quarter) -> Grid<Tile> {
   }
 
   tiles.at(site.tent) = map.tent
-  if sleep.first_strike(world, site, :tonight) is some(strike) and strike.quarter <= quarter {
+  if sleep.first_strike(world, site, scenario) is some(strike) and strike.quarter <= quarter {
     tiles.at(strike.at) = map.emergency
   }
 
@@ -136,8 +142,8 @@ fn picture(world: World, site: Camp, quarter: Quarter) -> Grid<Tile> {
 
 fn degrees(tenths: Int) -> Text { "{(F64(tenths) / 10.0).to_fixed(1)}°C" }
 
-fn readings(world: World, site: Camp, quarter: Quarter) {
-  scene = world.night.scenes[quarter]
+fn readings(world: World, scenario: Scenario, site: Camp, quarter: Quarter) {
+  scene = world.night_in(scenario).scenes[quarter]
   (air, here) = (scene.air, scene.conditions.at(site.tent))
   ui.label("Over the valley", style: bold)
   ui.label("Air     {degrees(air.temperature)}")

@@ -29,11 +29,8 @@ fn reading(row: Str) -> F64 {
     else panic("{row} has no number")
 }
 
-test "the readings are those of the night that she's judged by, at her own tent" {
-  // These have a hard frost, a flood and a gale.
-  (number, site) = play.camp_struck_by(each(Hazard.frost, :flood, :gale))
-  var game = turned_in(number, site)
-  scenes = game.app.world.night.scenes
+// Steps through a night that's paused at 20:00.
+fn expect_readings(edit game: Game, site: Camp, scenes: [Scene]) {
   for scene in scenes {
     (air, here) = (scene.air, scene.conditions.at(site.tent))
     panel = play.side_panel(game.screen())
@@ -46,13 +43,18 @@ test "the readings are those of the night that she's judged by, at her own tent"
   }
 }
 
-test "the map shows the wind as it blows, and limbs and rocks once they have fallen" {
-  (number, site) = play.camp_struck_by(:flood)
+test "the readings are those of the night that she's judged by, at her own tent" {
+  // These have a hard frost, a flood and a gale.
+  (number, site) = play.camp_struck_by(each(Hazard.frost, :flood, :gale))
   var game = turned_in(number, site)
-  world = game.app.world
-  for quarter, scene in world.night.scenes {
+  expect_readings(edit game, site, World.invent(number).night.scenes)
+}
+
+// Steps through a night that's paused at 20:00.
+fn expect_weather_mapped(edit game: Game, site: Camp, scenes: [Scene], dangers: [hazards.Danger]) {
+  for quarter, scene in scenes {
     glyphs = play.map_glyphs(game.screen())
-    fallen = world.dangers
+    fallen = dangers
       .filter(danger => danger.hazard is :limb | :rockfall and danger.quarter <= quarter)
       .map(danger => danger.at)
     wrong_ways =
@@ -64,4 +66,23 @@ test "the map shows the wind as it blows, and limbs and rocks once they have fal
 
     _ = game.press("d")
   }
+}
+
+test "the map shows the wind as it blows, and limbs and rocks once they have fallen" {
+  (number, site) = play.camp_struck_by(:flood)
+  var game = turned_in(number, site)
+  world = World.invent(number)
+  expect_weather_mapped(edit game, site, world.night.scenes, world.dangers)
+}
+
+test "a what-if night has its own title, readings and map" {
+  (number, site) = play.camp_struck_by(:flood)
+  index = each(0..5)
+  world = World.invent(number)
+  past = world.past_nights[index]
+  var game = turned_in(number, site)
+  expect game.press("\r4s{"s".repeat(index)}v ").starts_with("What if · {past.night.sky.title} ")
+  var again = copy game
+  expect_readings(edit game, site, past.night.scenes)
+  expect_weather_mapped(edit again, site, past.night.scenes, past.dangers)
 }

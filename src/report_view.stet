@@ -35,7 +35,7 @@ pub fn show(edit state: App, morning: Morning) {
 
   if layout.is_pressed(:enter) { state.open_spot() }
   if layout.is_pressed(:escape) { state.go_back() }
-  if layout.is_pressed(:char('v')) { state.watch_again() }
+  if layout.is_pressed(:char('v')) { state.watch() }
   if layout.is_pressed(:char('r')) { state = App.new(state.world.number) }
   if layout.is_pressed(:char('n')) { state = App.new(app.random_valley()) }
 }

@@ -1,4 +1,5 @@
 // Plays the report's fourth page.
+import random
 import ./camp { Camp }
 import ./grid { Square, squares }
 import ./hazards { Danger }
@@ -267,4 +268,60 @@ test "a spot is sound exactly when none of its six rows is an emergency" (number
   }
 
   expect game.press("1") == first_page
+}
+
+test "she can watch the storm flood her camp, and her own night stays as it was" {
+  var game = Game.new(9)
+  first_page = game.press(on_the_flat)
+  expect first_page.contains("A night of showers.") and first_page.contains("You slept 8h 00m")
+  storm_row = game.press("4sss")
+  expect game.press("v").starts_with("What if · A stormy night")
+  expect not game.wait(20).contains("!!")
+  flooded = game.wait(1)
+  expect flooded.contains("01:15  The stream bursts its banks and sweeps through your tent.")
+  expect play.map_glyphs(flooded).at(square_named("Z12")) == "!!"
+  expect game.press("\r") == storm_row
+  expect game.press("1") == first_page
+  expect game.press("v").starts_with("A night of showers")
+  expect not game.wait(39).contains("!!")
+  expect game.wait(1) == first_page
+}
+
+test "a night at another spot ends back on that spot and row, and Esc still goes back" {
+  var game = Game.new(10)
+  spots = game.press("{under_limbs}2s")
+  row = each(0..6)
+  page = game.press("\r" + "s".repeat(row))
+  dusk = game.press("v")
+  expect dusk.starts_with("What if · ") == (row > 0) and dusk.contains("At your tent, E4")
+  expect play.map_glyphs(dusk).at(square_named("E5")) == "()"
+  expect page == if each(true, false) { game.wait(40) } else { game.press(" dd\r") }
+  expect game.press(escape) == spots
+}
+
+test "on the other pages, v plays her own night and ends on the first page" {
+  var game = Game.new(10)
+  dusk = game.press(under_limbs.trim_suffix("\r"))
+  first_page = game.press("\r")
+  expect game.press(each("", "2s", "3s", "4ss1", "2s\rss3") + "v") == dusk
+  expect game.press("\r") == first_page
+}
+
+test "whatever she looks at or watches, her night and its report stay the same" (
+  number: u32,
+  route: u32,
+) {
+  set_time_limit(120s)
+  var (game, _, site) = scouted(number, route)
+  var rng = random.new(route)
+  _ = camp_at(edit game, site)
+  var untouched = copy game
+  keys = "wsssad2244vv \r\r\r\x1b".char_list()
+  for _ in 0..60 {
+    expect not game.press("{keys[rng.below(keys.size)]}").contains("…")
+  }
+
+  if game.app.stage is :night(_) { _ = game.press("\r") }
+  for key in ["1", "2", "3", "4", "1v"] { expect game.press(key) == untouched.press(key) }
+  expect game.app == untouched.app
 }
