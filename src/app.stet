@@ -53,6 +53,15 @@ pub type Stage =
   | night(Playback)
   | morning(Morning)
 
+// The report that she's reading, or will come back to.
+spec fn Stage.report(self) -> Frozen<Report>? {
+  match self {
+    :scouting | :placing_tent(_) | :placing_fire(_, _) => none
+    :night(playback) => playback.returns_to?.report
+    :morning(morning) => morning.report
+  }
+}
+
 pub type App {
   pub readonly world: Frozen<World>,
   pub readonly scout: Scout,
@@ -63,16 +72,23 @@ pub type App {
 }
   // She only ever spends a night at a camp that the rules allow.
   claim match @stage {
-    :scouting | :placing_tent(_) => true
+    :scouting | :placing_tent(_) | :morning(_) => true
     :placing_fire(tent, _) => camp.can_pitch(@world.valley, @scout, tent)
     :night(playback) => playback.site.is_allowed(@world.valley, @scout)
-    :morning(morning) => morning.report.own.site.is_allowed(@world.valley, @scout)
+  }
+  claim if @stage.report() is some(written) {
+    written.own.site.is_allowed(@world.valley, @scout)
+      and every spot in written.spots { spot.site.is_allowed(@world.valley, @scout) }
   }
   // She's only told that a look found nothing while she stands where she made it.
   claim if @news is :found_nothing { @scout.looks.last() == @scout.at }
   // Nothing that she does changes the night, or gives her daylight back.
   claim every method {
     identical(@world, old @world) and @scout.daylight <= old @scout.daylight
+  }
+  // Once she has a report, nothing that she looks at or watches changes it or takes it away.
+  claim every method {
+    if (old @stage).report() is not none { @stage.report() == (old @stage).report() }
   }
   // After dark she goes nowhere and looks at nothing, so she finds nothing more.
   claim every method {
@@ -115,7 +131,9 @@ pub fn App.look(edit self) {
   @take_stock(known)
 }
 
-pub fn App.make_camp(edit self) { @stage = :placing_tent(@scout.at) }
+pub fn App.make_camp(edit self) {
+  if @stage is :scouting { @stage = :placing_tent(@scout.at) }
+}
 
 pub fn App.move_cursor(edit self, direction: Direction) {
   @stage = match @stage {
@@ -167,7 +185,7 @@ pub fn App.go_back(edit self) {
 }
 
 fn App.turn_in(edit self, site: Camp) {
-  proved require site.is_allowed(@world.valley, @scout)
+  proved require @stage is :placing_fire(_, _) and site.is_allowed(@world.valley, @scout)
 
   @stage = :night(Playback { site })
 }

@@ -9,8 +9,7 @@ pub data Refuge { tent: Square, minutes: Int }
 
 // Returns none if any of the nights ends in an emergency.
 pub fn poorest_sleep(world: World, site: Camp) -> Int? {
-  claim (result is not none)
-    == every scenario: Scenario { sleep.judge(world, site, scenario).strike is none }
+  claim (result is not none) == sleep.has_no_emergency(world, site)
   claim if result is some(minutes) {
     (every scenario: Scenario { minutes <= sleep.judge(world, site, scenario).minutes() })
       and any scenario: Scenario { minutes == sleep.judge(world, site, scenario).minutes() }

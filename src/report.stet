@@ -6,7 +6,7 @@ import ./hazards { Danger, Hazard }
 import ./refuge { Refuge }
 import ./scout { Scout }
 import ./sleep { Sleep }
-import ./world { World }
+import ./world { Scenario, World }
 
 // `risks` are the hazards that have struck there on worse nights. They don't affect its rank.
 pub data Spot { site: Camp, slept: Sleep, risks: List<Hazard> = [] }
@@ -39,6 +39,7 @@ spec fn is_always_spared(world: World, site: Camp) -> Bool {
 fn try_camp(world: World, site: Camp) -> Spot {
   claim result.site == site and result.slept == sleep.judge(world, site)
   claim is_sound(result) == is_always_spared(world, site)
+  claim is_sound(result) == sleep.has_no_emergency(world, site)
   claim every hazard: Hazard {
     result.risks.has(hazard) == any past in world.past_nights {
       any danger in past.dangers { danger.hazard == hazard and sleep.threatens(danger, site) }
@@ -152,6 +153,12 @@ pub fn Report.warning_of(self, world: World, danger: Danger) -> Clue {
 }
 
 fn rank_spots(world: World, hiker: Scout, own: Camp) -> List<Spot> {
+  claim if own.is_allowed(world.valley, hiker) {
+    any spot in result { spot.site == own }
+  }
+
+  claim is_best_first(result)
+
   hiker.trail
     .filter(tent => world.valley.is_land(tent))
     .map(tent => try_camp(world, own.moved_to(world.valley, tent)))
@@ -196,6 +203,8 @@ pub fn Report.write(world: World, hiker: Scout, site: Camp) -> Report {
   // A camp counts as sound just when none of the six nights would have harmed it.
   claim is_sound(result.own) == is_always_spared(world, site)
   claim every spot in result.spots { is_sound(spot) == is_always_spared(world, spot.site) }
+  claim is_sound(result.own) == sleep.has_no_emergency(world, site)
+  claim every spot in result.spots { is_sound(spot) == sleep.has_no_emergency(world, spot.site) }
 
   // The spots are the dry squares of her trail, and no dangerous one comes before a safe one.
   claim every spot in result.spots {

@@ -13,6 +13,7 @@ import ./map { Tile }
 import ./night { Night }
 import ./scout
 import ./valley { Valley }
+import ./world { Scenario }
 
 pub fn show_scouting(edit state: App, palette: ColorSupport) {
   layout.header("Where to Pitch Tonight · valley {state.world.number}", daylight_left(state))
@@ -181,15 +182,19 @@ fn warning_signs(state: App, square: Square) {
     == (state.scout.has_checked(square)
       and every clue in state.world.clues { clue.at.distance(square) > 2 })
 
-  // Nothing strikes a tent or a fire on a square that it calls clear.
+  // Nothing strikes a tent or a fire on a square that it calls clear, on any of the six nights.
   claim if ui.label("No warning signs") called {
-    every danger in state.world.dangers { danger.at != square }
+    every scenario: Scenario {
+      every danger in state.world.dangers_in(scenario) { danger.at != square }
+    }
   }
 
   // Whatever would strike there is listed, unless it tells her to search more.
-  claim every danger in state.world.dangers {
-    if danger.at == square {
-      clue_line(_, danger.hazard) called or ui.label("Not all searched yet") called
+  claim every scenario: Scenario {
+    every danger in state.world.dangers_in(scenario) {
+      if danger.at == square {
+        clue_line(_, danger.hazard) called or ui.label("Not all searched yet") called
+      }
     }
   }
 

@@ -67,6 +67,11 @@ pub fn first_strike(world: World, site: Camp, scenario: Scenario) -> Danger? {
     .min_by(danger => danger.quarter)
 }
 
+// Whether none of the six nights strikes this camp.
+pub spec fn has_no_emergency(world: World, site: Camp) -> Bool {
+  every scenario: Scenario { first_strike(world, site, scenario) is none }
+}
+
 // How smoky the evening leaves the tent, from 0 to 100.
 fn smoke_in_tent(world: World, scenario: Scenario, tent: Square, fire: Square) -> Int {
   world.night_in(scenario).scenes[..bedtime].sum(scene => camp.smoke(fire, scene.air.wind_to, tent))
