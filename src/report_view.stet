@@ -356,6 +356,8 @@ fn strike_map(world: World, report: Report, tent: Square, dangers: [Danger]) -> 
     tile.glyph = tile.glyph.replace(" ", "{mark.glyph.char_list()[1]}")
   }
 
+  // Two clues leave only its colors to find the tent by.
+  tiles.at(tent) = Tile { ..map.tent, glyph: tiles.at(tent).glyph }
   tiles
 }
 

@@ -3,6 +3,7 @@ import random
 import ./camp { Camp }
 import ./grid { Square, squares }
 import ./hazards { Danger }
+import ./map
 import ./play { Game, Witness, camp_at, is_within, scouted, square_named }
 import ./sleep { Sleep, duration }
 import ./weather
@@ -86,6 +87,14 @@ test "the map marks what the selected night strikes, and has a legend" {
   expect clear.at(square_named("I4")) == "++" and not clear.at(limbs[4]).contains("Y")
   expect play.side_panel(game.screen()).last_items(3).join("|")
     == "/\\ the tent|×× danger to a tent|++ danger to a fire only"
+}
+
+test "the tent keeps its color under two clues" {
+  var game = Game.new(8)
+  tent = square_named("E9")
+  expect play.marks(play.map_glyphs(game.press("ddddst\rx\r4ss")).at(tent), [:flood, :runoff])
+  shown = play.map_backgrounds(game.frame())
+  expect squares.filter(square => shown.at(square) == map.tent.paper.color()) == [tent]
 }
 
 fn expect_strikes_mapped(edit game: Game, witness: Witness, tent: Square, dangers: [Danger]) {
