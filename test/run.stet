@@ -33,6 +33,12 @@ fn main() {
   wait_for(terminal, edit screen, "You slept 6h 44m of 8 hours at E6")
   terminal.add("3".bytes)
   wait_for(terminal, edit screen, "4 unseen (!), 4 seen")
+  terminal.add("2\rsssv".bytes)
+  wait_for(terminal, edit screen, "What if · A stormy night")
+  terminal.add("\r".bytes)
+  wait_for(terminal, edit screen, "Best in any weather")
+  terminal.add("\x1b".bytes)
+  wait_for(terminal, edit screen, "Sleep, the same night")
   terminal.add("q".bytes)
 
   // Read to the end, since it can't end while the terminal's buffer is full.
