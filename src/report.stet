@@ -223,6 +223,9 @@ pub fn Report.write(world: World, hiker: Scout, site: Camp) -> Report {
     any spot in result.spots { spot.site == site }
   }
 
+  // Each has her fire, copied by the one rule.
+  claim every spot in result.spots { spot.site == site.moved_to(world.valley, spot.site.tent) }
+
   // A fire that it suggests is allowed beside her tent, is safe, and would have served her better.
   claim result.better_fire == find_better_fire(world, result.own)
   claim if result.better_fire is some(better) {
