@@ -1,13 +1,14 @@
 # Notes
 
 ## Open questions
-None.
+- Should the poorest-night list rank by sleep alone? Its ticket says so, but that would break rule 6. In valley 15, `sssst⏎x⏎2p` would put two spots that are struck in a storm above A15, which is sound but gives less sleep. So the red rows come last, even where their sleep is more or the same.
+- Should that list warn of an emergency on a night that isn't the poorest? Rarely, a spot gets less sleep on a safe night than on one that strikes it, as E10 does in valley 170 (`wwwddddt⏎x⏎2p`). As the ticket has it, that row isn't red. It ranks as safe, as a lucky spot does in last night's list.
 
 ## Rules that must always hold
 1. Nothing serious happens to my camp without warning, on any of the six nights. Its clue lies within two squares, and a careful look from that spot shows it.
 2. I can reach and see any clue from the trailhead before dark.
 3. I get one hour of daylight, and I find nothing after it.
-4. Every spot is judged against the same night. What the report says of a spot is what I'd have got by camping there.
+4. Every spot is judged against the same night, or for its poorest night against the same six. What the report says of a spot is what I'd have got by camping there.
 5. The report lists exactly the clues that I saw, and exactly those that I walked past unseen.
 6. The report never ranks a dangerous spot above a safe one.
 7. Every valley has somewhere safe to get a good night's sleep.
@@ -17,6 +18,8 @@ None.
 11. Nothing is cut off in a window of 80 by 24.
 12. Looking at other nights and spots never changes my own night or its report.
 13. A spot is sound exactly when none of its six rows on the report's fourth page is an emergency.
+14. Both lists on the report's second page have the same spots, each with the same fire.
+15. The sleep that the poorest-night list gives a spot is what the fourth page gives it on the night named.
 
 ## Other rules
 - A valley is 26 by 18 squares, each about ten metres across. A step takes 30 seconds on meadow, 40 in forest, 45 on rock and 60 in the stream, and up to 20 more uphill.
@@ -37,15 +40,18 @@ None.
 - The notes show the wind as it will be at 20:00. Before a dry, windy night that's a steady wind, which never turns. Otherwise it's the day's breeze.
 - The night runs from 20:00 to 06:00. She puts the fire out and goes to bed at 22:00, so eight hours is the most that she can sleep.
 - Another spot gets its fire in the same place beside the tent as hers, or else the nearest in a straight line, of the places that are allowed and two squares or more from every clue of dry needles, seen or not. Ties go north, then west. If there's no such place, or she had no fire, it has none. Her own square always keeps her own fire, even as one of the valley's squares.
-- Spots rank by tonight's safety and then by sleep, and ties share the first of their places. A safe spot that any of the five past nights would have struck is lucky, and risks every hazard that they bring there. It keeps its rank, and its row in the list ends in "lucky".
-- The report's first page compares her camp by the first of these that applies:
+- In last night's list, spots rank by tonight's safety and then by sleep, and ties share the first of their places. A safe spot that any of the five past nights would have struck is lucky, and risks every hazard that they bring there. It keeps its rank, and its row in the list ends in "lucky".
+- A spot's poorest night is the one of its six that gives the least sleep, or the first in the fourth page's order if they tie.
+- On the second page, p switches between last night's list and "Sleep, poorest night", and the selected spot stays selected. Reached by anything but Esc from the fourth page, even by 2 while it's open, the page shows last night's list from the top.
+- The poorest-night list ranks spots by that night's safety and then by its sleep. Ties share the first of their places, and keep the order of last night's list. Its rows, map and details are about each spot's poorest night, which the details name. They don't mention luck, or compare the spot with her camp.
+- The report's first page compares her camp, by last night's list, with the first of these that applies:
   - There's no other spot, or no spot was safe. It says so, and gives no rank.
   - No spot is sound: her rank, and "None was safe without luck."
   - Her camp is sound, and no sound spot gave more sleep. If she ranks first, it says that none was better. If not: her rank, and "Only lucky spots did better."
   - Otherwise: her rank, and the first sound spot in the list as "The safe bet", even if it gave less sleep than her own lucky camp.
 - The report suggests a fire in dry needles only if it was safe tonight and every fire clear of them would have cost more sleep, and then it says that she'd have risked a wildfire.
 - After an emergency the report names one warning, and prefers one that she saw. For a falling limb or a wildfire it's always a clue within one square, since two is far enough from those.
-- The fourth page, "What if", gives a camp's sleep or first hazard on each of the six nights. Enter on the second page opens it for the selected spot, and only then does Esc go back, to that row. Reached any other way, even by 4 while it's open, it's about her own camp.
+- The fourth page, "What if", gives a camp's sleep or first hazard on each of the six nights. Enter on the second page opens it for the selected spot, on the night that its row is about, and only then does Esc go back, to that list and row. Reached any other way, even by 4 while it's open, it's about her own camp.
 - Its map marks every square that the selected night strikes, with another symbol where that's only a wildfire. It shows the tent in place of its square's mark, and doesn't show the fire.
 - That map also shows each clue that she saw or walked past and that has a strike of its kind within two squares. One clue takes half of a mark or of the tent, and two leave only its color.
 - v there plays the selected night over that camp, and comes back to the same spot and row. On other pages it plays her own night, and comes back to the first page.
