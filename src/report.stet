@@ -8,13 +8,19 @@ import ./scout { Scout }
 import ./sleep { Sleep }
 import ./world { Scenario, World }
 
-// `risks` are the hazards that have struck there on worse nights. They don't affect its rank.
-pub data Spot { site: Camp, slept: Sleep, risks: List<Hazard> = [] }
+// A camp, and its sleep on the night of `scenario`. `risks` are the hazards that have struck there
+// on past nights. They don't affect its rank.
+pub data Spot { site: Camp, scenario: Scenario = :tonight, slept: Sleep, risks: List<Hazard> = [] }
+
+// Which night each spot in a list is judged by.
+pub type Ranking = same_night | poorest_night
 
 pub data Report {
   own: Spot,
   // Every dry square of her trail, with her own among them, the best first.
   spots: List<Spot>,
+  // The same camps, each on its poorest night, the best first.
+  poorest_nights: List<Spot>,
   // Her tent with the fire that would have served it best, if that's safe and beats her own.
   better_fire: Spot?,
   trail_refuge: Refuge?,
@@ -96,14 +102,21 @@ pub fn Spot.beats(self, other: Spot) -> Bool {
   @key() < other.key()
 }
 
+pub fn Report.ranked(self, ranking: Ranking) -> [Spot] {
+  match ranking {
+    :same_night => @spots
+    :poorest_night => @poorest_nights
+  }
+}
+
 // Spots that tie share a place.
-pub fn Report.place_of(self, spot: Spot) -> Int {
-  claim result == 1 + @spots.count(other => is_better(other, spot))
+pub fn Report.place_of(self, spot: Spot, ranking: Ranking = :same_night) -> Int {
+  claim result == 1 + @ranked(ranking).count(other => is_better(other, spot))
 
   // Only a spot that nothing beats comes first, so a dangerous one never does if another is safe.
-  claim (result == 1) == every other in @spots { not is_better(other, spot) }
+  claim (result == 1) == every other in @ranked(ranking) { not is_better(other, spot) }
 
-  1 + @spots.count(other => other.beats(spot))
+  1 + @ranked(ranking).count(other => other.beats(spot))
 }
 
 // The spot to tell her that she should have picked, if there is one.
@@ -163,6 +176,16 @@ fn rank_spots(world: World, hiker: Scout, own: Camp) -> List<Spot> {
     .filter(tent => world.valley.is_land(tent))
     .map(tent => try_camp(world, own.moved_to(world.valley, tent)))
     .sorted_by(spot => spot.key())
+}
+
+fn Spot.on_poorest_night(self, world: World) -> Spot {
+  scenario = sleep.poorest_night(world, @site)
+  Spot { ..self, scenario, slept: sleep.judge(world, @site, scenario) }
+}
+
+// Safety comes before sleep here too. The sort is stable, so ties keep the order of `spots`.
+fn rank_poorest_nights(world: World, spots: [Spot]) -> List<Spot> {
+  spots.map(spot => spot.on_poorest_night(world)).sorted_by(spot => spot.key())
 }
 
 fn find_better_fire(world: World, own: Spot) -> Spot? {
@@ -262,10 +285,13 @@ pub fn Report.write(world: World, hiker: Scout, site: Camp) -> Report {
   }
 
   own = try_camp(world, site)
+  spots = rank_spots(world, hiker, site)
+  poorest_nights = rank_poorest_nights(world, spots)
   unseen = world.clues.filter(clue => not hiker.has_seen(clue))
   Report {
     own,
-    spots: rank_spots(world, hiker, site),
+    spots,
+    poorest_nights,
     better_fire: find_better_fire(world, own),
     trail_refuge: refuge.find(world, site, hiker.trail),
     valley_refuge: refuge.find(world, site, squares),

@@ -96,6 +96,7 @@ test "spots that tie share the first of their places" {
   report = Report {
     own: struck,
     spots: spots + [struck, struck],
+    poorest_nights: [],
     better_fire: none,
     trail_refuge: none,
     valley_refuge: none,
@@ -105,4 +106,30 @@ test "spots that tie share the first of their places" {
   }
 
   expect report.spots.map(spot => report.place_of(spot)) == [1, 1, 3, 3, 3, 6, 7, 7]
+}
+
+// A report on four steps in one direction, with the tent where they end and no fire.
+fn report_after(number: u32, direction: Direction) -> Report {
+  world = World.invent(number)
+  hiker = scouted(world, [:go(direction)])
+  Report.write(world, hiker, Camp { tent: hiker.at, fire: none })
+}
+
+test "of nights that tie, the first is the poorest" {
+  report = report_after(22, :north)
+  expect sleep.judge(World.invent(22), report.own.site, :clear).minutes() == 375
+  best = report.poorest_nights[0]
+  expect best.site == report.own.site and best.scenario == :tonight and best.slept.minutes() == 375
+}
+
+test "a poorest night that ends in an emergency ranks below a safe one with less sleep" {
+  report = report_after(15, :south)
+  rows = report.poorest_nights.map(spot => {
+    (place, tent) = (report.place_of(spot, :poorest_night), spot.site.tent.label())
+    "{place} {tent} {spot.slept.minutes()} {if spot.slept.is_safe() { "safe" } else { "struck" }}"
+  })
+
+  expect rows == [
+    "1 A14 160 safe", "2 A15 128 safe", "3 A11 134 struck", "4 A12 130 struck", "5 A13 84 struck",
+  ]
 }

@@ -147,3 +147,9 @@ pub fn judge(world: World, site: Camp, scenario: Scenario = :tonight) -> Sleep {
 
   Sleep { losses, strike }
 }
+
+// The one of the six nights that gives this camp the least sleep, or the first of those that do.
+pub fn poorest_night(world: World, site: Camp) -> Scenario {
+  Scenario.all.min_by(scenario => judge(world, site, scenario).minutes())
+    else panic("there are six nights")
+}
