@@ -2,7 +2,7 @@
 import ./camp { Camp }
 import ./clues { Clue }
 import ./grid { Direction, Square }
-import ./report { Report }
+import ./report { Ranking, Report, Spot }
 import ./scout { Scout }
 import ./weather { Quarter }
 import ./world { Scenario, ValleyNumber, World }
@@ -35,15 +35,19 @@ pub table Page | title: Str {
 pub data Morning {
   report: Frozen<Report>,
   page: Page = :night,
+  // Which list the spots page shows.
+  ranking: Ranking = :same_night,
   // A row of the page's list.
   selected: Size = 0,
   // The row of the spots page that she opened the what-if page from, if she did.
   opened_spot: Size? = none,
 }
 
+pub fn Morning.spots(self) -> [Spot] { @report.ranked(@ranking) }
+
 // The camp that the what-if page is about.
 pub fn Morning.site(self) -> Camp {
-  if @opened_spot is some(row) { @report.spots[row].site } else { @report.own.site }
+  if @opened_spot is some(row) { @spots()[row].site } else { @report.own.site }
 }
 
 pub type Stage =
@@ -237,8 +241,16 @@ pub fn App.watch(edit self) {
 }
 
 pub fn App.open_page(edit self, page: Page) {
-  if edit @stage is :morning(morning) {
-    (morning.page, morning.selected, morning.opened_spot) = (page, 0, none)
+  if edit @stage is :morning(morning) { morning = Morning { report: morning.report, page } }
+}
+
+// Shows the spots page's other list, with the same spot selected.
+pub fn App.switch_ranking(edit self) {
+  if edit @stage is :morning(morning) and morning.page is :spots {
+    site = morning.spots()[morning.selected].site
+    morning.ranking = if morning.ranking is :same_night { :poorest_night } else { :same_night }
+    morning.selected = morning.spots().find_where(spot => spot.site == site)
+      else panic("both lists have the same spots")
   }
 }
 

@@ -53,11 +53,14 @@ pub fn legend_line(glyph: Str, ink: map.Tint, meaning: Str) {
 }
 
 // The bottom row, which pairs each key with what it does, and ends with those that work everywhere.
-pub fn keys(pairs: [(Str, Str)]) {
+// `gap` is how many spaces part one pair from the next.
+pub fn keys(pairs: [(Str, Str)], gap: Size = 2) {
   everywhere: List<(Str, Str)> = [("?", "guide"), ("q", "quit")]
-  runs = (pairs + everywhere).flat_map(((key, action)) => {
-    [Run { text: key, style: bold }, Run { text: " {action}  ", style: faint }]
-  })
+  var runs = List<Run>()
+  for index, (key, action) in pairs + everywhere {
+    if index > 0 { runs.push(Run { text: " ".repeat(gap) }) }
+    runs += [Run { text: key, style: bold }, Run { text: " {action}", style: faint }]
+  }
 
   ui.styled_text(runs, wraps: false)
 }

@@ -8,6 +8,7 @@ import ./camp { Camp }
 import ./clues { Clue }
 import ./grid { Grid, Square }
 import ./hazards { Danger, Hazard }
+import ./map
 import ./sleep
 import ./view
 import ./world { World }
@@ -113,6 +114,24 @@ pub fn map_styles(frame: Frame) -> Grid<Style> {
 pub fn map_backgrounds(frame: Frame) -> Grid<Color> {
   styles = map_styles(frame)
   Grid.of(square => styles.at(square).background)
+}
+
+// The page's tab is the first thing that's highlighted, and the row is the second.
+pub fn selected_row(edit game: Game) -> Text {
+  ui.highlighted_text(game.frame()).lines()[1].words().list().join(" ")
+}
+
+pub fn highlighted_squares(edit game: Game) -> List<Square> {
+  shown = map_backgrounds(game.frame())
+  grid.squares.filter(square => shown.at(square) == map.white.color())
+}
+
+// The text of each red row to the right of the map.
+pub fn red_rows(edit game: Game) -> List<Text> {
+  game.frame().runs()[2..20].filter_map(runs => {
+    red = runs.filter(run => run.style.color == :red).map(run => run.text).join("")
+    if red.is_blank() { none } else { red.words().list().join(" ") }
+  })
 }
 
 // The red, green and blue of a true color, or of one of xterm's last 240.

@@ -9,7 +9,7 @@ import ./hazards { Danger }
 import ./layout { alarm, blank_line, bold, faint, legend_line }
 import ./map { Tile, tint }
 import ./refuge { Refuge }
-import ./report { Report, Spot }
+import ./report { Ranking, Report, Spot }
 import ./scout { Scout }
 import ./sleep { Sleep, duration }
 import ./weather { bedtime, quarter_count, quarter_minutes }
@@ -20,7 +20,7 @@ pub fn show(edit state: App, morning: Morning) {
   var selected = morning.selected
   match morning.page {
     :night => ui.column(height: :fill, () => night_page(state.world, morning.report))
-    :spots => spots_page(state.world, morning.report, edit selected)
+    :spots => spots_page(state.world, morning.report, morning.ranking, edit selected)
     :clues => clues_page(state.world, state.scout, morning.report, edit selected)
     :what_if => what_if_page(state.world, morning.report, morning.site(), edit selected)
   }
@@ -33,6 +33,7 @@ pub fn show(edit state: App, morning: Morning) {
     if layout.is_pressed(:char(Char(u8('1' + Int(page))))) { state.open_page(page) }
   }
 
+  if layout.is_pressed(:char('p')) { state.switch_ranking() }
   if layout.is_pressed(:enter) { state.open_spot() }
   if layout.is_pressed(:escape) { state.go_back() }
   if layout.is_pressed(:char('v')) { state.watch() }
@@ -43,12 +44,17 @@ pub fn show(edit state: App, morning: Morning) {
 fn page_keys(morning: Morning) {
   var keys: List<(Str, Str)> = [("←→", "page")]
   if morning.page != :night { keys.push(("↑↓", "select")) }
-  if morning.page is :spots { keys.push(("Enter", "what if")) }
+  if morning.page is :spots {
+    other_list = if morning.ranking is :same_night { "poorest" } else { "last night" }
+    keys += [("Enter", "what if"), ("p", other_list)]
+  }
+
   if morning.opened_spot is not none { keys.push(("Esc", "back")) }
 
-  // A third key only leaves room for shorter words.
+  // A third key only leaves room for shorter words, and a fourth for narrower gaps.
   (view, new) = if keys.size > 2 { ("view", "new") } else { ("view night", "new valley") }
-  layout.keys(keys + [("v", view), ("r", "retry"), ("n", new)])
+  gap = if keys.size > 3 { 1 } else { 2 }
+  layout.keys(keys + [("v", view), ("r", "retry"), ("n", new)], gap)
 }
 
 fn page_tabs(world: World, current: Page) {
@@ -230,33 +236,37 @@ fn outcome(slept: Sleep) -> Text {
   if slept.strike is some(danger) { danger.hazard.title } else { duration(slept.minutes()) }
 }
 
-fn spots_page(world: World, report: Report, edit selected: Size) {
-  chosen = report.spots[selected]
+table list_heading(ranking: Ranking) -> Str {
+  :same_night    => "Sleep, the same night"
+  :poorest_night => "Sleep, poorest night"
+}
+
+fn spots_page(world: World, report: Report, ranking: Ranking, edit selected: Size) {
+  spots = report.ranked(ranking)
+  chosen = spots[selected]
   var tiles = faded_map(world)
-  for spot in report.spots { tiles.at(spot.site.tent) = spot_tile(spot.slept) }
+  for spot in spots { tiles.at(spot.site.tent) = spot_tile(spot.slept) }
   tiles.at(report.own.site.tent) = map.tent
   highlight(edit tiles.at(chosen.site.tent))
   layout.around_map(
     tiles,
     () => {
-      ui.label("Sleep, the same night", style: bold)
-      side_list(
-        "spots",
-        report.spots.size,
-        edit selected,
-        row => spot_row(report, report.spots[row]),
-      )
+      ui.label(list_heading(ranking), style: bold)
+      side_list("spots", spots.size, edit selected, row => spot_row(report, ranking, spots[row]))
     },
-    () => spot_details(report, chosen),
+    () => match ranking {
+      :same_night => spot_details(report, chosen)
+      :poorest_night => poorest_night_details(chosen)
+    },
   )
 }
 
-fn spot_row(report: Report, spot: Spot) {
-  place = "{report.place_of(spot)}".pad_start(3)
+fn spot_row(report: Report, ranking: Ranking, spot: Spot) {
+  place = "{report.place_of(spot, ranking)}".pad_start(3)
   is_own = spot.site == report.own.site
   style = Style { color: if spot.slept.is_safe() { :usual } else { :red }, bold: is_own }
   name = if is_own { "You" } else { spot.site.tent.label().pad_end(3) }
-  caveat = if spot.is_lucky() { " lucky" } else { "" }
+  caveat = if ranking is :same_night and spot.is_lucky() { " lucky" } else { "" }
   ui.label("{place} {name} {outcome(spot.slept)}{caveat}", style: style)
 }
 
@@ -271,12 +281,22 @@ fn spot_details(report: Report, spot: Spot) {
   }
 
   ui.label("{camp_summary(spot.site, spot.slept)} {difference}", style: bold)
-  if spot.slept.strike is some(danger) {
+  what_went_wrong(spot.slept)
+  luck(spot)
+}
+
+fn poorest_night_details(spot: Spot) {
+  summary = camp_summary(spot.site, spot.slept)
+  ui.label("{summary} Poorest night: {spot.scenario.title}.", style: bold)
+  what_went_wrong(spot.slept)
+}
+
+fn what_went_wrong(slept: Sleep) {
+  if slept.strike is some(danger) {
     ui.label("{weather.clock(danger.quarter)}  {danger.hazard.story}", style: alarm)
   }
 
-  minutes_lost(spot.slept)
-  luck(spot)
+  minutes_lost(slept)
 }
 
 fn minutes_lost(slept: Sleep) {

@@ -1,5 +1,8 @@
 import ./camp { Camp }
-import ./play { Game, Witness, camp_at, is_within, scouted, square_named }
+import ./play {
+  Game, Witness, camp_at, highlighted_squares, is_within, red_rows, scouted, selected_row,
+  square_named,
+}
 
 // Reads the camp from a line such as "D6, with a fire at C6: 8h 00m of sleep."
 fn camp_named(line: Str) -> Camp {
@@ -12,16 +15,6 @@ fn camp_named(line: Str) -> Camp {
 
 fn camp_fire(site: Camp) -> Text {
   if site.fire is some(fire) { "a fire at {fire.label()}" } else { "no fire" }
-}
-
-// The page's tab is the first thing that's highlighted, and the row is the second.
-fn selected_row(edit game: Game) -> Text {
-  ui.highlighted_text(game.frame()).lines()[1].words().list().join(" ")
-}
-
-fn highlighted_squares(edit game: Game) -> List<Square> {
-  shown = play.map_backgrounds(game.frame())
-  squares.filter(square => shown.at(square) == map.white.color())
 }
 
 // The hazards that the valley's worst nights would have brought to this camp.
@@ -351,14 +344,6 @@ test "a wildfire is blamed on the needles that caught, and not on others that sh
   page = game.press("dddddddddddsssst\raaa\r\r")
   expect page.contains("at L14, with a fire at I14.")
   expect page.contains("You walked past the warning: dry needles at I15.")
-}
-
-// The text of each red row to the right of the map.
-fn red_rows(edit game: Game) -> List<Text> {
-  game.frame().runs()[2..20].filter_map(runs => {
-    red = runs.filter(run => run.style.color == :red).map(run => run.text).join("")
-    if red.is_blank() { none } else { red.words().list().join(" ") }
-  })
 }
 
 test "just the dangerous spots and the missed clues are listed in red" {

@@ -219,7 +219,7 @@ test "the clues page lists just what was announced, and what else she came near"
 fn mash_keys(number: u32, route: u32) {
   var game = Game.new(number), rng = random.new(route)
   tonight = game.app.world
-  keys = "wasdwasd txm??234v\r\r\r\x1b".char_list()
+  keys = "wasdwasd txm??234pv\r\r\r\x1b".char_list()
   for _ in 0..150 {
     // A widget that has no room for its text ends in an ellipsis.
     expect not game.press("{keys[rng.below(keys.size)]}").contains("…")

@@ -325,7 +325,7 @@ test "whatever she looks at or watches, her night and its report stay the same" 
   var rng = random.new(route)
   _ = camp_at(edit game, site)
   var untouched = copy game
-  keys = "wsssad2244vv \r\r\r\x1b".char_list()
+  keys = "wsssad2244ppvv \r\r\r\x1b".char_list()
   for _ in 0..60 {
     expect not game.press("{keys[rng.below(keys.size)]}").contains("…")
   }
