@@ -35,7 +35,7 @@ pub table Page | title: Str {
 pub data Morning {
   report: Frozen<Report>,
   page: Page = :night,
-  // Which list the spots page shows.
+  // Which list the spots page shows, or showed when she opened the what-if page from it.
   ranking: Ranking = :same_night,
   // A row of the page's list.
   selected: Size = 0,
@@ -183,7 +183,7 @@ pub fn App.go_back(edit self) {
     :placing_tent(_) if not @scout.is_dark() => @stage = :scouting
     :placing_fire(tent, _) => @stage = :placing_tent(tent)
     :morning(morning) if morning.opened_spot is some(row) =>
-      @stage = :morning(Morning { report: morning.report, page: :spots, selected: row })
+      @stage = :morning(Morning { ..morning, page: :spots, selected: row, opened_spot: none })
     else => {}
   }
 }
@@ -254,10 +254,11 @@ pub fn App.switch_ranking(edit self) {
   }
 }
 
-// Opens the what-if page for the selected spot.
+// Opens the what-if page for the selected spot, on the night that its row is about.
 pub fn App.open_spot(edit self) {
   if edit @stage is :morning(morning) and morning.page is :spots {
-    (morning.page, morning.selected, morning.opened_spot) = (:what_if, 0, morning.selected)
+    night = Int(morning.spots()[morning.selected].scenario)
+    (morning.page, morning.selected, morning.opened_spot) = (:what_if, night, morning.selected)
   }
 }
 

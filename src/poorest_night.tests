@@ -1,5 +1,6 @@
 // Plays the second page's list of poorest nights.
-import ./play { Game, red_rows, selected_row, square_named }
+import ./camp
+import ./play { Game, camp_at, highlighted_squares, red_rows, scouted, selected_row, square_named }
 
 // Valley 10, with the tent at G4 and the fire at G5, under dead limbs.
 const under_limbs = "wwwddddddt\rs\r\r"
@@ -132,4 +133,149 @@ test "the guide leaves the list and its spot as they were" {
   var game = Game.new(9)
   page = game.press("{on_the_flat}2ps")
   expect game.press("?{escape}") == page
+}
+
+test "Enter opens a spot's poorest night, and Esc comes back to the same list and spot" {
+  var game = Game.new(9)
+  expect rows(game.press("{on_the_flat}2p")) == ["1 Z9 3h 11m", "2 You flood", "3 Z10 flood"]
+  list = game.press("w")
+  page = game.press("\r")
+  expect heading(page) == "Six nights at Z9" and selected_row(edit game) == "Dry wind 3h 11m"
+  expect play.messages(page)[0] == "Z9, with a fire at Z10: 3h 11m of sleep."
+  expect game.press("v").starts_with("What if · A dry, windy night")
+  expect game.press("\r") == page
+  expect game.press(each("", "ww") + escape) == list
+  expect heading(list) == "Sleep, poorest night" and selected_row(edit game) == "1 Z9 3h 11m"
+}
+
+test "back in last night's list, Enter opens last night again" {
+  var game = Game.new(9)
+  list = game.press("{on_the_flat}2pwp")
+  expect heading(game.press("\r")) == "Six nights at Z9"
+  expect selected_row(edit game) == "Last night 6h 24m"
+  expect game.press(escape) == list
+}
+
+// A spot's poorest night, as the fourth page tells it.
+data Poorest {
+  tent: Text,
+  is_own: Bool,
+  night: Text,
+  outcome: Text,
+  minutes: Int,
+  told: List<Text>,
+}
+
+fn Poorest.is_safe(self) -> Bool { @outcome[0].is_digit() }
+
+// A higher score is a better night, and any safe one is above any other.
+fn Poorest.score(self) -> Int {
+  @minutes + if @is_safe() { 1000 } else { 0 }
+}
+
+// Reads the sleep from a line such as "D6, with a fire at C6: 8h 00m of sleep."
+fn minutes_in(line: Str) -> Int {
+  [hours, minutes, ..] = (line.cut(':').1 else panic("it gives the sleep")).words().list()
+    else panic("it has hours and minutes")
+  60 * (hours.trim_suffix("h").to_int() else panic("{hours} isn't hours"))
+    + (minutes.trim_suffix("m").to_int() else panic("{minutes} isn't minutes"))
+}
+
+// Goes through the six nights of the spot that's selected in last night's list, and comes back.
+fn read_poorest(edit game: Game) -> Poorest {
+  is_own = game.screen().contains("This was your camp.")
+  var nights = List<Poorest>()
+  for row, night in ["Last night", "Clear", "Showers", "Storm", "Dry wind", "Cloudburst"] {
+    page = game.press(if row == 0 { "\r" } else { "s" })
+    told = play.messages(page)
+    outcome = rows(page)[row].trim_prefix("{night} ")
+    nights.push(Poorest {
+      tent: told[0].cut(',').0,
+      is_own,
+      night,
+      outcome,
+      minutes: minutes_in(told[0]),
+      told,
+    })
+  }
+
+  _ = game.press(escape)
+  nights.sorted_by(night => night.minutes)[0]
+}
+
+// Checks the selected row, its square and its details, and then what Enter and p make of it.
+fn expect_selected(edit game: Game, spot: Poorest, place: Int) {
+  list = game.screen()
+  row = "{place} {if spot.is_own { "You" } else { spot.tent }} {spot.outcome}"
+  expect selected_row(edit game) == row and red_rows(edit game).has(row) == not spot.is_safe()
+  expect not list.contains("…") and not list.contains("ucky")
+
+  square = square_named(spot.tent)
+  hours = if spot.is_safe() { "{spot.minutes / 60} " } else { "!!" }
+  expect play.map_glyphs(list).at(square) == if spot.is_own { "/\\" } else { hours }
+  expect highlighted_squares(edit game) == [square]
+  expect play.messages(list)[0] == "{spot.told[0]} Poorest night: {spot.night}."
+  expect play.messages(list)[1] == spot.told[1]
+
+  expect play.messages(game.press("\r")) == spot.told
+  expect selected_row(edit game) == "{spot.night} {spot.outcome}"
+  expect play.messages(game.press(escape)) == play.messages(list)
+  expect play.messages(game.press("p"))[0].starts_with("{spot.told[0].cut(':').0}:")
+  expect selected_row(edit game).contains(if spot.is_own { " You " } else { " {spot.tent} " })
+  _ = game.press("p")
+  expect selected_row(edit game) == row
+}
+
+// Works the list out from last night's list and the fourth page, and checks each of its rows.
+fn expect_list(edit game: Game) -> List<Poorest> {
+  var spots = List<Poorest>()
+  for index in 0..game.app.scout.trail.count(square => game.app.world.valley.is_land(square)) {
+    _ = game.press(if index == 0 { "2" } else { "s" })
+    spots.push(read_poorest(edit game))
+  }
+
+  spots.sort_by(spot => -spot.score())
+  _ = game.press("2p\x1b[H")
+  for spot in spots {
+    expect_selected(edit game, spot, 1 + spots.count(other => other.score() > spot.score()))
+    _ = game.press("s")
+  }
+
+  spots
+}
+
+test "each row agrees with the fourth page" (number: u32, route: u32) {
+  set_time_limit(120s)
+  var (game, _, site) = scouted(number, route)
+  _ = camp_at(edit game, site)
+  _ = expect_list(edit game)
+}
+
+test "a red row doesn't share a place with a safe one that gave the same sleep" {
+  var game = Game.new(16)
+  _ = game.press("ssssssst\rx\r")
+  spots = expect_list(edit game)
+  expect spots.any(
+    safe => safe.is_safe() and spots.any(red => not red.is_safe() and red.minutes == safe.minutes)
+  )
+}
+
+test "the list fits, and keeps its spot in view, after a trail of over a hundred spots" {
+  set_time_limit(120s)
+  var game = Game.new(1)
+  var witness = play.Witness.new(game)
+  witness.watch(edit game, ("d".repeat(25) + "w" + "a".repeat(25) + "w").repeat(3))
+  _ = camp_at(edit game, camp.Camp { tent: square_named("A8"), fire: square_named("A7") })
+  top = game.press("2")
+  expect expect_list(edit game).size > 100
+  expect game.press("2") == top
+}
+
+test "the minutes lost before an emergency are told after it" {
+  var game = Game.new(9)
+  expect play.messages(game.press("{on_the_flat}2p")) == [
+    "Z12, with a fire at Z13: 2h 57m of sleep. Poorest night: Storm.",
+    "01:15  The stream bursts its banks and sweeps through your tent.",
+    "Minutes lost: wet 10, wind 8",
+  ]
 }

@@ -39,6 +39,9 @@ fn main() {
   wait_for(terminal, edit screen, "Best in any weather")
   terminal.add("\x1b".bytes)
   wait_for(terminal, edit screen, "Sleep, the same night")
+  terminal.add("p".bytes)
+  wait_for(terminal, edit screen, "Sleep, poorest night")
+  wait_for(terminal, edit screen, "p last night v view r retry n new ? guide q quit")
   terminal.add("q".bytes)
 
   // Read to the end, since it can't end while the terminal's buffer is full.
