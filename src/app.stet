@@ -82,7 +82,8 @@ pub type App {
   }
   claim if @stage.report() is some(written) {
     written.own.site.is_allowed(@world.valley, @scout)
-      and every spot in written.spots { spot.site.is_allowed(@world.valley, @scout) }
+      and (every spot in written.spots { spot.site.is_allowed(@world.valley, @scout) })
+      and every spot in written.poorest_nights { spot.site.is_allowed(@world.valley, @scout) }
   }
   // She's only told that a look found nothing while she stands where she made it.
   claim if @news is :found_nothing { @scout.looks.last() == @scout.at }
@@ -246,6 +247,15 @@ pub fn App.open_page(edit self, page: Page) {
 
 // Shows the spots page's other list, with the same spot selected.
 pub fn App.switch_ranking(edit self) {
+  claim if old @stage is :morning(before) and before.page is :spots {
+    @stage is :morning(after)
+      and after.page is :spots
+      and after.ranking != before.ranking
+      and after.spots()[after.selected].site == before.spots()[before.selected].site
+  } else {
+    identical(self, old self)
+  }
+
   if edit @stage is :morning(morning) and morning.page is :spots {
     site = morning.spots()[morning.selected].site
     morning.ranking = if morning.ranking is :same_night { :poorest_night } else { :same_night }
@@ -256,6 +266,13 @@ pub fn App.switch_ranking(edit self) {
 
 // Opens the what-if page for the selected spot, on the night that its row is about.
 pub fn App.open_spot(edit self) {
+  claim if old @stage is :morning(before) and before.page is :spots {
+    @stage is :morning(after)
+      and after.page is :what_if
+      and after.site() == before.spots()[before.selected].site
+      and Scenario.all[after.selected] == before.spots()[before.selected].scenario
+  }
+
   if edit @stage is :morning(morning) and morning.page is :spots {
     night = Int(morning.spots()[morning.selected].scenario)
     (morning.page, morning.selected, morning.opened_spot) = (:what_if, night, morning.selected)

@@ -185,6 +185,8 @@ fn Spot.on_poorest_night(self, world: World) -> Spot {
 
 // Safety comes before sleep here too. The sort is stable, so ties keep the order of `spots`.
 fn rank_poorest_nights(world: World, spots: [Spot]) -> List<Spot> {
+  claim is_best_first(result)
+
   spots.map(spot => spot.on_poorest_night(world)).sorted_by(spot => spot.key())
 }
 
@@ -267,6 +269,33 @@ pub fn Report.write(world: World, hiker: Scout, site: Camp) -> Report {
 
   // Nor does any spot come before a better one, so the first is the best.
   claim is_best_first(result.spots)
+
+  // The list of poorest nights has the same camps, fires and all.
+  claim result.poorest_nights.size == result.spots.size
+  claim every spot in result.spots {
+    any other in result.poorest_nights { other.site == spot.site }
+  }
+
+  claim every spot in result.poorest_nights {
+    any other in result.spots { other.site == spot.site }
+  }
+
+  // Spots in the first list name tonight. Those in this one name their poorest, and have its sleep.
+  claim every spot in result.spots { spot.scenario is :tonight }
+  claim every spot in result.poorest_nights {
+    spot.slept == sleep.judge(world, spot.site, spot.scenario)
+      and sleep.is_poorest(world, spot.site, spot.scenario)
+  }
+
+  // It's in order too, and an emergency never comes before a camp that's safe on all six nights.
+  claim is_best_first(result.poorest_nights)
+  claim every i in 0..result.poorest_nights.size {
+    every j in i..result.poorest_nights.size {
+      if sleep.has_no_emergency(world, result.poorest_nights[j].site) {
+        result.poorest_nights[i].slept.strike is none
+      }
+    }
+  }
 
   claim result.trail_refuge == refuge.find(world, site, hiker.trail)
   claim result.valley_refuge == refuge.find(world, site, squares)

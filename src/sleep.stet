@@ -148,8 +148,18 @@ pub fn judge(world: World, site: Camp, scenario: Scenario = :tonight) -> Sleep {
   Sleep { losses, strike }
 }
 
-// The one of the six nights that gives this camp the least sleep, or the first of those that do.
+// Whether no night gives this camp less sleep, and every earlier one of the six gives it more.
+pub spec fn is_poorest(world: World, site: Camp, scenario: Scenario) -> Bool {
+  least = judge(world, site, scenario).minutes()
+  every other: Scenario {
+    minutes = judge(world, site, other).minutes()
+    if Int(other) < Int(scenario) { least < minutes } else { least <= minutes }
+  }
+}
+
 pub fn poorest_night(world: World, site: Camp) -> Scenario {
+  claim is_poorest(world, site, result)
+
   Scenario.all.min_by(scenario => judge(world, site, scenario).minutes())
     else panic("there are six nights")
 }
