@@ -47,3 +47,53 @@ pitches there and lights the fire at A13. She gets 0h 00m, and "You never went n
 needles at A14." The notes did say "Not all searched yet" at A13, and README.md gives this limit. But
 the field guide only says to look before you pitch, and rule 1 in NOTES.md has no such exception.
 Should they mention the fire?
+
+## 2027-01-09, second review, at 3647e5e
+The code is the same as in the review above, so its bug and its questions still stand.
+
+### What I tried
+- Whether following a clue's lesson keeps her safe, on every struck square of 2,000 valleys.
+- The gap that README.md names, that a spot is only tried with one fire, in 300 valleys.
+- The night in real time, interrupted by the guide, a pause, a small window, SIGSTOP, and Ctrl-Z
+  and `fg`. It picked up where it was each time.
+- A closed terminal, no terminal, windows from 1 by 1 to 300 by 100, Tab in a list, stray mouse and
+  focus codes, and 100 new games in one run, in which memory stayed at about 6 MB.
+- 100,000 valleys spread over all the numbers up to 4,294,967,295. Each had a safe six and a half
+  hours, and a dry square with no clue within two.
+- The rows of the ticket's six cases, in the built program.
+
+I found no new bug.
+
+### For the owner to decide
+**1. When only her fire was wrong, page 1 blames the spot.** Her own square is only tried with her own
+fire, while every other square has its fire moved out of dry needles. README.md gives this limit, but
+the screen doesn't.
+- In valley 24, `ddwwwwt⏎dw⏎⏎` sleeps 8h 00m at C9, and "risks wildfire". It then says "The safe bet
+  was A13, with 5h 25m", and suggests no other fire. Yet `ddwwwwt⏎aw⏎⏎`, the same tent with the fire
+  at B8, is sound and sleeps 8h 00m.
+- In valley 17, `dddssst⏎dw⏎⏎` says "None was safe without luck", and page 4 says "Trail none". With
+  the fire at C14, by `dddssst⏎aw⏎⏎`, her own square is sound.
+- In valley 270, `aaat⏎as⏎⏎` says "None of the 4 spots on your trail was safe." The next line is "With
+  a fire at W11, you'd have slept 6h 56m here safely."
+
+In 80 of the first 300 valleys, a camp within four squares of the trailhead is lucky for its fire
+alone and is told of no other fire. Should page 1 name a fire that makes her own spot sound, even if
+it gives no more sleep?
+
+**2. She can follow a lesson, be struck, and be told the same lesson.** A clue may lie at the low end
+of the ground that it warns of. Rule 1 holds, and the notes did list the clue in both cases.
+- In valley 61, `ssss␣t⏎x⏎` camps at A16, 7.7 m above the stream. The only broken rock that the look
+  shows is at A15, at 5.0 m. Rocks strike her, and page 1 names A15 and says "Keep out of their way
+  downhill." She was uphill. In the first 2,000 valleys, 2,538 of the 8,650 squares where rockfall is
+  tonight's first emergency are higher than all the broken rock within three squares.
+- In valley 400, `wd␣t⏎x⏎` camps at B6, at 1.2 m, above the flood debris at D7 (0.4 m) and A8 (0.5 m).
+  It floods, and page 1 names D7 and says "Camp above it." The lesson means the flat, but a beginner
+  may well take the debris for the high-water mark.
+
+Should those clues mark the top of the danger, or their lessons say to keep three squares away?
+
+**3. Two maps hide what she needs to find.** Both are small.
+- In valley 10, `wwwdmtd` says "You can only pitch where you've stood, on the dotted trail", but while
+  heights are shown there are no dots. Should the trail show while she places the tent?
+- In valley 61, `ssst⏎x⏎3` has no tent on page 3's map. The clue on its square, A15, takes both its
+  symbol and its bright color. Page 4 keeps the color and half of the tent. Should page 3 do so too?
