@@ -88,14 +88,42 @@ test "a red row comes after a safe one, even if it gave more sleep" {
   expect play.messages(game.press("s"))[0].starts_with("A11, with no fire: 2h 14m of sleep.")
 }
 
-test "the poorest night is the one with the least sleep, even where another has an emergency" {
+test "a camp that a storm floods is red, though a safe night gives it less sleep" {
+  var game = Game.new(792)
+  page = game.press("wwwwwaaat\rx\r2p")
+  expect rows(page) == [
+    "1 Z7 6h 16m",
+    "2 Y7 5h 12m",
+    "3 X7 4h 07m",
+    "4 Z8 3h 04m",
+    "5 You flood",
+    "6 Z11 swamping",
+    "7 Z12 swamping",
+  ]
+  expect red_rows(edit game) == rows(page)[4..]
+  told = play.messages(game.press("ssss"))
+  expect told[0] == "W7, with no fire: 3h 09m of sleep. Poorest night: Storm."
+  expect told[1] == "02:15  The stream bursts its banks and sweeps through your tent."
+  expect heading(game.press("\r")) == "Six nights at W7"
+  expect selected_row(edit game) == "Storm flood"
+}
+
+test "of the nights with an emergency, the poorest is the one with the least sleep" {
   var game = Game.new(170)
   expect game.press("wwwddddt\rx\r").contains("This camp wasn't safe.")
-  _ = game.press("2")
-  while not game.screen().contains("This was your camp.") { _ = game.press("s") }
-  expect play.messages(game.press("p"))[0]
-    == "E10, with no fire: 2h 33m of sleep. Poorest night: Clear."
-  expect selected_row(edit game).ends_with(" You 2h 33m")
+  page = game.press("2p")
+  expect rows(page) == [
+    "1 C10 flood",
+    "2 B10 flood",
+    "3 You flood",
+    "4 D10 flood",
+    "5 A10 flood",
+    "6 A13 flood",
+    "7 A12 flood",
+  ]
+  expect red_rows(edit game) == rows(page)
+  expect play.messages(game.press("\x1b[Hss"))[0]
+    == "E10, with no fire: 2h 35m of sleep. Poorest night: Storm."
 }
 
 test "reached any other way, the page shows last night's list from the top" {
