@@ -287,12 +287,19 @@ pub fn Report.write(world: World, hiker: Scout, site: Camp) -> Report {
       and sleep.is_poorest(world, spot.site, spot.scenario)
   }
 
-  // It's in order too, and an emergency never comes before a camp that's safe on all six nights.
+  // It's in order too. A row is an emergency just when its camp has one on any of the six nights,
+  // and every camp that has none beats it and comes before it.
   claim is_best_first(result.poorest_nights)
+  claim every spot in result.poorest_nights {
+    spot.slept.is_safe() == sleep.has_no_emergency(world, spot.site)
+  }
+
   claim every i in 0..result.poorest_nights.size {
-    every j in i..result.poorest_nights.size {
-      if sleep.has_no_emergency(world, result.poorest_nights[j].site) {
-        result.poorest_nights[i].slept.strike is none
+    every j in 0..result.poorest_nights.size {
+      (spot, other) = (result.poorest_nights[i], result.poorest_nights[j])
+      if sleep.has_no_emergency(world, spot.site)
+          and not sleep.has_no_emergency(world, other.site) {
+        i < j and is_better(spot, other)
       }
     }
   }
