@@ -1,8 +1,7 @@
 # Notes
 
 ## Open questions
-- Should the poorest-night list rank by sleep alone? Its ticket says so, but that would break rule 6. In valley 15, `sssst⏎x⏎2p` would put two spots that are struck in a storm above A15, which is sound but gives less sleep. So the red rows come last, even where their sleep is more or the same.
-- Should that list warn of an emergency on a night that isn't the poorest? Rarely, a spot gets less sleep on a safe night than on one that strikes it, as E10 does in valley 170 (`wwwddddt⏎x⏎2p`). As the ticket has it, that row isn't red. It ranks as safe, as a lucky spot does in last night's list.
+None.
 
 ## Rules that must always hold
 1. Nothing serious happens to my camp without warning, on any of the six nights. Its clue lies within two squares, and a careful look from that spot shows it.
@@ -20,6 +19,7 @@
 13. A spot is sound exactly when none of its six rows on the report's fourth page is an emergency.
 14. Both lists on the report's second page have the same spots, each with the same fire.
 15. The sleep that the poorest-night list gives a spot is what the fourth page gives it on the night named.
+16. In the poorest-night list, a row is red exactly when its spot isn't sound, and ranks below every sound spot.
 
 ## Other rules
 - A valley is 26 by 18 squares, each about ten metres across. A step takes 30 seconds on meadow, 40 in forest, 45 on rock and 60 in the stream, and up to 20 more uphill.
@@ -41,7 +41,7 @@
 - The night runs from 20:00 to 06:00. She puts the fire out and goes to bed at 22:00, so eight hours is the most that she can sleep.
 - Another spot gets its fire in the same place beside the tent as hers, or else the nearest in a straight line, of the places that are allowed and two squares or more from every clue of dry needles, seen or not. Ties go north, then west. If there's no such place, or she had no fire, it has none. Her own square always keeps her own fire, even as one of the valley's squares.
 - In last night's list, spots rank by tonight's safety and then by sleep, and ties share the first of their places. A safe spot that any of the five past nights would have struck is lucky, and risks every hazard that they bring there. It keeps its rank, and its row in the list ends in "lucky".
-- A spot's poorest night is the one of its six that gives the least sleep, or the first in the fourth page's order if they tie.
+- A night with an emergency is poorer than any night without one. Within either kind, a spot's poorest night is the one that gives the least sleep, or the first in the fourth page's order if they tie.
 - On the second page, p switches between last night's list and "Sleep, poorest night", and the selected spot stays selected. Reached by anything but Esc from the fourth page, even by 2 while it's open, the page shows last night's list from the top.
 - The poorest-night list ranks spots by that night's safety and then by its sleep. Ties share the first of their places, and keep the order of last night's list. Its rows, map and details are about each spot's poorest night, which the details name. They don't mention luck, or compare the spot with her camp.
 - The report's first page compares her camp, by last night's list, with the first of these that applies:

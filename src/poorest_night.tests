@@ -228,7 +228,8 @@ fn read_poorest(edit game: Game) -> Poorest {
   }
 
   _ = game.press(escape)
-  nights.sorted_by(night => night.minutes)[0]
+  struck = nights.filter(night => not night.is_safe())
+  (if struck.is_empty() { nights } else { struck }).sorted_by(night => night.minutes)[0]
 }
 
 // Checks the selected row, its square and its details, and then what Enter and p make of it.

@@ -148,18 +148,31 @@ pub fn judge(world: World, site: Camp, scenario: Scenario = :tonight) -> Sleep {
   Sleep { losses, strike }
 }
 
-// Whether no night gives this camp less sleep, and every earlier one of the six gives it more.
+// A night with an emergency is poorer than any without. If both have one or neither does, the one
+// with less sleep is.
+spec fn is_poorer(slept: Sleep, other: Sleep) -> Bool {
+  if slept.is_safe() == other.is_safe() { slept.lost() > other.lost() } else { other.is_safe() }
+}
+
+// Whether no night is poorer for this camp, and it's poorer than every earlier one of the six.
 pub spec fn is_poorest(world: World, site: Camp, scenario: Scenario) -> Bool {
-  least = judge(world, site, scenario).minutes()
+  poorest = judge(world, site, scenario)
   every other: Scenario {
-    minutes = judge(world, site, other).minutes()
-    if Int(other) < Int(scenario) { least < minutes } else { least <= minutes }
+    slept = judge(world, site, other)
+    if Int(other) < Int(scenario) {
+      is_poorer(poorest, slept)
+    } else {
+      not is_poorer(slept, poorest)
+    }
   }
 }
 
 pub fn poorest_night(world: World, site: Camp) -> Scenario {
   claim is_poorest(world, site, result)
+  claim (first_strike(world, site, result) is none) == has_no_emergency(world, site)
 
-  Scenario.all.min_by(scenario => judge(world, site, scenario).minutes())
-    else panic("there are six nights")
+  Scenario.all.min_by(scenario => {
+    slept = judge(world, site, scenario)
+    (slept.is_safe(), slept.minutes())
+  }) else panic("there are six nights")
 }
