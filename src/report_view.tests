@@ -432,3 +432,57 @@ test "her own fire stays in the dry needles where she lit it" {
   expect game.press("ddt\rd\r\r").contains("at C6, with a fire at D6.")
   expect listed_spots(edit game).has("3 You wildfire")
 }
+
+// The first page's last paragraph, less the line that counts her clues.
+fn closing_advice(page: Str) -> List<Text> {
+  lines = page.lines()
+  end = lines.find_where(line => line.contains("You never came near")) else panic("it counts clues")
+  start = lines[..end].find_last_where(line => line.is_blank()) else panic("it has paragraphs")
+  lines[start + 1..end].map(line => "{line}")
+}
+
+const only_fire = "Only your fire was unsafe here."
+
+test "a camp that's lucky for its fire alone is told of another fire, and keeps its own night" {
+  var game = Game.new(24)
+  page = game.press("ddwwwwt\rdw\r\r")
+  expect page.lines().has("You slept 8h 00m of 8 hours at C9, with a fire at D8.")
+  expect page.lines().has("Lucky this time. It risks wildfire.")
+  expect closing_advice(page)
+    == [only_fire, "With a fire at B8, you'd have slept 8h 00m here safely."]
+  expect listed_spots(edit game)[0] == "1 You 8h 00m lucky"
+}
+
+test "after a wildfire on a sound spot, the spot isn't blamed" {
+  (number, keys, advice) = each(
+    (270, "aaat\ras\r\r", "With a fire at W11, you'd have slept 6h 56m here safely."),
+    (90, "ddt\rd\r\r", "With a fire at B5, you'd have slept 5h 49m here safely."),
+  )
+  var game = Game.new(u32(number))
+  expect closing_advice(game.press(keys)) == [only_fire, advice]
+}
+
+test "where only her fire was unsafe, there's a safe bet if it gave more sleep than the fire named" {
+  var game = Game.new(122)
+  page = game.press("at\rw\r\r")
+  expect page.contains("You slept 5h 52m of 8 hours at Y8, with a fire at Y7.")
+  expect closing_advice(page) == [
+    "{only_fire} The safe bet was Z8, with 7h 20m.",
+    "With a fire at W6, you'd have slept 5h 44m here safely.",
+  ]
+}
+
+test "a sound spot that only ties with the fire named isn't the safe bet" {
+  var game = Game.new(153)
+  expect closing_advice(game.press("at\rw\r\r"))
+    == [only_fire, "With a fire at Z5, you'd have slept 6h 56m here safely."]
+  expect listed_spots(edit game).has("1 Z6 6h 56m")
+}
+
+test "where her tent is unsafe too, the fire isn't the only thing blamed" {
+  var game = Game.new(22)
+  expect closing_advice(game.press(" t\rsss\r\r")) == [
+    "You passed no other spot to compare it with.",
+    "With a fire at A9, you'd have slept 5h 11m here safely.",
+  ]
+}
