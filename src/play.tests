@@ -249,6 +249,18 @@ pub fn scouted(number: u32, route: u32) -> (Game, Witness, Camp) {
   (game, witness, Camp { tent, fire })
 }
 
+// The same after a walk to a camp whose fire is in dry needles, or none if the valley has none.
+pub fn scouted_to_needles(number: u32, route: u32) -> (Game, Camp)? {
+  var game = Game.new(number), rng = random.new(route)
+  land = game.app.world.valley
+  patch = try rng.choice(land.tinder)
+  fire = rng.choice(grid.squares.filter(each => land.is_land(each) and is_within(each, patch, 1)))
+    else panic("needles lie on land")
+  tent = rng.choice(camp.fire_places(land, fire)) else panic("there's land near any square")
+  _ = game.press(keys_between(land.trailhead, tent) + "t")
+  (game, Camp { tent, fire })
+}
+
 // Makes this camp, and returns the first page of the report.
 pub fn camp_at(edit game: Game, site: Camp) -> Text {
   fire_keys = if site.fire is some(fire) { keys_between(site.tent, fire) + "\r" } else { "x" }

@@ -261,6 +261,17 @@ pub fn Report.write(world: World, hiker: Scout, site: Camp) -> Report {
       and if better.site.fire is some(fire) { camp.can_light(world.valley, site.tent, fire) }
   }
 
+  // From an unsound camp, she's never sent to a spot that's no better than hers with a sound fire.
+  claim every fire: Square? {
+    other = Camp { tent: site.tent, fire }
+    if not is_sound(result.own)
+        and is_always_spared(world, other)
+        and (fire is none or (fire is some(lit) and camp.can_light(world.valley, site.tent, lit)))
+        and result.safe_bet() is some(bet) {
+      is_better(bet, try_camp(world, other))
+    }
+  }
+
   claim every i in 0..result.spots.size {
     every j in i..result.spots.size {
       if result.spots[j].slept.strike is none { result.spots[i].slept.strike is none }

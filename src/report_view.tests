@@ -103,9 +103,52 @@ fn expected_comparison(shown: [Shown], own: Shown) -> Text {
   "{rank} The safe bet was {sound[0].site.tent.label()}, with {duration(sound[0].slept.minutes())}."
 }
 
+// The first page's last paragraph, less the line that counts her clues.
+fn closing_advice(page: Str) -> List<Text> {
+  lines = page.lines()
+  end = lines.find_where(line => line.contains("You never came near")) else panic("it counts clues")
+  start = lines[..end].find_last_where(line => line.is_blank()) else panic("it has paragraphs")
+  lines[start + 1..end].map(line => "{line}")
+}
+
+const only_fire = "Only your fire was unsafe here."
+
+fn is_unharmed(world: World, site: Camp) -> Bool {
+  sleep.judge(world, site).strike is none and past_hazards(world, site).is_empty()
+}
+
+// Where only her fire was unsafe, the camp to tell her of. This tries the fires in the order that
+// breaks ties, and keeps the first of the best.
+fn plain_sound_fire(world: World, own: Camp) -> Camp? {
+  (tent, fireless) = (own.tent, Camp { ..own, fire: none })
+  if is_unharmed(world, own) or not is_unharmed(world, fireless) { return none }
+  var best = fireless, most = -1
+  for fire in squares {
+    if fire == tent or not is_within(fire, tent, 3) or not world.valley.is_land(fire) { continue }
+    site = Camp { tent, fire }
+    minutes = sleep.judge(world, site).minutes()
+    if is_unharmed(world, site) and minutes > most { (best, most) = (site, minutes) }
+  }
+
+  if sleep.judge(world, fireless).minutes() > most { fireless } else { best }
+}
+
+fn expected_fire_advice(world: World, shown: [Shown], named: Camp) -> List<Text> {
+  minutes = sleep.judge(world, named).minutes()
+  bet = shown
+    .first_where(spot => spot.is_sound() and spot.slept.minutes() > minutes)
+    .map(
+      spot => " The safe bet was {spot.site.tent.label()}, with {duration(spot.slept.minutes())}."
+    )
+  [
+    "{only_fire}{bet else ""}",
+    "With {camp_fire(named)}, you'd have slept {duration(minutes)} here safely.",
+  ]
+}
+
 // Checks every row of the spots page, its map, and what the first page says of them.
 fn expect_comparison(edit game: Game, site: Camp) {
-  first_page = camp_at(edit game, site).lines().map(line => "{line}")
+  advice = closing_advice(camp_at(edit game, site))
   shown = read_spots(edit game)
   own = shown.first_where(spot => spot.site == site) else panic("her own camp is listed")
   expect Set.of(shown.map(spot => spot.site.tent)).size == shown.size
@@ -118,7 +161,11 @@ fn expect_comparison(edit game: Game, site: Camp) {
     expect glyphs.at(spot.site.tent) == if spot.site == site { "/\\" } else { hours }
   }
 
-  expect first_page.has(expected_comparison(shown, own))
+  if plain_sound_fire(game.app.world, site) is some(named) {
+    expect advice == expected_fire_advice(game.app.world, shown, named)
+  } else {
+    expect advice[0] == expected_comparison(shown, own)
+  }
 }
 
 test "the report ranks each spot by its own night, and compares it with hers" (
@@ -433,16 +480,6 @@ test "her own fire stays in the dry needles where she lit it" {
   expect listed_spots(edit game).has("3 You wildfire")
 }
 
-// The first page's last paragraph, less the line that counts her clues.
-fn closing_advice(page: Str) -> List<Text> {
-  lines = page.lines()
-  end = lines.find_where(line => line.contains("You never came near")) else panic("it counts clues")
-  start = lines[..end].find_last_where(line => line.is_blank()) else panic("it has paragraphs")
-  lines[start + 1..end].map(line => "{line}")
-}
-
-const only_fire = "Only your fire was unsafe here."
-
 test "a camp that's lucky for its fire alone is told of another fire, and keeps its own night" {
   var game = Game.new(24)
   page = game.press("ddwwwwt\rdw\r\r")
@@ -485,4 +522,24 @@ test "where her tent is unsafe too, the fire isn't the only thing blamed" {
     "You passed no other spot to compare it with.",
     "With a fire at A9, you'd have slept 5h 11m here safely.",
   ]
+}
+
+test "with her fire in dry needles, she's told of a sound one just when her spot allows it" (
+  number: u32,
+  route: u32,
+) {
+  set_time_limit(120s)
+  (before, site) = play.scouted_to_needles(number, route) else return
+  var game = copy before, again = copy before
+  expect_comparison(edit game, site)
+
+  // She takes the advice.
+  [first, second] = closing_advice(game.press("1")) else return
+  if not first.starts_with(only_fire) { return }
+  (fire, some(promise)) =
+    second.trim_prefix("With ").cut_text(", you'd have slept ") else panic("it names a fire")
+  page = camp_at(edit again, camp_named("{site.tent.label()}, with {fire}:"))
+  expect page.contains("You slept {promise.trim_suffix(" here safely.")} of 8 hours")
+  _ = again.press("4")
+  expect red_rows(edit again) == []
 }
