@@ -13,13 +13,14 @@ None.
 7. Every valley has somewhere safe to get a good night's sleep.
 8. While I scout, the screen shows the clues that I've seen and no others. Where it says "No warning signs", nothing serious strikes on any of the six nights.
 9. A spot that the report's first page names as a better place for my tent is sound: it was safe tonight, and isn't lucky.
-10. If my camp wasn't sound and a spot on my trail was, the first page names one.
+10. If my camp wasn't sound and a spot on my trail was, the first page names one. That may be my own, with another fire.
 11. Nothing is cut off in a window of 80 by 24.
 12. Looking at other nights and spots never changes my own night or its report.
 13. A spot is sound exactly when none of its six rows on the report's fourth page is an emergency.
 14. Both lists on the report's second page have the same spots, each with the same fire.
 15. The sleep that the poorest-night list gives a spot is what the fourth page gives it on the night named.
 16. In the poorest-night list, a row is red exactly when its spot isn't sound, and ranks below every sound spot.
+17. A fire named after "Only your fire was unsafe here" is sound if I camp as it says, and gives the sleep that it says.
 
 ## Other rules
 - A valley is 26 by 18 squares, each about ten metres across. A step takes 30 seconds on meadow, 40 in forest, 45 on rock and 60 in the stream, and up to 20 more uphill.
@@ -45,6 +46,7 @@ None.
 - On the second page, p switches between last night's list and "Sleep, poorest night", and the selected spot stays selected. Reached by anything but Esc from the fourth page, even by 2 while it's open, the page shows last night's list from the top.
 - The poorest-night list ranks spots by that night's safety and then by its sleep. Ties share the first of their places, and keep the order of last night's list. Its rows, map and details are about each spot's poorest night, which the details name. They don't mention luck, or compare the spot with her camp.
 - The report's first page compares her camp, by last night's list, with the first of these that applies:
+  - Her camp isn't sound, but would be with no fire: "Only your fire was unsafe here.", and no rank. The next line is the only advice on the fire. Of the allowed fires that make her camp sound, and no fire, it names the one with the most sleep last night, even if that's less than she had. Ties go north, then west, with no fire last. The first sound spot in the list is named as "The safe bet" only if it gave more sleep than that. Her night, her luck and the second page keep the fire that she lit.
   - There's no other spot, or no spot was safe. It says so, and gives no rank.
   - No spot is sound: her rank, and "None was safe without luck."
   - Her camp is sound, and no sound spot gave more sleep. If she ranks first, it says that none was better. If not: her rank, and "Only lucky spots did better."

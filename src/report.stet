@@ -23,6 +23,9 @@ pub data Report {
   poorest_nights: List<Spot>,
   // Her tent with the fire that would have served it best, if that's safe and beats her own.
   better_fire: Spot?,
+  // Where only her fire was unsafe, her tent with the best fire that isn't. She's told of this one
+  // in place of `better_fire`.
+  sound_fire: Spot?,
   trail_refuge: Refuge?,
   valley_refuge: Refuge?,
   seen: List<Clue>,
@@ -119,25 +122,29 @@ pub fn Report.place_of(self, spot: Spot, ranking: Ranking = :same_night) -> Int 
   1 + @ranked(ranking).count(other => other.beats(spot))
 }
 
-// The spot to tell her that she should have picked, if there is one.
-pub fn Report.safe_bet(self) -> Spot? {
-  // She's only ever sent to a sound spot, and she's sent to one whenever her own camp wasn't.
-  claim if result is some(named) { @spots.has(named) and is_sound(named) }
-  claim if not is_sound(@own) and @spots.any(spot => is_sound(spot)) { result is not none }
+// Her own camp, with a sound fire if that's all that it lacked.
+pub fn Report.own_mended(self) -> Spot { @sound_fire else @own }
 
-  // From a sound camp she's sent elsewhere just when that would have given her more sleep.
-  claim if is_sound(@own) {
-    (result is not none) == @spots.any(spot => is_sound(spot) and is_better(spot, @own))
+// The other spot to tell her that she should have picked, if there is one.
+pub fn Report.safe_bet(self) -> Spot? {
+  // She's only ever sent to a sound spot, and she's sent to one whenever her own wasn't.
+  claim if result is some(named) { @spots.has(named) and is_sound(named) }
+  claim if not is_sound(@own_mended()) and @spots.any(spot => is_sound(spot)) { result is not none }
+
+  // From a sound spot she's sent elsewhere just when that would have given her more sleep.
+  claim if is_sound(@own_mended()) {
+    (result is not none) == @spots.any(spot => is_sound(spot) and is_better(spot, @own_mended()))
   }
 
-  claim if is_sound(@own) and result is some(named) { is_better(named, @own) }
+  claim if is_sound(@own_mended()) and result is some(named) { is_better(named, @own_mended()) }
 
   // It's the first sound spot in the list, given the order that `Report.write` claims.
   claim if result is some(named) and is_best_first(@spots) {
     @spots.first_where(spot => is_sound(spot)) == named
   }
 
-  @spots.first_where(spot => spot.is_sound() and (not @own.is_sound() or spot.beats(@own)))
+  own = @own_mended()
+  @spots.first_where(spot => spot.is_sound() and (not own.is_sound() or spot.beats(own)))
 }
 
 // The clue to tell her about after an emergency. Of those to blame, one that she saw comes first.
@@ -190,10 +197,27 @@ fn rank_poorest_nights(world: World, spots: [Spot]) -> List<Spot> {
   spots.map(spot => spot.on_poorest_night(world)).sorted_by(spot => spot.key())
 }
 
+// She may light a fire where the rules allow, or do without.
+spec fn can_choose(world: World, tent: Square, fire: Square?) -> Bool {
+  if fire is some(lit) { camp.can_light(world.valley, tent, lit) }
+}
+
+// This tent with each fire that's allowed, from north to south and west to east, and then with
+// none.
+fn try_fires(world: World, tent: Square) -> List<Spot> {
+  claim every fire: Square? {
+    if can_choose(world, tent, fire) { result.has(try_camp(world, Camp { tent, fire })) }
+  }
+
+  choices = camp.fire_places(world.valley, tent).map(fire => Camp { tent, fire })
+    + [Camp { tent, fire: none }]
+  choices.map(site => try_camp(world, site))
+}
+
 fn find_better_fire(world: World, own: Spot) -> Spot? {
   // No safe choice of fire, or of none, beats the one that she's left with.
   claim every fire: Square? {
-    if fire is none or (fire is some(lit) and camp.can_light(world.valley, own.site.tent, lit)) {
+    if can_choose(world, own.site.tent, fire) {
       other = try_camp(world, Camp { tent: own.site.tent, fire })
       if other.slept.is_safe() { not is_better(other, result else own) }
     }
@@ -207,13 +231,34 @@ fn find_better_fire(world: World, own: Spot) -> Spot? {
     }
   }
 
-  tent = own.site.tent
-  choices = camp.fire_places(world.valley, tent).map(fire => Camp { tent, fire })
-    + [Camp { tent, fire: none }]
-  best = try choices
-    .map(site => try_camp(world, site))
-    .min_by(spot => (spot.key(), spot.risks.has(:wildfire)))
+  best = try try_fires(world, own.site.tent).min_by(spot => (spot.key(), spot.risks.has(:wildfire)))
   if best.slept.is_safe() and best.beats(own) { best } else { none }
+}
+
+fn find_sound_fire(world: World, own: Spot) -> Spot? {
+  // There's one just when her camp isn't sound, but would be with no fire.
+  claim (result is not none)
+    == (not is_sound(own) and is_always_spared(world, Camp { tent: own.site.tent, fire: none }))
+
+  // She could have made that camp. It's safe on all six nights, and has its own sleep tonight.
+  claim if result is some(best) {
+    best.site.tent == own.site.tent
+      and can_choose(world, own.site.tent, best.site.fire)
+      and is_sound(best)
+      and sleep.has_no_emergency(world, best.site)
+      and best.slept == sleep.judge(world, best.site)
+  }
+
+  // No other sound choice gives more sleep.
+  claim every fire: Square? {
+    other = try_camp(world, Camp { tent: own.site.tent, fire })
+    if not is_sound(own) and can_choose(world, own.site.tent, fire) and is_sound(other) {
+      result is some(best) and not is_better(other, best)
+    }
+  }
+
+  if own.is_sound() { return none }
+  try_fires(world, own.site.tent).filter(spot => spot.is_sound()).min_by(spot => spot.key())
 }
 
 spec fn came_near(hiker: Scout, clue: Clue) -> Bool {
@@ -261,12 +306,14 @@ pub fn Report.write(world: World, hiker: Scout, site: Camp) -> Report {
       and if better.site.fire is some(fire) { camp.can_light(world.valley, site.tent, fire) }
   }
 
+  claim result.sound_fire == find_sound_fire(world, result.own)
+
   // From an unsound camp, she's never sent to a spot that's no better than hers with a sound fire.
   claim every fire: Square? {
     other = Camp { tent: site.tent, fire }
     if not is_sound(result.own)
         and is_always_spared(world, other)
-        and (fire is none or (fire is some(lit) and camp.can_light(world.valley, site.tent, lit)))
+        and can_choose(world, site.tent, fire)
         and result.safe_bet() is some(bet) {
       is_better(bet, try_camp(world, other))
     }
@@ -340,6 +387,7 @@ pub fn Report.write(world: World, hiker: Scout, site: Camp) -> Report {
     spots,
     poorest_nights,
     better_fire: find_better_fire(world, own),
+    sound_fire: find_sound_fire(world, own),
     trail_refuge: refuge.find(world, site, hiker.trail),
     valley_refuge: refuge.find(world, site, squares),
     seen: world.clues.filter(clue => hiker.has_seen(clue)),

@@ -98,6 +98,7 @@ test "spots that tie share the first of their places" {
     spots: spots + [struck, struck],
     poorest_nights: [],
     better_fire: none,
+    sound_fire: none,
     trail_refuge: none,
     valley_refuge: none,
     seen: [],

@@ -132,7 +132,16 @@ fn luck(spot: Spot) {
   }
 }
 
+fn safe_bet_words(bet: Spot) -> Text {
+  "The safe bet was {bet.site.tent.label()}, with {duration(bet.slept.minutes())}."
+}
+
 fn comparison(report: Report) -> Text {
+  if report.sound_fire is not none {
+    blame = "Only your fire was unsafe here."
+    return if report.safe_bet() is some(bet) { "{blame} {safe_bet_words(bet)}" } else { blame }
+  }
+
   if report.spots.size == 1 { return "You passed no other spot to compare it with." }
   if not report.spots.any(spot => spot.slept.is_safe()) {
     return "None of the {report.spots.size} spots on your trail was safe."
@@ -141,7 +150,7 @@ fn comparison(report: Report) -> Text {
   place = report.place_of(report.own)
   rank = "It ranks {place} of {report.spots.size} spots on your trail."
   if report.safe_bet() is some(bet) {
-    "{rank} The safe bet was {bet.site.tent.label()}, with {duration(bet.slept.minutes())}."
+    "{rank} {safe_bet_words(bet)}"
   } else if not report.own.is_sound() {
     "{rank} None was safe without luck."
   } else if place > 1 {
@@ -189,10 +198,10 @@ fn night_page(world: World, report: Report) {
 
   if not troubles.is_empty() { blank_line() }
   ui.label(comparison(report))
-  if report.better_fire is some(better) {
+  if (report.sound_fire else report.better_fire) is some(better) {
     caveat = if better.risks.has(:wildfire) {
       ", but risked a wildfire"
-    } else if own.slept.is_safe() {
+    } else if own.slept.is_safe() and report.sound_fire is none {
       ""
     } else {
       " safely"

@@ -516,6 +516,13 @@ test "a sound spot that only ties with the fire named isn't the safe bet" {
   expect listed_spots(edit game).has("1 Z6 6h 56m")
 }
 
+test "she's told to do without a fire where that gives the most sleep" {
+  var game = Game.new(1934)
+  advice = closing_advice(game.press("sssst\rddww\r\r"))
+  expect advice[0].starts_with(only_fire)
+  expect advice[1] == "With no fire, you'd have slept 6h 23m here safely."
+}
+
 test "where her tent is unsafe too, the fire isn't the only thing blamed" {
   var game = Game.new(22)
   expect closing_advice(game.press(" t\rsss\r\r")) == [
