@@ -165,6 +165,16 @@ test "the best spots in any weather are named, for her trail and for the valley"
   expect best_spots(game.press("{keys}4")) == named
 }
 
+test "each best spot has its fire on the line below, and her own square's is moved out of needles" {
+  (number, keys, named) = each(
+    (10, "t\rs\r\r", "Trail A7 5h 40m|with a fire at A8|Valley I3 7h 20m|with a fire at H4"),
+    (85, "wddt\rx\r", "Trail none|Valley F12 6h 48m|with no fire|"),
+    (90, "ddt\rd\r\r", "Trail C6 4h 33m|with a fire at D4|Valley O4 7h 20m|with a fire at P3"),
+  )
+  var game = Game.new(u32(number))
+  expect play.side_panel(game.press("{keys}4"))[9..13].join("|") == named
+}
+
 test "a camp that's lucky for showers alone has that one emergency" {
   var game = Game.new(85)
   page = game.press("wddt\rx\r4")
