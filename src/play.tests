@@ -172,6 +172,16 @@ pub fn square_named(label: Str) -> Square {
   grid.squares.first_where(square => square.label() == label) else panic("{label} isn't a square")
 }
 
+// Reads the camp from a line such as "D6, with a fire at C6: 8h 00m of sleep."
+pub fn camp_named(line: Str) -> Camp {
+  (tent, some(fire)) =
+    line.cut(':').0.cut_text(", with ") else panic("{line} doesn't give a tent and its fire")
+  Camp {
+    tent: square_named(tent),
+    fire: fire.strip_prefix("a fire at ").map(at => square_named(at)),
+  }
+}
+
 // Whether a square's glyph marks just these clues. It only has room for two.
 pub fn marks(glyph: Str, kinds: [Hazard]) -> Bool {
   shown = Hazard.all.filter(hazard => glyph.contains(clues.sign_of(hazard).glyph))

@@ -1,16 +1,7 @@
 import ./camp { Camp }
 import ./play {
-  Game, Witness, camp_at, highlighted_squares, is_within, red_rows, scouted, selected_row,
-  square_named,
-}
-
-// Reads the camp from a line such as "D6, with a fire at C6: 8h 00m of sleep."
-fn camp_named(line: Str) -> Camp {
-  (tent, some(fire)) = line.cut(':').0.cut_text(", with ") else panic("it names a camp")
-  Camp {
-    tent: square_named(tent),
-    fire: fire.strip_prefix("a fire at ").map(at => square_named(at)),
-  }
+  Game, Witness, camp_at, camp_named, highlighted_squares, is_within, red_rows, scouted,
+  selected_row, square_named,
 }
 
 fn camp_fire(site: Camp) -> Text {
@@ -545,7 +536,7 @@ test "with her fire in dry needles, she's told of a sound one just when her spot
   if not first.starts_with(only_fire) { return }
   (fire, some(promise)) =
     second.trim_prefix("With ").cut_text(", you'd have slept ") else panic("it names a fire")
-  page = camp_at(edit again, camp_named("{site.tent.label()}, with {fire}:"))
+  page = camp_at(edit again, camp_named("{site.tent.label()}, with {fire}"))
   expect page.contains("You slept {promise.trim_suffix(" here safely.")} of 8 hours")
   _ = again.press("4")
   expect red_rows(edit again) == []

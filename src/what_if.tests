@@ -231,6 +231,43 @@ test "the best spots agree with a plain search" (number: u32, route: u32) {
   expect best_spots(game.press("4")) == "Trail {trail}, Valley {valley}"
 }
 
+// Retries the valley at each best spot, knowing only what the page says of it.
+fn expect_best_spots_as_told(edit game: Game, own: Camp) {
+  _ = camp_at(edit game, own)
+  rows = play.side_panel(game.press("4"))
+  for index, row in rows {
+    ["Trail" | "Valley", label, hours, minutes] = row.words().list() else continue
+    site = play.camp_named("{label}, {rows[index + 1]}")
+    var again = copy game
+    _ = again.press("r")
+    _ = again.press(play.keys_between(again.app.scout.at, site.tent) + "t")
+    _ = camp_at(edit again, site)
+    nights = outcomes(again.press("4"))
+    expect nights.all(outcome => outcome[0].is_digit())
+    expect nights.sorted()[0] == "{hours} {minutes}"
+  }
+
+  expect not game.screen().contains("…")
+}
+
+test "camping at a best spot as the page says is sound, and gives its sleep on the poorest night" (
+  number: u32,
+  route: u32,
+) {
+  set_time_limit(120s)
+  var (game, _, site) = scouted(number, route)
+  expect_best_spots_as_told(edit game, site)
+}
+
+test "a best spot is as the page says after her own fire was in dry needles" (
+  number: u32,
+  route: u32,
+) {
+  set_time_limit(120s)
+  var (game, site) = play.scouted_to_needles(number, route) else return
+  expect_best_spots_as_told(edit game, site)
+}
+
 test "Enter opens the page for another spot, and Esc goes back to its row" {
   var game = Game.new(10)
   own = game.press("{under_limbs}4")
