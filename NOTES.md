@@ -20,7 +20,7 @@ None.
 14. Both lists on the report's second page have the same spots, each with the same fire.
 15. The sleep that the poorest-night list gives a spot is what the fourth page gives it on the night named.
 16. In the poorest-night list, a row is red exactly when its spot isn't sound, and ranks below every sound spot.
-17. A fire named after "Only your fire was unsafe here" is sound if I camp as it says, and gives the sleep that it says.
+17. A best spot on the fourth page, or a fire named after "Only your fire was unsafe here", is sound if I camp as it says, and gives the sleep that it says.
 
 ## Other rules
 - A valley is 26 by 18 squares, each about ten metres across. A step takes 30 seconds on meadow, 40 in forest, 45 on rock and 60 in the stream, and up to 20 more uphill.
@@ -40,7 +40,7 @@ None.
 - Clues come mostly from the valley's worst past nights, so a clue doesn't mean that its hazard comes tonight. The sky at dusk always tells truly which of five kinds of night it will be.
 - The notes show the wind as it will be at 20:00. Before a dry, windy night that's a steady wind, which never turns. Otherwise it's the day's breeze.
 - The night runs from 20:00 to 06:00. She puts the fire out and goes to bed at 22:00, so eight hours is the most that she can sleep.
-- Another spot gets its fire in the same place beside the tent as hers, or else the nearest in a straight line, of the places that are allowed and two squares or more from every clue of dry needles, seen or not. Ties go north, then west. If there's no such place, or she had no fire, it has none. Her own square always keeps her own fire, even as one of the valley's squares.
+- Another spot gets its fire in the same place beside the tent as hers, or else the nearest in a straight line, of the places that are allowed and two squares or more from every clue of dry needles, seen or not. Ties go north, then west. If there's no such place, or she had no fire, it has none. Her own square keeps her own fire, except as a best spot on the fourth page, where it's treated as any other.
 - In last night's list, spots rank by tonight's safety and then by sleep, and ties share the first of their places. A safe spot that any of the five past nights would have struck is lucky, and risks every hazard that they bring there. It keeps its rank, and its row in the list ends in "lucky".
 - A night with an emergency is poorer than any night without one. Within either kind, a spot's poorest night is the one that gives the least sleep, or the first in the fourth page's order if they tie.
 - On the second page, p switches between last night's list and "Sleep, poorest night", and the selected spot stays selected. Reached by anything but Esc from the fourth page, even by 2 while it's open, the page shows last night's list from the top.
@@ -57,5 +57,5 @@ None.
 - Its map marks every square that the selected night strikes, with another symbol where that's only a wildfire. It shows the tent in place of its square's mark, and doesn't show the fire.
 - That map also shows each clue that she saw or walked past and that has a strike of its kind within two squares. One clue takes half of a mark or of the tent, and two leave only its color.
 - v there plays the selected night over that camp, and comes back to the same spot and row. On other pages it plays her own night, and comes back to the first page.
-- "Best in any weather" is the sound spot whose poorest of the six nights gives the most sleep, on her trail and among all dry squares. Ties go to the fewest squares from her own tent, where a diagonal is one, then north, then west.
+- "Best in any weather" is the sound spot whose poorest of the six nights gives the most sleep, on her trail and among all dry squares. Ties go to the fewest squares from her own tent, where a diagonal is one, then north, then west. A line under each gives its fire, as "with a fire at H4" or "with no fire".
 - Nothing is saved between runs.

@@ -55,29 +55,27 @@ pub fn fire_places(land: Valley, tent: Square) -> List<Square> {
   squares.filter(fire => fire_refusal(land, tent, fire) is none)
 }
 
-// Only the fire that she lit herself may be within a square of dry needles.
-spec fn Camp.can_copy_fire(self, land: Valley, tent: Square, fire: Square) -> Bool {
-  can_light(land, tent, fire)
-    and (tent == @tent or every needles in land.tinder { needles.distance(fire) >= 2 })
+// A copied fire keeps two squares from dry needles.
+spec fn can_copy_fire(land: Valley, tent: Square, fire: Square) -> Bool {
+  can_light(land, tent, fire) and every needles in land.tinder { needles.distance(fire) >= 2 }
 }
 
-fn Camp.copied_fire_places(self, land: Valley, tent: Square) -> List<Square> {
-  claim every fire: Square { result.has(fire) == @can_copy_fire(land, tent, fire) }
+fn copied_fire_places(land: Valley, tent: Square) -> List<Square> {
+  claim every fire: Square { result.has(fire) == can_copy_fire(land, tent, fire) }
 
-  fire_places(land, tent)
-    .filter(fire => tent == @tent or land.tinder.all(patch => patch.distance(fire) > 1))
+  fire_places(land, tent).filter(fire => land.tinder.all(patch => patch.distance(fire) > 1))
 }
 
-// The same camp at another spot. Its fire keeps its place beside the tent, or takes the nearest one
-// if that's in the stream, off the map or by dry needles. If there's no such place, it's left out.
-pub fn Camp.moved_to(self, land: Valley, tent: Square) -> Camp {
+// The same camp at any spot, even its own. Its fire keeps its place beside the tent, or takes the
+// nearest one if that's in the stream, off the map or by dry needles. If there's no such place,
+// it's left out.
+pub fn Camp.copied_to(self, land: Valley, tent: Square) -> Camp {
   claim result.tent == tent
-  claim if tent == @tent and @fire is some(lit) and can_light(land, tent, lit) { result == self }
   claim if @fire is none { result.fire is none }
-  claim if result.fire is some(fire) { @can_copy_fire(land, tent, fire) }
+  claim if result.fire is some(fire) { can_copy_fire(land, tent, fire) }
   claim if @fire is not none {
     every fire: Square {
-      if @can_copy_fire(land, tent, fire) { result.fire is not none }
+      if can_copy_fire(land, tent, fire) { result.fire is not none }
     }
   }
 
@@ -85,7 +83,7 @@ pub fn Camp.moved_to(self, land: Valley, tent: Square) -> Camp {
     every fire: Square {
       if fire.x - tent.x == lit.x - @tent.x
           and fire.y - tent.y == lit.y - @tent.y
-          and @can_copy_fire(land, tent, fire) {
+          and can_copy_fire(land, tent, fire) {
         result.fire == fire
       }
     }
@@ -93,8 +91,13 @@ pub fn Camp.moved_to(self, land: Valley, tent: Square) -> Camp {
 
   own = @fire else return Camp { tent, fire: none }
   (x, y) = (tent.x + own.x - @tent.x, tent.y + own.y - @tent.y)
-  places = @copied_fire_places(land, tent)
+  places = copied_fire_places(land, tent)
   Camp { tent, fire: places.min_by(fire => (fire.x - x).pow(2) + (fire.y - y).pow(2)) }
+}
+
+// A copy of the camp, except that its own square keeps the fire that she lit.
+pub fn Camp.moved_to(self, land: Valley, tent: Square) -> Camp {
+  if tent == @tent { self } else { @copied_to(land, tent) }
 }
 
 // How thick the smoke is on a square, from 0 to 100. It spreads and thins as it goes downwind.

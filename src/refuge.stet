@@ -4,8 +4,8 @@ import ./grid { Square }
 import ./sleep
 import ./world { Scenario, World }
 
-// A spot that's safe on all six nights, and its sleep on the poorest of them.
-pub data Refuge { tent: Square, minutes: Int }
+// A camp that's safe on all six nights, and its sleep on the poorest of them.
+pub data Refuge { site: Camp, minutes: Int }
 
 // Returns none if any of the nights ends in an emergency.
 pub fn poorest_sleep(world: World, site: Camp) -> Int? {
@@ -28,28 +28,38 @@ spec fn wins_tie(tent: Square, other: Square, own: Square) -> Bool {
   if tent.y != other.y { tent.y < other.y } else { tent.x <= other.x }
 }
 
-// The best of these squares to move her camp to.
+// The best of these squares to copy her camp to.
 pub fn find(world: World, own: Camp, tents: [Square]) -> Refuge? {
   claim if result is some(best) {
-    tents.has(best.tent)
-      and world.valley.is_land(best.tent)
-      and poorest_sleep(world, own.moved_to(world.valley, best.tent)) == best.minutes
+    tents.has(best.site.tent)
+      and world.valley.is_land(best.site.tent)
+      and best.site == own.copied_to(world.valley, best.site.tent)
+      and poorest_sleep(world, best.site) == best.minutes
+  }
+
+  // She can light the fire that it names, and none of the six nights then harms her.
+  claim if result is some(best) {
+    sleep.has_no_emergency(world, best.site)
+      and if best.site.fire is some(fire) { camp.can_light(world.valley, best.site.tent, fire) }
   }
 
   claim every tent in tents {
     if world.valley.is_land(tent)
-        and poorest_sleep(world, own.moved_to(world.valley, tent)) is some(minutes) {
+        and poorest_sleep(world, own.copied_to(world.valley, tent)) is some(minutes) {
       result is some(best)
         and best.minutes >= minutes
-        and if best.minutes == minutes { wins_tie(best.tent, tent, own.tent) }
+        and if best.minutes == minutes { wins_tie(best.site.tent, tent, own.tent) }
     }
   }
 
   tents
     .filter(tent => world.valley.is_land(tent))
-    .filter_map(tent => Refuge {
-      tent,
-      minutes: try poorest_sleep(world, own.moved_to(world.valley, tent)),
+    .filter_map(tent => {
+      site = own.copied_to(world.valley, tent)
+      Refuge { site, minutes: try poorest_sleep(world, site) }
     })
-    .min_by(each => (-each.minutes, each.tent.distance(own.tent), each.tent.y, each.tent.x))
+    .min_by(each => {
+      tent = each.site.tent
+      (-each.minutes, tent.distance(own.tent), tent.y, tent.x)
+    })
 }

@@ -287,8 +287,11 @@ pub fn Report.write(world: World, hiker: Scout, site: Camp) -> Report {
     }
   }
 
-  // She could have made each of those camps, and her own is one of them.
-  claim every spot in result.spots { spot.site.is_allowed(world.valley, hiker) }
+  // She could have made each of the other camps, and her own is among them.
+  claim every spot in result.spots {
+    spot.site == site or spot.site.is_allowed(world.valley, hiker)
+  }
+
   claim if site.is_allowed(world.valley, hiker) {
     any spot in result.spots { spot.site == site }
   }

@@ -407,8 +407,8 @@ fn what_if_page(world: World, report: Report, site: Camp, edit selected: Size) {
 
       blank_line()
       ui.label("Best in any weather", style: bold)
-      ui.label("Trail {refuge_words(report.trail_refuge)}")
-      ui.label("Valley {refuge_words(report.valley_refuge)}")
+      refuge_lines("Trail", report.trail_refuge)
+      refuge_lines("Valley", report.valley_refuge)
       ui.spacer()
       legend_line(map.tent.glyph, map.tent.paper, "the tent")
       legend_line(tent_danger.glyph, tent_danger.ink, "danger to a tent")
@@ -424,8 +424,13 @@ fn night_row(world: World, site: Camp, scenario: Scenario) {
   ui.label("{scenario.title.pad_end(11)}{outcome(slept)}", style: style)
 }
 
-fn refuge_words(refuge: Refuge?) -> Text {
-  if refuge is some(best) { "{best.tent.label()} {duration(best.minutes)}" } else { "none" }
+fn refuge_lines(area: Str, refuge: Refuge?) {
+  if refuge is some(best) {
+    ui.label("{area} {best.site.tent.label()} {duration(best.minutes)}")
+    ui.label("  with {fire_words(best.site)}")
+  } else {
+    ui.label("{area} none")
+  }
 }
 
 fn night_details(world: World, report: Report, site: Camp, scenario: Scenario) {

@@ -146,20 +146,22 @@ test "each row has its own night's outcome, map and story" (number: u32, route: 
   }
 }
 
-// The two rows under "Best in any weather".
+// The rows under "Best in any weather".
 fn best_spots(screen: Str) -> Text {
   rows = play.side_panel(screen)
   heading = rows.find("Best in any weather") else panic("it has the heading")
-  "{rows[heading + 1]}, {rows[heading + 2]}"
+  rows[heading + 1..].split_where(row => row.is_empty())[0].join("|")
 }
 
 test "the best spots in any weather are named, for her trail and for the valley" {
   (number, keys, named) = each(
-    (10, under_limbs, "Trail E4 7h 19m, Valley I3 7h 20m"),
-    (9, on_the_flat, "Trail Z9 3h 11m, Valley X14 7h 20m"),
-    (10, "wwwwddddddddt\ras\r\r", "Trail I3 7h 20m, Valley I3 7h 20m"),
-    (85, "wddt\rx\r", "Trail none, Valley F12 6h 48m"),
-    (90, "ddt\rd\r\r", "Trail none, Valley O4 7h 20m"),
+    (10, under_limbs, "Trail E4 7h 19m|with a fire at E5|Valley I3 7h 20m|with a fire at H4"),
+    (9, on_the_flat, "Trail Z9 3h 11m|with a fire at Z10|Valley X14 7h 20m|with a fire at W15"),
+    (
+      10,
+      "wwwwddddddddt\ras\r\r",
+      "Trail I3 7h 20m|with a fire at H4|Valley I3 7h 20m|with a fire at H4",
+    ),
   )
   var game = Game.new(u32(number))
   expect best_spots(game.press("{keys}4")) == named
@@ -168,11 +170,11 @@ test "the best spots in any weather are named, for her trail and for the valley"
 test "each best spot has its fire on the line below, and her own square's is moved out of needles" {
   (number, keys, named) = each(
     (10, "t\rs\r\r", "Trail A7 5h 40m|with a fire at A8|Valley I3 7h 20m|with a fire at H4"),
-    (85, "wddt\rx\r", "Trail none|Valley F12 6h 48m|with no fire|"),
+    (85, "wddt\rx\r", "Trail none|Valley F12 6h 48m|with no fire"),
     (90, "ddt\rd\r\r", "Trail C6 4h 33m|with a fire at D4|Valley O4 7h 20m|with a fire at P3"),
   )
   var game = Game.new(u32(number))
-  expect play.side_panel(game.press("{keys}4"))[9..13].join("|") == named
+  expect best_spots(game.press("{keys}4")) == named
 }
 
 test "a camp that's lucky for showers alone has that one emergency" {
@@ -181,9 +183,8 @@ test "a camp that's lucky for showers alone has that one emergency" {
   expect outcomes(page) == ["7h 28m", "6h 32m", "swamping", "7h 22m", "7h 28m", "7h 28m"]
 }
 
-// Her camp at another square, by the rule in NOTES.md.
+// Her camp copied to a square, by the rule in NOTES.md.
 fn plain_copy(world: World, own: Camp, tent: Square) -> Camp {
-  if tent == own.tent { return own }
   lit = own.fire else return Camp { tent, fire: none }
   var fire: Square? = none, least_gap = Int.max_value()
   for place in squares {
@@ -214,21 +215,25 @@ fn plain_best(world: World, own: Camp, tents: [Square]) -> Text {
     nights = Scenario.all.map(scenario => sleep.judge(world, site, scenario))
     if nights.all(slept => slept.strike is none and slept.minutes() > most) {
       most = nights.map(slept => slept.minutes()).sorted()[0]
-      best = "{tent.label()} {duration(most)}"
+      fire = site.fire.map(at => "a fire at {at.label()}") else "no fire"
+      best = "{tent.label()} {duration(most)}|with {fire}"
     }
   }
 
   best
 }
 
+fn expect_best_spots_found(edit game: Game, own: Camp) {
+  world = game.app.world
+  (trail, valley) = (plain_best(world, own, game.app.scout.trail), plain_best(world, own, squares))
+  expect best_spots(game.press("4")) == "Trail {trail}|Valley {valley}"
+}
+
 test "the best spots agree with a plain search" (number: u32, route: u32) {
   set_time_limit(120s)
   var (game, _, site) = scouted(number, route)
   _ = camp_at(edit game, site)
-  world = game.app.world
-  (trail, valley) =
-    (plain_best(world, site, game.app.scout.trail), plain_best(world, site, squares))
-  expect best_spots(game.press("4")) == "Trail {trail}, Valley {valley}"
+  expect_best_spots_found(edit game, site)
 }
 
 // Retries the valley at each best spot, knowing only what the page says of it.
@@ -266,6 +271,7 @@ test "a best spot is as the page says after her own fire was in dry needles" (
   set_time_limit(120s)
   var (game, site) = play.scouted_to_needles(number, route) else return
   expect_best_spots_as_told(edit game, site)
+  expect_best_spots_found(edit game, site)
 }
 
 test "Enter opens the page for another spot, and Esc goes back to its row" {
@@ -276,7 +282,7 @@ test "Enter opens the page for another spot, and Esc goes back to its row" {
   page = game.press("\r")
   expect play.messages(page)[0] == "E4, with a fire at E5: 7h 37m of sleep."
   expect outcomes(page) == ["7h 37m", "7h 19m", "8h 00m", "8h 00m", "8h 00m", "8h 00m"]
-  expect best_spots(page) == "Trail E4 7h 19m, Valley I3 7h 20m"
+  expect best_spots(page) == "Trail E4 7h 19m|with a fire at E5|Valley I3 7h 20m|with a fire at H4"
   expect page.lines()[23].contains("Esc back") and page.lines()[23].contains("q quit")
   expect play.map_glyphs(page).at(square_named("E4")) == "/\\"
   expect game.press("sss{escape}") == spots
@@ -317,7 +323,9 @@ test "a spot is sound exactly when none of its six rows is an emergency" (number
     listed = play.messages(game.screen())
     page = game.press("\r")
     expect listed[0].starts_with(play.messages(page)[0]) and best_spots(page) == best
-    expect spot.site == plain_copy(game.app.world, site, spot.site.tent)
+    tent = spot.site.tent
+    expect spot.site
+      == if tent == site.tent { site } else { plain_copy(game.app.world, site, tent) }
     expect spot.is_sound() == outcomes(page).all(outcome => outcome[0].is_digit())
     _ = game.press(escape)
     _ = game.press("s")
