@@ -541,3 +541,27 @@ test "with her fire in dry needles, she's told of a sound one just when her spot
   _ = again.press("4")
   expect red_rows(edit again) == []
 }
+
+test "struck above broken rock or above flood debris, she's told how far is far enough" {
+  (number, keys, story, warning, lesson) = each(
+    (
+      61,
+      "ssss t\rx\r",
+      "01:45  Rocks tumble down the slope into your camp.",
+      "You saw the warning: broken rock at A15.",
+      "Rain loosens more, above and below. Stay three squares away.",
+    ),
+    (
+      400,
+      "wd t\rx\r",
+      "02:15  The stream bursts its banks and sweeps through your tent.",
+      "You saw the warning: flood debris at D7.",
+      "Floods rise higher than this. Camp 2 m above the stream.",
+    ),
+  )
+  var game = Game.new(u32(number))
+  lines = game.press(keys).lines()
+  at = lines.find(story) else panic("it tells the emergency")
+  expect lines[at + 1] == warning and lines[at + 2].cut(' ').1 == lesson
+  expect game.press("?").lines().any(line => line.ends_with("  {lesson}"))
+}
