@@ -1,9 +1,9 @@
 // The serious things that a night can do, and where and when it does them.
 import ./flow
-import ./grid { Grid, Square, squares }
+import ./grid { Square, squares }
 import ./night { Night }
 import ./valley { Valley }
-import ./weather { Quarter, bedtime, quarter_count }
+import ./weather { Air, Quarter, bedtime, quarter_count }
 
 // Wildfire starts where the fire is. The others strike the tent.
 pub table Hazard | title: Str     | story: Str {
@@ -43,14 +43,22 @@ fn rock_path(valley: Valley, crag: Square) -> List<Square> {
 
 fn around(center: Square) -> List<Square> { squares.filter(square => square.distance(center) <= 1) }
 
+fn is_flooded(valley: Valley, air: Air, square: Square) -> Bool {
+  night.flood_depth(valley, air, square) > 0
+}
+
 // The squares that this hazard strikes in this quarter.
 fn struck(valley: Valley, tonight: Night, hazard: Hazard, quarter: Quarter) -> List<Square> {
+  claim if hazard is :flood {
+    every square in result { valley.above_stream(square) < 150 }
+  }
+
   scene = tonight.scenes[quarter]
-  is_flooded = Grid.of(square => night.flood_depth(valley, scene.air, square) > 0)
   match hazard {
-    :flood => squares.filter(square => is_flooded.at(square))
+    :flood => squares.filter(square => is_flooded(valley, scene.air, square))
     :runoff => squares.filter(
-      square => scene.conditions.at(square).water >= swamping_water and not is_flooded.at(square)
+      square => scene.conditions.at(square).water >= swamping_water
+        and not is_flooded(valley, scene.air, square)
     )
     :gale => squares.filter(square => scene.conditions.at(square).wind >= flattening_wind)
     :frost => squares.filter(square => scene.conditions.at(square).temperature <= dangerous_cold)
@@ -75,8 +83,17 @@ fn struck(valley: Valley, tonight: Night, hazard: Hazard, quarter: Quarter) -> L
   }
 }
 
+// No flood reaches ground that rounds to 2 m above the stream.
+pub spec fn floods_stay_low(valley: Valley, dangers: [Danger]) -> Bool {
+  every danger in dangers {
+    if danger.hazard is :flood { valley.above_stream(danger.at) < 150 }
+  }
+}
+
 // Lists every danger of the night on dry land, the earliest first.
 pub fn find_dangers(valley: Valley, tonight: Night) -> List<Danger> {
+  claim floods_stay_low(valley, result)
+
   var dangers = List<Danger>(), found = Set<(Hazard, Square)>()
   for quarter in 0..quarter_count {
     for hazard in Hazard.all {

@@ -1,4 +1,5 @@
 import random
+import ./grid { Grid }
 import ./weather { Sky, Weather }
 
 fn invented(seed: u32) -> Valley {

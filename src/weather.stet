@@ -34,13 +34,16 @@ pub table Sky.sign(self) -> Str {
   :thunder => "It's fair here, but thunderheads tower far up the valley."
 }
 
+// In centimetres. The map's heights call 150 "2", which the lesson on floods says is high enough.
+type StreamRise = Int where 0 <= it < 150
+
 pub data Air {
   temperature: Int,
   // Where the wind blows to.
   wind_to: Direction,
   wind: Int,
   rain: Int,
-  stream_rise: Int,
+  stream_rise: StreamRise,
 }
 
 pub data Weather { sky: Sky, quarters: List<Air> } where quarters.size == quarter_count

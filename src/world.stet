@@ -72,6 +72,8 @@ fn old_clues(land: Valley, past_nights: PastNights) -> List<Clue> {
 }
 
 pub fn World.invent(number: ValleyNumber) -> World {
+  claim every scenario: Scenario { hazards.floods_stay_low(result.valley, result.dangers_in(scenario)) }
+
   var rng = random.new(number)
   land = Valley.invent(edit rng)
   tonight = Night.run(land, Weather.invent(land, edit rng))
