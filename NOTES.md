@@ -4,7 +4,7 @@
 None.
 
 ## Rules that must always hold
-1. Nothing serious happens to my camp without warning, on any of the six nights. Its clue lies within two squares, and a careful look from that spot shows it.
+1. Nothing serious happens to my camp without warning, on any of the six nights. Its clue lies within two squares, and a careful look from that spot shows it. For a wildfire, the look is from the fire's square.
 2. I can reach and see any clue from the trailhead before dark.
 3. I get one hour of daylight, and I find nothing after it.
 4. Every spot is judged against the same night, or for its poorest night against the same six. What the report says of a spot is what I'd have got by camping there.
@@ -21,6 +21,7 @@ None.
 15. The sleep that the poorest-night list gives a spot is what the fourth page gives it on the night named.
 16. In the poorest-night list, a row is red exactly when its spot isn't sound, and ranks below every sound spot.
 17. A best spot on the fourth page, or a fire named after "Only your fire was unsafe here", is sound if I camp as it says, and gives the sleep that it says.
+18. The lessons on broken rock and flood debris are true. No rockfall strikes three squares or more from all broken rock, and no flood strikes ground that the notes or the heights put at 2 m or more.
 
 ## Other rules
 - A valley is 26 by 18 squares, each about ten metres across. A step takes 30 seconds on meadow, 40 in forest, 45 on rock and 60 in the stream, and up to 20 more uphill.

@@ -16,7 +16,7 @@ pub table sign_of(hazard: Hazard) -> Sign {
     glyph: "≈",
     range: 1,
     sight: "Old sticks and silt are tangled in the bushes.",
-    lesson: "The stream covers this flat in a flood. Camp above it.",
+    lesson: "Floods rise higher than this. Camp 2 m above the stream.",
   }
   :runoff   => Sign {
     title: "flattened grass",
@@ -37,7 +37,7 @@ pub table sign_of(hazard: Hazard) -> Sign {
     glyph: "o",
     range: 1,
     sight: "Sharp, pale rocks lie about, with no moss on them yet.",
-    lesson: "Rain loosens more. Keep out of their way downhill.",
+    lesson: "Rain loosens more, above and below. Stay three squares away.",
   }
   :gale     => Sign {
     title: "leaning trees",

@@ -72,7 +72,9 @@ fn old_clues(land: Valley, past_nights: PastNights) -> List<Clue> {
 }
 
 pub fn World.invent(number: ValleyNumber) -> World {
-  claim every scenario: Scenario { hazards.floods_stay_low(result.valley, result.dangers_in(scenario)) }
+  claim every scenario: Scenario {
+    hazards.floods_stay_low(result.valley, result.dangers_in(scenario))
+  }
 
   var rng = random.new(number)
   land = Valley.invent(edit rng)
