@@ -39,17 +39,23 @@ test "it says so if there's no terminal" {
   expect main() == 1 and Log.lines.any(line => line.contains("can't use the terminal"))
 }
 
-test "with 256 colors, the meadow that she has searched is green" {
+// Plays a valley on this kind of terminal, and returns what that shows after these keys.
+fn shown_after(term: Str, valley: Str, keys: Str) -> tui.Frame {
   run_as_written()
-  Env.vars["TERM"] = "xterm-256color"
-  Env.arguments = ["8"]
-  Stdin.after(1s, each("", "t\rx\rr") + "ddddd ")  // A retry is on the same terminal.
+  Env.vars["TERM"] = term
+  Env.arguments = [valley]
+  if not keys.is_empty() { Stdin.after(1s, keys) }
   Stdin.after(2s, "q")
   expect main() == 0
 
   var pane = tui.Pane.new(80, 24, 0)
   _ = pane.push(Stdout.out.cut_bytes("\x1b[?1049l").0)  // That's where it leaves the full screen.
-  shown = play.map_backgrounds(pane.frame(0))
+  pane.frame(0)
+}
+
+test "with 256 colors, the meadow that she has searched is green" {
+  keys = each("", "t\rx\rr") + "ddddd "  // A retry is on the same terminal.
+  shown = play.map_backgrounds(shown_after("xterm-256color", "8", keys))
   for label in ["C11", "D11", "E11", "F11", "G11", "H11", "I11"] {
     searched = shown.at(square_named(label))
     expect play.is_green_or_olive(searched)
@@ -57,4 +63,16 @@ test "with 256 colors, the meadow that she has searched is green" {
       other => play.are_plainly_different(searched, shown.at(square_named(other)))
     )
   }
+}
+
+test "with 16 or 256 colors, the trees, the stream and the heights can be seen" {
+  (term, valley, keys, labels, symbols) = each(
+    ("xterm", "8", "", "D1 E1 A10 C10", "♣ ♣ ~~ ~←"),
+    ("xterm", "8", "m", "A1 B1 A2 B2", "10 11 7 8"),
+    ("xterm-256color", "1", "t\r", "D1 E1", "♣ ♣"),
+  )
+  shown = shown_after(term, valley, keys)
+  glyphs = play.map_glyphs(shown.text())
+  expect labels.words().map(label => glyphs.at(square_named(label)).trim()).join(" ") == symbols
+  expect play.invisible_text(shown) == []
 }

@@ -116,6 +116,16 @@ pub fn map_backgrounds(frame: Frame) -> Grid<Color> {
   Grid.of(square => styles.at(square).background)
 }
 
+// The pieces of text that are drawn in their background's color.
+pub fn invisible_text(frame: Frame) -> List<Text> {
+  frame
+    .runs()
+    .flat_map(runs => runs)
+    .filter(run => run.style.color != :usual and run.style.color == run.style.background)
+    .map(run => run.text)
+    .filter(text => not text.is_blank())
+}
+
 // The page's tab is the first thing that's highlighted, and the row is the second.
 pub fn selected_row(edit game: Game) -> Text {
   ui.highlighted_text(game.frame()).lines()[1].words().list().join(" ")
