@@ -1,4 +1,5 @@
 import random
+import ./camp
 import ./play { Game, paleness, square_named }
 import ./valley { Cover }
 
@@ -49,4 +50,42 @@ test "with 256 colors, searched meadow on the bench is paler than on the flat" {
   (high, low) = (shown.at(square_named("B15")), shown.at(square_named("C11")))
   expect play.is_green_or_olive(high) and play.is_green_or_olive(low)
   expect paleness(high) > paleness(low)
+}
+
+fn expect_visible_after(edit game: Game, keys: Str) {
+  _ = game.press(keys)
+  expect play.invisible_text(game.on_terminal()) == []
+}
+
+// Steps through a night that has just begun, and skips to the morning.
+fn expect_night_visible(edit game: Game, quarters_a_step: Int) {
+  expect_visible_after(edit game, " ")
+  for _ in 0..40 / quarters_a_step { expect_visible_after(edit game, "d".repeat(quarters_a_step)) }
+  expect_visible_after(edit game, "\r")
+}
+
+test "with 16 or 256 colors, no symbol on any map has its background's color" (
+  number: u32,
+  route: u32,
+) {
+  set_time_limit(120s)
+  var game = Game { ..Game.new(number), palette: each(:ansi16, :ansi256) }, rng = random.new(route)
+  while game.app.stage is :scouting {
+    var aside = copy game
+    for keys in ["", "m", "t", "\r", "md"] { expect_visible_after(edit aside, keys) }
+    for _ in 0..12 {
+      if game.app.stage is :scouting { _ = game.press(game.wander(edit rng)) }
+    }
+  }
+
+  tent = game.app.world.valley.trailhead
+  fire = rng.choice(camp.fire_places(game.app.world.valley, tent)) else panic("the bank is dry")
+  _ = game.press("{play.keys_between(game.app.scout.at, tent)}\r{play.keys_between(tent, fire)}\r")
+  expect_night_visible(edit game, 2)
+  for keys in ["2", "s", "p", "3", "s", "4"] { expect_visible_after(edit game, keys) }
+  for _ in 0..5 {
+    expect_visible_after(edit game, "s")
+    _ = game.press("v")
+    expect_night_visible(edit game, 5)
+  }
 }
