@@ -22,6 +22,7 @@ None.
 16. In the poorest-night list, a row is red exactly when its spot isn't sound, and ranks below every sound spot.
 17. A best spot on the fourth page, or a fire named after "Only your fire was unsafe here", is sound if I camp as it says, and gives the sleep that it says.
 18. The lessons on broken rock and flood debris are true. No rockfall strikes three squares or more from all broken rock, and no flood strikes ground that the notes or the heights put at 2 m or more.
+19. No symbol on any map has its background's color.
 
 ## Other rules
 - A valley is 26 by 18 squares, each about ten metres across. A step takes 30 seconds on meadow, 40 in forest, 45 on rock and 60 in the stream, and up to 20 more uphill.
@@ -30,6 +31,7 @@ None.
 - A clue is "walked past unseen" if she came within three squares of it and never saw it. Clues that she never came near are counted separately.
 - A square shows two clues' symbols at most, and the notes and the report list the rest.
 - On a terminal with 256 colors, searched meadow and forest are green or olive while she scouts and makes camp, and unsearched ground never is. Under a clue, or out of the fire's range, they're the darkest green.
+- With 16 or 256 colors, a symbol that would round to its background's color is drawn paler, or darker on pale ground. Backgrounds and other symbols keep their colors.
 - Below the map, the list of what she has just found comes before any lesson or prompt that there's no room for.
 - A look that finds nothing new says so until her first step to another square. A list of finds stays as she walks on.
 - A look that there's no time for is refused. A step that there's no time for ends the day.

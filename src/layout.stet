@@ -1,4 +1,5 @@
 // The pieces that every screen shares.
+import colors { ColorSupport }
 import extra/term_ui as ui
 import extra/tui { Key, Run, Style }
 import ./grid { Direction, Grid }
@@ -21,9 +22,9 @@ pub fn header(title: Str, status: Str) {
 }
 
 // The map, with `side` to its right and `below` in the rows under both.
-pub fn around_map(tiles: Grid<Tile>, side: fn(), below: fn()) {
+pub fn around_map(tiles: Grid<Tile>, palette: ColorSupport, side: fn(), below: fn()) {
   ui.row(height: :fixed(1 + grid.height), gap: 1, () => {
-    map.show(tiles)
+    map.show(tiles, palette)
     ui.column(width: :fill, side)
   })
 

@@ -1,4 +1,5 @@
 // Draws the valley from above. A square is two columns wide, so that it looks square.
+import colors { ColorSupport }
 import extra/term_ui as ui
 import extra/tui { Color, Run, Style }
 import ./clues { Clue }
@@ -168,7 +169,25 @@ pub fn add_clue(edit tiles: Grid<Tile>, clue: Clue) {
   }
 }
 
-pub fn show(tiles: Grid<Tile>) {
+// The codes that a terminal is sent for this tint, once it's rounded to a color that it has.
+fn Tint.codes(self, palette: ColorSupport) -> Text {
+  tui.format_runs([Run { text: "x", style: Style { color: @color() } }], palette)
+}
+
+// A terminal with few colors may round ink and paper to the same one. The ink is then made paler,
+// or darker on pale paper, until it shows.
+fn Tile.visible_ink(self, palette: ColorSupport) -> Tint {
+  if palette is not :ansi16 | :ansi256 or @glyph.is_blank() { return @ink }
+
+  paper_codes = @paper.codes(palette)
+  opposite = if @paper.red + @paper.green + @paper.blue > 3 * 128 { black } else { white }
+  [0, 25, 50, 75]
+      .map(percent => @ink.toward(opposite, percent))
+      .first_where(ink => ink.codes(palette) != paper_codes)
+    else opposite
+}
+
+pub fn show(tiles: Grid<Tile>, palette: ColorSupport) {
   ui.canvas(
     width: :fixed(margin + 2 * grid.width),
     height: :fixed(1 + grid.height),
@@ -182,7 +201,7 @@ pub fn show(tiles: Grid<Tile>) {
       for square in squares {
         tile = tiles.at(square)
         style = Style {
-          color: tile.ink.color(),
+          color: tile.visible_ink(palette).color(),
           background: tile.paper.color(),
           bold: tile.is_bold,
         }

@@ -89,3 +89,16 @@ test "with 16 or 256 colors, no symbol on any map has its background's color" (
     expect_night_visible(edit game, 5)
   }
 }
+
+test "any ink shows on any paper, and is only changed where it wouldn't" (
+  ink: (u8, u8, u8),
+  paper: (u8, u8, u8),
+) {
+  palette = each(ColorSupport.ansi16, :ansi256)
+  under = tint(paper.0, paper.1, paper.2)
+  tile = Tile { glyph: "~~", ink: each(under, tint(ink.0, ink.1, ink.2)), paper: under }
+  shown = tile.visible_ink(palette)
+  expect shown.codes(palette) != under.codes(palette)
+  expect (shown == tile.ink) == (tile.ink.codes(palette) != under.codes(palette))
+  expect tile.visible_ink(:true_color) == tile.ink
+}

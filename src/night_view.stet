@@ -1,4 +1,5 @@
 // Plays the night over the map, a quarter of an hour at a time.
+import colors { ColorSupport }
 import extra/term_ui as ui
 import extra/tui { Run, Style }
 import ./app { App, Playback }
@@ -20,13 +21,14 @@ const smoke_tint = tint(205, 200, 190)
 const wind_tint = tint(225, 235, 225)
 const danger_tint = tint(255, 95, 80)
 
-pub fn show(edit state: App, playback: Playback) {
+pub fn show(edit state: App, palette: ColorSupport, playback: Playback) {
   (site, scenario, quarter) = (playback.site, playback.scenario, playback.quarter)
   slept = sleep.judge(state.world, site, scenario)
   paused = if playback.is_paused { "paused · " } else { "" }
   layout.header(title(state.world, scenario), "{paused}{weather.clock(quarter)}")
   layout.around_map(
     picture(state.world, scenario, site, quarter),
+    palette,
     () => readings(state.world, scenario, site, quarter),
     () => {
       so_far =

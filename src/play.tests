@@ -118,8 +118,7 @@ pub fn map_backgrounds(frame: Frame) -> Grid<Color> {
 
 // The pieces of text that are drawn in their background's color.
 pub fn invisible_text(frame: Frame) -> List<Text> {
-  frame
-    .runs()
+  frame.runs()
     .flat_map(runs => runs)
     .filter(run => run.style.color != :usual and run.style.color == run.style.background)
     .map(run => run.text)

@@ -1,4 +1,5 @@
 // The screens of the morning report.
+import colors { ColorSupport }
 import extra/term_ui as ui
 import extra/tui { Run, Style }
 import ./app { App, Morning, Page }
@@ -15,14 +16,14 @@ import ./sleep { Sleep, duration }
 import ./weather { bedtime, quarter_count, quarter_minutes }
 import ./world { Scenario, World }
 
-pub fn show(edit state: App, morning: Morning) {
+pub fn show(edit state: App, palette: ColorSupport, morning: Morning) {
   page_tabs(state.world, morning.page)
   var selected = morning.selected
   match morning.page {
     :night => ui.column(height: :fill, () => night_page(state.world, morning.report))
-    :spots => spots_page(state.world, morning.report, morning.ranking, edit selected)
-    :clues => clues_page(state.world, state.scout, morning.report, edit selected)
-    :what_if => what_if_page(state.world, morning.report, morning.site(), edit selected)
+    :spots => spots_page(state.world, palette, morning.report, morning.ranking, edit selected)
+    :clues => clues_page(state.world, palette, state.scout, morning.report, edit selected)
+    :what_if => what_if_page(state.world, palette, morning.report, morning.site(), edit selected)
   }
 
   state.select(selected)
@@ -250,7 +251,13 @@ table list_heading(ranking: Ranking) -> Str {
   :poorest_night => "Sleep, poorest night"
 }
 
-fn spots_page(world: World, report: Report, ranking: Ranking, edit selected: Size) {
+fn spots_page(
+  world: World,
+  palette: ColorSupport,
+  report: Report,
+  ranking: Ranking,
+  edit selected: Size,
+) {
   spots = report.ranked(ranking)
   chosen = spots[selected]
   var tiles = faded_map(world)
@@ -259,6 +266,7 @@ fn spots_page(world: World, report: Report, ranking: Ranking, edit selected: Siz
   highlight(edit tiles.at(chosen.site.tent))
   layout.around_map(
     tiles,
+    palette,
     () => {
       ui.label(list_heading(ranking), style: bold)
       side_list("spots", spots.size, edit selected, row => spot_row(report, ranking, spots[row]))
@@ -314,7 +322,13 @@ fn minutes_lost(slept: Sleep) {
   if not costs.is_empty() { ui.label("Minutes lost: {costs.join(", ")}") }
 }
 
-fn clues_page(world: World, hiker: Scout, report: Report, edit selected: Size) {
+fn clues_page(
+  world: World,
+  palette: ColorSupport,
+  hiker: Scout,
+  report: Report,
+  edit selected: Size,
+) {
   listed =
     report.walked_past.sorted_by(clue => clue.at.x) + report.seen.sorted_by(clue => clue.at.x)
   chosen = listed.get(selected)
@@ -326,6 +340,7 @@ fn clues_page(world: World, hiker: Scout, report: Report, edit selected: Size) {
   if chosen is some(clue) { highlight(edit tiles.at(clue.at)) }
   layout.around_map(
     tiles,
+    palette,
     () => {
       ui.label("{report.walked_past.size} unseen (!), {report.seen.size} seen", style: bold)
       side_list("clues", listed.size, edit selected, row => clue_row(report, listed[row]))
@@ -390,10 +405,17 @@ fn strike_map(world: World, report: Report, tent: Square, dangers: [Danger]) -> 
   tiles
 }
 
-fn what_if_page(world: World, report: Report, site: Camp, edit selected: Size) {
+fn what_if_page(
+  world: World,
+  palette: ColorSupport,
+  report: Report,
+  site: Camp,
+  edit selected: Size,
+) {
   chosen = Scenario.all[selected]
   layout.around_map(
     strike_map(world, report, site.tent, world.dangers_in(chosen)),
+    palette,
     () => {
       ui.label("Six nights at {site.tent.label()}", style: bold)
       ui.column(height: :fixed(Scenario.all.size), () => {

@@ -21,6 +21,7 @@ pub fn show_scouting(edit state: App, palette: ColorSupport) {
   tiles.at(state.scout.at) = map.hiker
   layout.around_map(
     tiles,
+    palette,
     () => field_notes(state, state.scout.at),
     () => layout.show_what_fits(news(state)),
   )
@@ -38,6 +39,7 @@ pub fn show_placing_tent(edit state: App, palette: ColorSupport, cursor: Square)
   tiles.at(cursor) = if state.refusal() is none { map.tent } else { map.refused }
   layout.around_map(
     tiles,
+    palette,
     () => field_notes(state, cursor),
     () => layout.show_what_fits(tent_prompt(state)),
   )
@@ -59,6 +61,7 @@ pub fn show_placing_fire(edit state: App, palette: ColorSupport, tent: Square, c
   tiles.at(tent) = map.tent
   layout.around_map(
     tiles,
+    palette,
     () => field_notes(state, cursor),
     () => {
       question =

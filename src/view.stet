@@ -21,8 +21,8 @@ pub fn show(edit state: App, palette: ColorSupport) {
         :placing_tent(cursor) => scout_view.show_placing_tent(edit state, palette, cursor)
         :placing_fire(tent, cursor) =>
           scout_view.show_placing_fire(edit state, palette, tent, cursor)
-        :night(playback) => night_view.show(edit state, playback)
-        :morning(morning) => report_view.show(edit state, morning)
+        :night(playback) => night_view.show(edit state, palette, playback)
+        :morning(morning) => report_view.show(edit state, palette, morning)
       }
     }
 
