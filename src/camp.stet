@@ -97,6 +97,8 @@ pub fn Camp.copied_to(self, land: Valley, tent: Square) -> Camp {
 
 // A copy of the camp, except that its own square keeps the fire that she lit.
 pub fn Camp.moved_to(self, land: Valley, tent: Square) -> Camp {
+  claim if tent == @tent { result == self } else { result == @copied_to(land, tent) }
+
   if tent == @tent { self } else { @copied_to(land, tent) }
 }
 

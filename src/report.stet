@@ -122,28 +122,28 @@ pub fn Report.place_of(self, spot: Spot, ranking: Ranking = :same_night) -> Int 
   1 + @ranked(ranking).count(other => other.beats(spot))
 }
 
-// Her own camp, with a sound fire if that's all that it lacked.
-pub fn Report.own_mended(self) -> Spot { @sound_fire else @own }
-
 // The other spot to tell her that she should have picked, if there is one.
 pub fn Report.safe_bet(self) -> Spot? {
+  // Where only her fire was unsafe, her spot counts as it would be with the fire that's named.
+  spec hers = @sound_fire else @own
+
   // She's only ever sent to a sound spot, and she's sent to one whenever her own wasn't.
   claim if result is some(named) { @spots.has(named) and is_sound(named) }
-  claim if not is_sound(@own_mended()) and @spots.any(spot => is_sound(spot)) { result is not none }
+  claim if not is_sound(hers) and @spots.any(spot => is_sound(spot)) { result is not none }
 
   // From a sound spot she's sent elsewhere just when that would have given her more sleep.
-  claim if is_sound(@own_mended()) {
-    (result is not none) == @spots.any(spot => is_sound(spot) and is_better(spot, @own_mended()))
+  claim if is_sound(hers) {
+    (result is not none) == @spots.any(spot => is_sound(spot) and is_better(spot, hers))
   }
 
-  claim if is_sound(@own_mended()) and result is some(named) { is_better(named, @own_mended()) }
+  claim if is_sound(hers) and result is some(named) { is_better(named, hers) }
 
   // It's the first sound spot in the list, given the order that `Report.write` claims.
   claim if result is some(named) and is_best_first(@spots) {
     @spots.first_where(spot => is_sound(spot)) == named
   }
 
-  own = @own_mended()
+  own = @sound_fire else @own
   @spots.first_where(spot => spot.is_sound() and (not own.is_sound() or spot.beats(own)))
 }
 
@@ -215,6 +215,8 @@ fn try_fires(world: World, tent: Square) -> List<Spot> {
 }
 
 fn find_better_fire(world: World, own: Spot) -> Spot? {
+  claim if result is some(best) { best.slept == sleep.judge(world, best.site) }
+
   // No safe choice of fire, or of none, beats the one that she's left with.
   claim every fire: Square? {
     if can_choose(world, own.site.tent, fire) {
