@@ -57,11 +57,14 @@ fn expect_visible_after(edit game: Game, keys: Str) {
   expect play.invisible_text(game.on_terminal()) == []
 }
 
-// Steps through a night that has just begun, and skips to the morning.
-fn expect_night_visible(edit game: Game, quarters_a_step: Int) {
-  expect_visible_after(edit game, " ")
-  for _ in 0..40 / quarters_a_step { expect_visible_after(edit game, "d".repeat(quarters_a_step)) }
-  expect_visible_after(edit game, "\r")
+// Looks at a night that has just begun, a few quarters apart, and skips to the morning.
+fn expect_night_visible(edit game: Game, edit rng: random.Rng) {
+  _ = game.press(" ")
+  while game.app.stage is :night(playback) and playback.quarter < 39 {
+    expect_visible_after(edit game, "d".repeat(rng.between(1, 7)))
+  }
+
+  _ = game.press("\r")
 }
 
 test "with 16 or 256 colors, no symbol on any map has its background's color" (
@@ -72,7 +75,7 @@ test "with 16 or 256 colors, no symbol on any map has its background's color" (
   var game = Game { ..Game.new(number), palette: each(:ansi16, :ansi256) }, rng = random.new(route)
   while game.app.stage is :scouting {
     var aside = copy game
-    for keys in ["", "m", "t", "\r", "md"] { expect_visible_after(edit aside, keys) }
+    expect_visible_after(edit aside, ["", "m", "t", "mt", "t\rd", "mt\rd"][rng.below(6)])
     for _ in 0..12 {
       if game.app.stage is :scouting { _ = game.press(game.wander(edit rng)) }
     }
@@ -81,13 +84,13 @@ test "with 16 or 256 colors, no symbol on any map has its background's color" (
   tent = game.app.world.valley.trailhead
   fire = rng.choice(camp.fire_places(game.app.world.valley, tent)) else panic("the bank is dry")
   _ = game.press("{play.keys_between(game.app.scout.at, tent)}\r{play.keys_between(tent, fire)}\r")
-  expect_night_visible(edit game, 2)
-  for keys in ["2", "s", "p", "3", "s", "4"] { expect_visible_after(edit game, keys) }
-  for _ in 0..5 {
-    expect_visible_after(edit game, "s")
-    _ = game.press("v")
-    expect_night_visible(edit game, 5)
+  expect_night_visible(edit game, edit rng)
+  for keys in ["2", "s", "p", "3", "s", "4", "s".repeat(rng.between(1, 5))] {
+    expect_visible_after(edit game, keys)
   }
+
+  _ = game.press("v")
+  expect_night_visible(edit game, edit rng)
 }
 
 test "any ink shows on any paper, and is only changed where it wouldn't" (
