@@ -97,3 +97,8 @@ Should those clues mark the top of the danger, or their lessons say to keep thre
   heights are shown there are no dots. Should the trail show while she places the tent?
 - In valley 61, `ssst⏎x⏎3` has no tent on page 3's map. The clue on its square, A15, takes both its
   symbol and its bright color. Page 4 keeps the color and half of the tent. Should page 3 do so too?
+
+## What the owner decided of those two reviews
+The 16-color bug is fixed. Questions 1 to 4 of the first review, and 1 and 2 of the second, are
+settled by rules 1 and 16 to 18 in NOTES.md. The rest stands as built: the field guide doesn't say to
+look from the fire's square, heights hide the trail, and a clue can hide the tent on page 3.
