@@ -76,3 +76,10 @@ test "with 16 or 256 colors, the trees, the stream and the heights can be seen" 
   expect labels.words().map(label => glyphs.at(square_named(label)).trim()).join(" ") == symbols
   expect play.invisible_text(shown) == []
 }
+
+test "a valley that isn't a number, or is too large, is refused" {
+  (valley, problem) =
+    each(("x", "has to be an integer"), ("4294967296", "must be from 0 to 4294967295"))
+  Env.arguments = [valley]
+  expect main() == 2 and Log.lines == ["pitch: VALLEY {problem} (see --help)"]
+}

@@ -86,3 +86,22 @@ test "a what-if night has its own title, readings and map" {
   expect_readings(edit game, site, past.night.scenes)
   expect_weather_mapped(edit again, site, past.night.scenes, past.dangers)
 }
+
+test "at 22:00 she douses the fire and goes to bed" {
+  var game = Game.new(9)
+  screen = game.press("ssst\rs\r " + "d".repeat(8))
+  expect screen.contains("paused · 22:00")
+  expect play.messages(screen) == [
+    "20:00  You light the fire.",
+    "20:30  The breeze turns, and cool air slides down the valley.",
+    "22:00  You douse the fire and go to bed.",
+  ]
+}
+
+test "after a wildfire in the evening, she doesn't go to bed" {
+  var game = Game.new(90)
+  screen = game.press("ddt\rd\r " + "d".repeat(8))
+  expect screen.contains("paused · 22:00") and not screen.contains("go to bed")
+  expect play.messages(screen).last_where(line => not line.is_blank())
+    == "20:00  Your fire creeps into the dry needles and spreads."
+}

@@ -565,3 +565,39 @@ test "struck above broken rock or above flood debris, she's told how far is far 
   expect lines[at + 1] == warning and lines[at + 2].cut(' ').1 == lesson
   expect game.press("?").lines().any(line => line.ends_with("  {lesson}"))
 }
+
+test "five hours of sleep is tired, and less is wretched, with the costliest trouble first" {
+  var tired = Game.new(329), wretched = Game.new(306)
+  expect tired.press("t\rx\r").contains("You slept 5h 00m")
+  expect tired.screen().contains("You're safe, but tired.")
+
+  page = wretched.press("t\rx\r")
+  expect page.contains("You slept 4h 58m")
+  expect page.contains("You're safe, but it was a wretched night.")
+  costs =
+    page.lines().filter(line => line.starts_with("-")).map(line => line.first_chars(24).trim())
+  expect costs.join("|") == "-2h 08m  Poor ground|-0h 32m  Chilly start|-0h 22m  Flapping tent"
+  expect page.lines()[..23].last_where(line => not line.is_blank())
+    == "You saw 1 clue and walked past 1 unseen. You never came near the other 46."
+}
+
+test "the unseen clues are listed and then the seen ones, each from west to east" {
+  var game = Game.new(7)
+  page = game.press("wwddddww t\rx\r3")
+  rows = play.side_panel(page)[1..].filter(row => not row.is_empty())
+  expect rows.map(row => row.words().list()[..2].join(" "))
+    == ["! B12", "! D10", "! G10", "! H10", "✓ B11", "✓ C8", "✓ D7", "✓ D7"]
+  expect rows[6].ends_with("flattened grass") and rows[7].ends_with("frosted ferns")
+
+  glyphs = play.map_glyphs(page)
+  expect ["E6", "E7", "E8", "D7"].map(label => glyphs.at(square_named(label)))
+    == ["/\\", "• ", "• ", "*="]
+}
+
+test "a clue on the tent's square hides it on the third page, and half of it on the fourth" {
+  var game = Game.new(61)
+  tent = square_named("A15")
+  expect play.map_glyphs(game.press("ssst\rx\r3")).at(tent) == "o "
+  expect play.map_glyphs(game.press("4")).at(tent) == "o\\"
+  expect play.map_backgrounds(game.frame()).at(tent) == map.tent.paper.color()
+}

@@ -345,3 +345,31 @@ test "a step that finds nothing takes away \"nothing new\", and leaves any other
     }
   }
 }
+
+test "a look that there's no time for is refused, and costs nothing" {
+  var game = Game.new(19)
+  expect game.press(" ".repeat(29) + "d").contains(" 1:19 of daylight")
+  screen = game.press(" ")
+  expect play.messages(screen)[0]
+    == "There isn't enough daylight left for a careful look. Press t to make camp."
+  expect screen.contains(" 1:19 of daylight") and game.app.stage is :scouting
+}
+
+test "the notes tell a marked slope from a steep one" {
+  (keys, label, slope) = each(("", "A8", "A marked slope"), ("w", "A7", "A steep slope"))
+  var game = Game.new(8)
+  notes = play.side_panel(game.press(keys))
+  expect notes[0].starts_with("{label} · ") and notes[1] == slope
+}
+
+test "heights stay on while she places the fire, but not in the night or after a retry" {
+  var game = Game.new(8), plain = Game.new(8)
+  corner = play.square_named("A1")
+  expect play.map_glyphs(game.press("mt\r")).at(corner) == "10"
+  var switched = copy game
+  expect play.map_glyphs(switched.press("m")).at(corner) == "^ "
+
+  start = plain.screen()
+  expect game.press("x") == plain.press("t\rx")
+  expect game.press("\rr") == start
+}

@@ -325,3 +325,9 @@ test "on every screen, each capital does what its small letter does" {
     }
   }
 }
+
+test "Enter closes the guide, and doesn't pitch the tent behind it" {
+  var game = Game.new(8)
+  expect game.press("t?\r").starts_with("Where will you pitch your tent?")
+  expect game.app.stage is :placing_tent(_)
+}
