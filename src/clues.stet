@@ -8,54 +8,54 @@ pub data Clue { hazard: Hazard, at: Square }
 pub const warning_range = 2
 
 // `range` is how near she has to walk to notice it without stopping to look.
-pub data Sign { title: Str, glyph: Str, range: Int, sight: Str, lesson: Str }
+pub data Sign { title: Str, glyph: Char, range: Int, sight: Str, lesson: Str }
 
 pub table sign_of(hazard: Hazard) -> Sign {
   :flood    => Sign {
     title: "flood debris",
-    glyph: "≈",
+    glyph: '≈',
     range: 1,
     sight: "Old sticks and silt are tangled in the bushes.",
     lesson: "Floods rise higher than this. Camp 2 m above the stream.",
   }
   :runoff   => Sign {
     title: "flattened grass",
-    glyph: "=",
+    glyph: '=',
     range: 1,
     sight: "The grass lies flat and muddy, all combed one way.",
     lesson: "Rain runs or pools here. Keep out of gullies and dips.",
   }
   :limb     => Sign {
     title: "dead limbs",
-    glyph: "Y",
+    glyph: 'Y',
     range: 1,
     sight: "Grey, barkless limbs hang overhead.",
     lesson: "Any wind can drop them. Stay two squares from the tree.",
   }
   :rockfall => Sign {
     title: "broken rock",
-    glyph: "o",
+    glyph: 'o',
     range: 1,
     sight: "Sharp, pale rocks lie about, with no moss on them yet.",
     lesson: "Rain loosens more, above and below. Stay three squares away.",
   }
   :gale     => Sign {
     title: "leaning trees",
-    glyph: "/",
+    glyph: '/',
     range: 2,
     sight: "A few stunted trees all lean the same way.",
     lesson: "Gales blow the way they lean. Shelter in or behind woods.",
   }
   :frost    => Sign {
     title: "frosted ferns",
-    glyph: "*",
+    glyph: '*',
     range: 1,
     sight: "The ferns here are browned by frost, in summer.",
     lesson: "Cold air pools here on clear nights. Camp higher up.",
   }
   :wildfire => Sign {
     title: "dry needles",
-    glyph: "%",
+    glyph: '%',
     range: 1,
     sight: "Deep, dry needles crackle underfoot.",
     lesson: "A fire would spread. Light it two squares away, or more.",

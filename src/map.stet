@@ -36,6 +36,10 @@ pub data Tile {
   paper: Tint,
   is_bold: Bool = false,
   stays_green: Bool = false,
+  // A clue that's added to this tile takes the left half, and this character takes the right.
+  beside_clue: Char = ' ',
+  // Whether the tile keeps its looks when a clue is added, in place of taking the clue's.
+  keeps_looks: Bool = false,
 }
 
 // A terminal with 256 colors rounds the ground's soft greens to grey, so these are greens that it
@@ -150,23 +154,21 @@ pub fn swatch(glyph: Str, ink: Tint) -> Run {
   Run { text: glyph, style: Style { color: ink.color(), background: black.color(), bold: true } }
 }
 
-pub fn clue_mark(hazard: Hazard) -> Run { swatch(clues.sign_of(hazard).glyph, clue_tint(hazard)) }
+pub fn clue_mark(hazard: Hazard) -> Run {
+  swatch("{clues.sign_of(hazard).glyph}", clue_tint(hazard))
+}
 
-// A square has room for the symbols of its last two clues.
+// A square has the looks of its first clue, and room for the symbols of its last two.
 pub fn add_clue(edit tiles: Grid<Tile>, clue: Clue) {
   edit tile = tiles.at(clue.at)
-  if tile.is_bold {
-    tile.glyph = "{clue.sign().glyph}{tile.glyph.char_list()[0]}"
-  } else {
-    paper = if tile.stays_green { darkest_green } else { tile.paper.toward(black, 55) }
-    tile = Tile {
-      ..tile,
-      glyph: "{clue.sign().glyph} ",
-      ink: clue_tint(clue.hazard),
-      paper,
-      is_bold: true,
-    }
+  if not tile.keeps_looks {
+    tile.paper = if tile.stays_green { darkest_green } else { tile.paper.toward(black, 55) }
+    (tile.ink, tile.is_bold, tile.keeps_looks) = (clue_tint(clue.hazard), true, true)
   }
+
+  symbol = clue.sign().glyph
+  tile.glyph = "{symbol}{tile.beside_clue}"
+  tile.beside_clue = symbol
 }
 
 // The codes that a terminal is sent for this tint, once it's rounded to a color that it has.

@@ -105,3 +105,13 @@ test "any ink shows on any paper, and is only changed where it wouldn't" (
   expect (shown == tile.ink) == (tile.ink.codes(palette) != under.codes(palette))
   expect tile.visible_ink(:true_color) == tile.ink
 }
+
+test "a square shows its last two clues, whether or not its tile was bold" {
+  at = square_named("A1")
+  is_bold = each(false, true)
+  var tiles = Grid.of(_ => Tile { ..tent, is_bold })
+  for (hazard, glyph) in [(Hazard.limb, "Y "), (:frost, "*Y"), (:runoff, "=*")] {
+    add_clue(edit tiles, Clue { hazard, at })
+    expect tiles.at(at).glyph == glyph and tiles.at(at).ink == clue_tint(:limb)
+  }
+}

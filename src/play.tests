@@ -193,7 +193,7 @@ pub fn camp_named(line: Str) -> Camp {
 
 // Whether a square's glyph marks just these clues. It only has room for two.
 pub fn marks(glyph: Str, kinds: [Hazard]) -> Bool {
-  shown = Hazard.all.filter(hazard => glyph.contains(clues.sign_of(hazard).glyph))
+  shown = Hazard.all.filter(hazard => glyph.chars.has(clues.sign_of(hazard).glyph))
   shown.size == min(kinds.size, 2) and shown.all(hazard => kinds.has(hazard))
 }
 

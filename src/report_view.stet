@@ -322,6 +322,9 @@ fn minutes_lost(slept: Sleep) {
   if not costs.is_empty() { ui.label("Minutes lost: {costs.join(", ")}") }
 }
 
+// This page is about the clues, so nothing else on its map is bold.
+const quiet_tent = Tile { ..map.tent, is_bold: false }
+
 fn clues_page(
   world: World,
   palette: ColorSupport,
@@ -334,7 +337,7 @@ fn clues_page(
   chosen = listed.get(selected)
   var tiles = faded_map(world)
   map.add_trail(edit tiles, hiker.trail)
-  tiles.at(report.own.site.tent) = Tile { ..map.tent, is_bold: false }
+  tiles.at(report.own.site.tent) = quiet_tent
   for clue in listed { map.add_clue(edit tiles, clue) }
   for clue in report.walked_past { tiles.at(clue.at).paper = tint(150, 30, 30) }
   if chosen is some(clue) { highlight(edit tiles.at(clue.at)) }
@@ -379,29 +382,39 @@ fn clue_details(world: World, report: Report, clue: Clue) {
   )
 }
 
-const tent_danger = Tile { glyph: "××", ink: tint(235, 95, 80), paper: tint(115, 20, 20) }
-const fire_danger = Tile { glyph: "++", ink: tint(255, 175, 70), paper: tint(135, 85, 0) }
+// A lone clue leaves the right half of each of these marks showing.
+const tent_danger = Tile {
+  glyph: "××",
+  beside_clue: '×',
+  ink: tint(235, 95, 80),
+  paper: tint(115, 20, 20),
+}
+
+const fire_danger = Tile {
+  glyph: "++",
+  beside_clue: '+',
+  ink: tint(255, 175, 70),
+  paper: tint(135, 85, 0),
+}
+
+// Two clues leave only its colors to find the tent by, so it keeps them.
+const tent_mark = Tile { ..map.tent, beside_clue: '\\', keeps_looks: true }
 
 fn strike_map(world: World, report: Report, tent: Square, dangers: [Danger]) -> Grid<Tile> {
-  var marks = Map<Square, Tile>()
-  for danger in dangers.filter(each => each.hazard is :wildfire) { marks[danger.at] = fire_danger }
-  for danger in dangers.filter(each => each.hazard != :wildfire) { marks[danger.at] = tent_danger }
-  marks[tent] = map.tent
-
   var tiles = faded_map(world)
-  for square, mark in marks { tiles.at(square) = Tile { ..mark, is_bold: false } }
+  for danger in dangers.filter(each => each.hazard is :wildfire) {
+    tiles.at(danger.at) = fire_danger
+  }
+
+  for danger in dangers.filter(each => each.hazard != :wildfire) {
+    tiles.at(danger.at) = tent_danger
+  }
+
+  tiles.at(tent) = tent_mark
   for clue in report.walked_past + report.seen {
     if dangers.any(danger => clue.warns_of(danger)) { map.add_clue(edit tiles, clue) }
   }
 
-  // A lone clue leaves room for the right half of what's under it.
-  for square, mark in marks {
-    edit tile = tiles.at(square)
-    tile.glyph = tile.glyph.replace(" ", "{mark.glyph.char_list()[1]}")
-  }
-
-  // Two clues leave only its colors to find the tent by.
-  tiles.at(tent) = Tile { ..map.tent, glyph: tiles.at(tent).glyph }
   tiles
 }
 
