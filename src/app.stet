@@ -2,7 +2,8 @@
 import ./camp { Camp }
 import ./clues { Clue }
 import ./grid { Direction, Square }
-import ./report { Ranking, Report, Spot }
+import ./judging { Spot }
+import ./report { Ranking, Report }
 import ./scout { Scout }
 import ./weather { Quarter }
 import ./world { Scenario, ValleyNumber, World }

@@ -1,4 +1,5 @@
 import ./grid { Direction, Square }
+import ./sleep { Sleep }
 
 type Move = go(Direction) | look
 
@@ -44,28 +45,6 @@ test "a spot's night is the one that she gets by camping there in a new game" (n
       and camp.fire_refusal(world.valley, spot.site.tent, fire) is none
     expect Report.write(World.invent(number), hiker, spot.site).own == spot
   }
-}
-
-test "a poor safe night beats a long one that ends in an emergency" {
-  site = Camp { tent: Square { x: 0, y: 0 }, fire: none }
-  late = hazards.Danger { hazard: :limb, at: site.tent, quarter: 39 }
-  struck = Spot {
-    site,
-    slept: Sleep {
-      losses: [sleep.Loss { quarter: 39, trouble: :emergency, minutes: 15 }],
-      strike: late,
-    },
-  }
-
-  poor = Spot {
-    site,
-    slept: Sleep {
-      losses: [8, 9, 10].map(quarter => sleep.Loss { quarter, trouble: :cold, minutes: 15 }),
-      strike: none,
-    },
-  }
-
-  expect poor.beats(struck) and not struck.beats(poor) and not poor.beats(poor)
 }
 
 test "a better fire is suggested only when there is one" {

@@ -7,10 +7,11 @@ import ./camp { Camp }
 import ./clues { Clue }
 import ./grid { Grid, Square, squares }
 import ./hazards { Danger }
+import ./judging { Spot }
 import ./layout { alarm, blank_line, bold, faint, legend_line }
 import ./map { Tile, tint }
 import ./refuge { Refuge }
-import ./report { Ranking, Report, Spot }
+import ./report { Ranking, Report }
 import ./scout { Scout }
 import ./sleep { Sleep, duration }
 import ./weather { bedtime, quarter_count, quarter_minutes }
