@@ -1,7 +1,8 @@
 // The morning report: her night beside the other spots that she passed, and the clues.
+import ./advice { Advice }
 import ./camp { Camp }
 import ./clues { Clue }
-import ./grid { Square, squares }
+import ./grid { squares }
 import ./hazards { Danger }
 import ./judging { Spot, is_always_spared, is_best_first, is_better, is_sound, try_camp }
 import ./refuge { Refuge }
@@ -18,11 +19,7 @@ pub data Report {
   spots: List<Spot>,
   // The same camps, each on its poorest night, the best first.
   poorest_nights: List<Spot>,
-  // Her tent with the fire that would have served it best, if that's safe and beats her own.
-  better_fire: Spot?,
-  // Where only her fire was unsafe, her tent with the best fire that isn't. She's told of this one
-  // in place of `better_fire`.
-  sound_fire: Spot?,
+  advice: Advice,
   trail_refuge: Refuge?,
   valley_refuge: Refuge?,
   seen: List<Clue>,
@@ -45,31 +42,6 @@ pub fn Report.place_of(self, spot: Spot, ranking: Ranking = :same_night) -> Int 
   claim (result == 1) == every other in @ranked(ranking) { not is_better(other, spot) }
 
   1 + @ranked(ranking).count(other => other.beats(spot))
-}
-
-// The other spot to tell her that she should have picked, if there is one.
-pub fn Report.safe_bet(self) -> Spot? {
-  // Where only her fire was unsafe, her spot counts as it would be with the fire that's named.
-  spec hers = @sound_fire else @own
-
-  // She's only ever sent to a sound spot, and she's sent to one whenever her own wasn't.
-  claim if result is some(named) { @spots.has(named) and is_sound(named) }
-  claim if not is_sound(hers) and @spots.any(spot => is_sound(spot)) { result is not none }
-
-  // From a sound spot she's sent elsewhere just when that would have given her more sleep.
-  claim if is_sound(hers) {
-    (result is not none) == @spots.any(spot => is_sound(spot) and is_better(spot, hers))
-  }
-
-  claim if is_sound(hers) and result is some(named) { is_better(named, hers) }
-
-  // It's the first sound spot in the list, given the order that `Report.write` claims.
-  claim if result is some(named) and is_best_first(@spots) {
-    @spots.first_where(spot => is_sound(spot)) == named
-  }
-
-  own = @sound_fire else @own
-  @spots.first_where(spot => spot.is_sound() and (not own.is_sound() or spot.beats(own)))
 }
 
 // The clue to tell her about after an emergency. Of those to blame, one that she saw comes first.
@@ -117,72 +89,6 @@ fn rank_poorest_nights(world: World, spots: [Spot]) -> List<Spot> {
   spots.map(spot => spot.on_poorest_night(world)).sorted_by(spot => spot.key())
 }
 
-// She may light a fire where the rules allow, or do without.
-spec fn can_choose(world: World, tent: Square, fire: Square?) -> Bool {
-  if fire is some(lit) { camp.can_light(world.valley, tent, lit) }
-}
-
-// This tent with each fire that's allowed, from north to south and west to east, and then with
-// none.
-fn try_fires(world: World, tent: Square) -> List<Spot> {
-  claim every fire: Square? {
-    if can_choose(world, tent, fire) { result.has(try_camp(world, Camp { tent, fire })) }
-  }
-
-  choices = camp.fire_places(world.valley, tent).map(fire => Camp { tent, fire })
-    + [Camp { tent, fire: none }]
-  choices.map(site => try_camp(world, site))
-}
-
-fn find_better_fire(world: World, own: Spot) -> Spot? {
-  claim if result is some(best) { best.slept == sleep.judge(world, best.site) }
-
-  // No safe choice of fire, or of none, beats the one that she's left with.
-  claim every fire: Square? {
-    if can_choose(world, own.site.tent, fire) {
-      other = try_camp(world, Camp { tent: own.site.tent, fire })
-      if other.slept.is_safe() { not is_better(other, result else own) }
-    }
-  }
-
-  // It's only in dry needles if every fire that's clear of them is worse.
-  claim every fire: Square {
-    if result is some(best) and camp.can_light(world.valley, own.site.tent, fire) {
-      other = try_camp(world, Camp { tent: own.site.tent, fire })
-      if best.risks.has(:wildfire) and not other.risks.has(:wildfire) { is_better(best, other) }
-    }
-  }
-
-  best = try try_fires(world, own.site.tent).min_by(spot => (spot.key(), spot.risks.has(:wildfire)))
-  if best.slept.is_safe() and best.beats(own) { best } else { none }
-}
-
-fn find_sound_fire(world: World, own: Spot) -> Spot? {
-  // There's one just when her camp isn't sound, but would be with no fire.
-  claim (result is not none)
-    == (not is_sound(own) and is_always_spared(world, Camp { tent: own.site.tent, fire: none }))
-
-  // She could have made that camp. It's safe on all six nights, and has its own sleep tonight.
-  claim if result is some(best) {
-    best.site.tent == own.site.tent
-      and can_choose(world, own.site.tent, best.site.fire)
-      and is_sound(best)
-      and sleep.has_no_emergency(world, best.site)
-      and best.slept == sleep.judge(world, best.site)
-  }
-
-  // No other sound choice gives more sleep.
-  claim every fire: Square? {
-    other = try_camp(world, Camp { tent: own.site.tent, fire })
-    if not is_sound(own) and can_choose(world, own.site.tent, fire) and is_sound(other) {
-      result is some(best) and not is_better(other, best)
-    }
-  }
-
-  if own.is_sound() { return none }
-  try_fires(world, own.site.tent).filter(spot => spot.is_sound()).min_by(spot => spot.key())
-}
-
 spec fn came_near(hiker: Scout, clue: Clue) -> Bool {
   any spot in hiker.trail { spot.distance(clue.at) <= 3 }
 }
@@ -221,28 +127,7 @@ pub fn Report.write(world: World, hiker: Scout, site: Camp) -> Report {
   // Each has her fire, copied by the one rule.
   claim every spot in result.spots { spot.site == site.moved_to(world.valley, spot.site.tent) }
 
-  // A fire that it suggests is allowed beside her tent, is safe, and would have served her better.
-  claim result.better_fire == find_better_fire(world, result.own)
-  claim if result.better_fire is some(better) {
-    better.site.tent == site.tent
-      and better.slept == sleep.judge(world, better.site)
-      and better.slept.is_safe()
-      and is_better(better, result.own)
-      and if better.site.fire is some(fire) { camp.can_light(world.valley, site.tent, fire) }
-  }
-
-  claim result.sound_fire == find_sound_fire(world, result.own)
-
-  // From an unsound camp, she's never sent to a spot that's no better than hers with a sound fire.
-  claim every fire: Square? {
-    other = Camp { tent: site.tent, fire }
-    if not is_sound(result.own)
-        and is_always_spared(world, other)
-        and can_choose(world, site.tent, fire)
-        and result.safe_bet() is some(bet) {
-      is_better(bet, try_camp(world, other))
-    }
-  }
+  claim result.advice == Advice.choose(world, result.own, result.spots)
 
   claim every i in 0..result.spots.size {
     every j in i..result.spots.size {
@@ -306,13 +191,13 @@ pub fn Report.write(world: World, hiker: Scout, site: Camp) -> Report {
   own = try_camp(world, site)
   spots = rank_spots(world, hiker, site)
   poorest_nights = rank_poorest_nights(world, spots)
+  advice = Advice.choose(world, own, spots)
   unseen = world.clues.filter(clue => not hiker.has_seen(clue))
   Report {
     own,
     spots,
     poorest_nights,
-    better_fire: find_better_fire(world, own),
-    sound_fire: find_sound_fire(world, own),
+    advice,
     trail_refuge: refuge.find(world, site, hiker.trail),
     valley_refuge: refuge.find(world, site, squares),
     seen: world.clues.filter(clue => hiker.has_seen(clue)),

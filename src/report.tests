@@ -50,10 +50,10 @@ test "a spot's night is the one that she gets by camping there in a new game" (n
 test "a better fire is suggested only when there is one" {
   world = World.invent(7)
   hiker = Scout.new(world.valley.trailhead)
-  better = Report.write(world, hiker, Camp { tent: hiker.at, fire: none }).better_fire
+  :better_fire(better) = Report.write(world, hiker, Camp { tent: hiker.at, fire: none }).advice.fire
     else panic("any fire is warmer")
   expect better.site.fire?.distance(hiker.at) == 1
-  expect Report.write(world, hiker, better.site).better_fire is none
+  expect Report.write(world, hiker, better.site).advice.fire is :no_better_fire
 }
 
 test "each clue is in exactly one list" (number: u32, moves: [Move]) {
@@ -76,8 +76,7 @@ test "spots that tie share the first of their places" {
     own: struck,
     spots: spots + [struck, struck],
     poorest_nights: [],
-    better_fire: none,
-    sound_fire: none,
+    advice: Advice { fire: :no_better_fire, safe_bet: none },
     trail_refuge: none,
     valley_refuge: none,
     seen: [],

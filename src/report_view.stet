@@ -139,11 +139,6 @@ fn safe_bet_words(bet: Spot) -> Text {
 }
 
 fn comparison(report: Report) -> Text {
-  if report.sound_fire is not none {
-    blame = "Only your fire was unsafe here."
-    return if report.safe_bet() is some(bet) { "{blame} {safe_bet_words(bet)}" } else { blame }
-  }
-
   if report.spots.size == 1 { return "You passed no other spot to compare it with." }
   if not report.spots.any(spot => spot.slept.is_safe()) {
     return "None of the {report.spots.size} spots on your trail was safe."
@@ -151,7 +146,7 @@ fn comparison(report: Report) -> Text {
 
   place = report.place_of(report.own)
   rank = "It ranks {place} of {report.spots.size} spots on your trail."
-  if report.safe_bet() is some(bet) {
+  if report.advice.safe_bet is some(bet) {
     "{rank} {safe_bet_words(bet)}"
   } else if not report.own.is_sound() {
     "{rank} None was safe without luck."
@@ -162,7 +157,34 @@ fn comparison(report: Report) -> Text {
   }
 }
 
-fn advice(world: World, trouble: sleep.Trouble) -> Str {
+// Such as "With a fire at B8, you'd have slept 8h 00m here".
+fn with_other_fire(spot: Spot) -> Text {
+  "With {fire_words(spot.site)}, you'd have slept {duration(spot.slept.minutes())} here"
+}
+
+// All that she's told of other spots and other fires.
+fn advice_lines(report: Report) -> List<Text> {
+  match report.advice.fire {
+    :only_fire_unsafe(sound) => {
+      bet = report.advice.safe_bet.map(spot => " {safe_bet_words(spot)}") else ""
+      ["Only your fire was unsafe here.{bet}", "{with_other_fire(sound)} safely."]
+    }
+    :better_fire(better) => {
+      caveat = if better.risks.has(:wildfire) {
+        ", but risked a wildfire"
+      } else if report.own.slept.is_safe() {
+        ""
+      } else {
+        " safely"
+      }
+
+      [comparison(report), "{with_other_fire(better)}{caveat}."]
+    }
+    :no_better_fire => [comparison(report)]
+  }
+}
+
+fn trouble_advice(world: World, trouble: sleep.Trouble) -> Str {
   if trouble is :smoke and world.night.has_steady_wind() {
     return "The wind held steady. Put the fire downwind of the tent."
   }
@@ -193,27 +215,13 @@ fn night_page(world: World, report: Report) {
   for trouble in troubles {
     cost = "-{duration(own.slept.lost_to(trouble))}  {trouble.title.pad_end(15)}"
     ui.styled_text(
-      [Run { text: cost }, Run { text: advice(world, trouble), style: faint }],
+      [Run { text: cost }, Run { text: trouble_advice(world, trouble), style: faint }],
       wraps: false,
     )
   }
 
   if not troubles.is_empty() { blank_line() }
-  ui.label(comparison(report))
-  if (report.sound_fire else report.better_fire) is some(better) {
-    caveat = if better.risks.has(:wildfire) {
-      ", but risked a wildfire"
-    } else if own.slept.is_safe() and report.sound_fire is none {
-      ""
-    } else {
-      " safely"
-    }
-
-    ui.label(
-      "With {fire_words(better.site)}, you'd have slept {duration(better.slept.minutes())} here{caveat}."
-    )
-  }
-
+  for line in advice_lines(report) { ui.label(line) }
   ui.label(
     "You saw {report.seen.size.with_noun("clue", "clues")} and walked past {report.walked_past.size} unseen. You never came near the other {report.never_near.size}."
   )
