@@ -22,6 +22,8 @@ pub spec fn is_always_spared(world: World, site: Camp) -> Bool {
 
 pub fn try_camp(world: World, site: Camp) -> Spot {
   claim result.site == site and result.slept == sleep.judge(world, site)
+
+  // It's sound just when no danger reaches it, which is just when no night ends in an emergency.
   claim is_sound(result) == is_always_spared(world, site)
   claim is_sound(result) == sleep.has_no_emergency(world, site)
   claim every hazard: Hazard {
@@ -67,6 +69,17 @@ pub fn Spot.is_sound(self) -> Bool {
 
 // No spot comes before a better one.
 pub spec fn is_best_first(spots: [Spot]) -> Bool {
+  // So every safe spot comes before every dangerous one, and is better than it.
+  claim if result {
+    every i in 0..spots.size {
+      every j in 0..spots.size {
+        if spots[i].slept.strike is none and spots[j].slept.strike is not none {
+          i < j and is_better(spots[i], spots[j])
+        }
+      }
+    }
+  }
+
   every i in 0..spots.size {
     every j in i..spots.size { not is_better(spots[j], spots[i]) }
   }

@@ -4,7 +4,7 @@ import ./camp { Camp }
 import ./clues { Clue }
 import ./grid { squares }
 import ./hazards { Danger }
-import ./judging { Spot, is_always_spared, is_best_first, is_better, is_sound, try_camp }
+import ./judging { Spot, is_best_first, is_better, is_sound, try_camp }
 import ./refuge { Refuge }
 import ./scout { Scout }
 import ./sleep
@@ -93,52 +93,35 @@ spec fn came_near(hiker: Scout, clue: Clue) -> Bool {
   any spot in hiker.trail { spot.distance(clue.at) <= 3 }
 }
 
+// The claims are grouped under the names of their rules in NOTES.md.
 pub fn Report.write(world: World, hiker: Scout, site: Camp) -> Report {
-  // Her camp and every other are judged against the world's one night.
+  // The same night: her camp and every other are judged against tonight.
   claim result.own.site == site and result.own.slept == sleep.judge(world, site)
-  claim every spot in result.spots { spot.slept == sleep.judge(world, spot.site) }
-
-  // A camp counts as sound just when none of the six nights would have harmed it.
-  claim is_sound(result.own) == is_always_spared(world, site)
-  claim every spot in result.spots { is_sound(spot) == is_always_spared(world, spot.site) }
-  claim is_sound(result.own) == sleep.has_no_emergency(world, site)
-  claim every spot in result.spots { is_sound(spot) == sleep.has_no_emergency(world, spot.site) }
-
-  // The spots are the dry squares of her trail, and no dangerous one comes before a safe one.
   claim every spot in result.spots {
-    hiker.trail.has(spot.site.tent) and world.valley.is_land(spot.site.tent)
+    spot.scenario is :tonight and spot.slept == sleep.judge(world, spot.site)
   }
 
+  // Those are the dry squares of her trail, and no others. Each has her fire, copied by the one
+  // rule, and is a camp that she could have made.
   claim every tent in hiker.trail {
     if world.valley.is_land(tent) {
       any spot in result.spots { spot.site.tent == tent }
     }
   }
 
-  // She could have made each of the other camps, and her own is among them.
   claim every spot in result.spots {
-    spot.site == site or spot.site.is_allowed(world.valley, hiker)
+    hiker.trail.has(spot.site.tent)
+      and world.valley.is_land(spot.site.tent)
+      and spot.site == site.moved_to(world.valley, spot.site.tent)
+      and (spot.site == site or spot.site.is_allowed(world.valley, hiker))
   }
 
-  claim if site.is_allowed(world.valley, hiker) {
-    any spot in result.spots { spot.site == site }
-  }
+  // Sound spots: a camp is sound just when none of the six nights would have harmed it.
+  claim is_sound(result.own) == sleep.has_no_emergency(world, site)
+  claim every spot in result.spots { is_sound(spot) == sleep.has_no_emergency(world, spot.site) }
 
-  // Each has her fire, copied by the one rule.
-  claim every spot in result.spots { spot.site == site.moved_to(world.valley, spot.site.tent) }
-
-  claim result.advice == Advice.choose(world, result.own, result.spots)
-
-  claim every i in 0..result.spots.size {
-    every j in i..result.spots.size {
-      if result.spots[j].slept.strike is none { result.spots[i].slept.strike is none }
-    }
-  }
-
-  // Nor does any spot come before a better one, so the first is the best.
-  claim is_best_first(result.spots)
-
-  // The list of poorest nights has the same camps, fires and all.
+  // Poorest nights: both lists have the same camps, fires and all. In this one, each names its
+  // poorest night and has that night's sleep.
   claim result.poorest_nights.size == result.spots.size
   claim every spot in result.spots {
     any other in result.poorest_nights { other.site == spot.site }
@@ -148,33 +131,23 @@ pub fn Report.write(world: World, hiker: Scout, site: Camp) -> Report {
     any other in result.spots { other.site == spot.site }
   }
 
-  // Spots in the first list name tonight. Those in this one name their poorest, and have its sleep.
-  claim every spot in result.spots { spot.scenario is :tonight }
   claim every spot in result.poorest_nights {
     spot.slept == sleep.judge(world, spot.site, spot.scenario)
       and sleep.is_poorest(world, spot.site, spot.scenario)
   }
 
-  // It's in order too. A row is an emergency just when its camp has one on any of the six nights,
-  // and every camp that has none beats it and comes before it.
-  claim is_best_first(result.poorest_nights)
+  // Safety first: both lists are in order, and a poorest night is safe just when all six are.
+  claim is_best_first(result.spots) and is_best_first(result.poorest_nights)
   claim every spot in result.poorest_nights {
     spot.slept.is_safe() == sleep.has_no_emergency(world, spot.site)
   }
 
-  claim every i in 0..result.poorest_nights.size {
-    every j in 0..result.poorest_nights.size {
-      (spot, other) = (result.poorest_nights[i], result.poorest_nights[j])
-      if sleep.has_no_emergency(world, spot.site)
-          and not sleep.has_no_emergency(world, other.site) {
-        i < j and is_better(spot, other)
-      }
-    }
-  }
-
+  // Sound advice: these functions' own claims say what she's told.
+  claim result.advice == Advice.choose(world, result.own, result.spots)
   claim result.trail_refuge == refuge.find(world, site, hiker.trail)
   claim result.valley_refuge == refuge.find(world, site, squares)
 
+  // Exact clues: she saw each one, walked past it unseen, or never came near it.
   claim every clue: Clue {
     result.seen.has(clue) == (world.clues.has(clue) and hiker.saw(clue))
   }
