@@ -2,7 +2,9 @@
 import colors { ColorSupport }
 import extra/term_ui as ui
 import extra/tui { Key, Run, Style }
+import ./clues
 import ./grid { Direction, Grid }
+import ./hazards { Hazard }
 import ./map { Tile }
 
 pub const min_columns = 80
@@ -34,6 +36,11 @@ pub fn around_map(tiles: Grid<Tile>, palette: ColorSupport, side: fn(), below: f
 pub type Paragraph = List<Run>
 
 pub fn paragraph(text: Str, style: Style = Style {}) -> Paragraph { [Run { text, style }] }
+
+// A clue's mark, and what it teaches.
+pub fn lesson(hazard: Hazard) -> Paragraph {
+  [map.clue_mark(hazard), Run { text: " {clues.sign_of(hazard).lesson}" }]
+}
 
 // Shows the first paragraph, and as many of the next as there's room to show whole.
 pub fn show_what_fits(paragraphs: [Paragraph]) {

@@ -43,20 +43,25 @@ pub fn show(edit state: App, palette: ColorSupport, morning: Morning) {
   if layout.is_pressed(:char('n')) { state = App.new(app.random_valley()) }
 }
 
+const browsing_keys: List<(Str, Str)> = [("←→", "page"), ("↑↓", "select")]
+const leaving_keys: List<(Str, Str)> = [("v", "view night"), ("r", "retry"), ("n", "new valley")]
+const short_leaving_keys: List<(Str, Str)> = [("v", "view"), ("r", "retry"), ("n", "new")]
+
+// The more keys a page has, the shorter their words and gaps have to be to fit.
 fn page_keys(morning: Morning) {
-  var keys: List<(Str, Str)> = [("←→", "page")]
-  if morning.page != :night { keys.push(("↑↓", "select")) }
-  if morning.page is :spots {
-    other_list = if morning.ranking is :same_night { "poorest" } else { "last night" }
-    keys += [("Enter", "what if"), ("p", other_list)]
+  match morning.page {
+    :night => layout.keys([("←→", "page")] + leaving_keys)
+    :spots => {
+      other_list = if morning.ranking is :same_night { "poorest" } else { "last night" }
+      layout.keys(
+        browsing_keys + [("Enter", "what if"), ("p", other_list)] + short_leaving_keys,
+        gap: 1,
+      )
+    }
+    :what_if if morning.opened_spot is not none =>
+      layout.keys(browsing_keys + [("Esc", "back")] + short_leaving_keys)
+    :clues | :what_if => layout.keys(browsing_keys + leaving_keys)
   }
-
-  if morning.opened_spot is not none { keys.push(("Esc", "back")) }
-
-  // A third key only leaves room for shorter words, and a fourth for narrower gaps.
-  (view, new) = if keys.size > 2 { ("view", "new") } else { ("view night", "new valley") }
-  gap = if keys.size > 3 { 1 } else { 2 }
-  layout.keys(keys + [("v", view), ("r", "retry"), ("n", new)], gap)
 }
 
 fn page_tabs(world: World, current: Page) {
@@ -110,9 +115,13 @@ fn sleep_chart(slept: Sleep) {
   ui.label("{hours}06:00", style: faint)
 }
 
+fn story(danger: Danger) {
+  ui.label("{weather.clock(danger.quarter)}  {danger.hazard.story}", style: alarm)
+}
+
 // Tells the emergency, and what she made of its warning.
 fn emergency(report: Report, danger: Danger, clue: Clue) {
-  ui.label("{weather.clock(danger.quarter)}  {danger.hazard.story}", style: alarm)
+  story(danger)
   fate = if report.seen.has(clue) {
     "You saw"
   } else if report.walked_past.has(clue) {
@@ -207,7 +216,7 @@ fn night_page(world: World, report: Report) {
   if own.slept.strike is some(danger) {
     clue = report.warning_of(world, danger)
     emergency(report, danger, clue)
-    ui.styled_text([map.clue_mark(clue.hazard), Run { text: " {clue.sign().lesson}" }])
+    ui.styled_text(layout.lesson(clue.hazard))
     blank_line()
   }
 
@@ -292,7 +301,7 @@ fn spot_row(report: Report, ranking: Ranking, spot: Spot) {
   is_own = spot.site == report.own.site
   style = Style { color: if spot.slept.is_safe() { :usual } else { :red }, bold: is_own }
   name = if is_own { "You" } else { spot.site.tent.label().pad_end(3) }
-  caveat = if ranking is :same_night and spot.is_lucky() { " lucky" } else { "" }
+  caveat = if spot.is_lucky() { " lucky" } else { "" }
   ui.label("{place} {name} {outcome(spot.slept)}{caveat}", style: style)
 }
 
@@ -318,10 +327,7 @@ fn poorest_night_details(spot: Spot) {
 }
 
 fn what_went_wrong(slept: Sleep) {
-  if slept.strike is some(danger) {
-    ui.label("{weather.clock(danger.quarter)}  {danger.hazard.story}", style: alarm)
-  }
-
+  if slept.strike is some(danger) { story(danger) }
   minutes_lost(slept)
 }
 
@@ -379,7 +385,7 @@ fn clue_details(world: World, report: Report, clue: Clue) {
     if report.seen.has(clue) { "You saw {name}." } else { "You walked past {name}, unseen." },
     style: bold,
   )
-  ui.styled_text([map.clue_mark(clue.hazard), Run { text: " {clue.sign().lesson}" }])
+  ui.styled_text(layout.lesson(clue.hazard))
   came_true = world.dangers.any(danger => clue.warns_of(danger))
   ui.label(
     if came_true {

@@ -251,9 +251,7 @@ fn news(state: App) -> List<Paragraph> {
       kinds = Set.of(finds.map(clue => clue.hazard)).keys()
       if kinds is [only] { told.push(paragraph(clues.sign_of(only).sight)) }
       if kinds.size <= 2 {  // There's no room for more.
-        for kind in kinds {
-          told.push([map.clue_mark(kind), Run { text: " {clues.sign_of(kind).lesson}" }])
-        }
+        for kind in kinds { told.push(layout.lesson(kind)) }
       }
 
       told
