@@ -3,19 +3,19 @@ import colors { ColorSupport }
 import extra/term_ui as ui
 import extra/tui { Run, Style }
 import ./app { App, Morning, Page }
-import ./camp { Camp }
-import ./clues { Clue }
-import ./grid { Grid, Square, squares }
-import ./hazards { Danger }
+import ./clues_page
 import ./judging { Spot }
-import ./layout { alarm, blank_line, bold, faint, legend_line }
+import ./layout { alarm, blank_line, bold, faint }
 import ./map { Tile, tint }
-import ./refuge { Refuge }
+import ./page_parts {
+  camp_summary, emergency, faded_map, fire_words, highlight, luck, minutes_lost, outcome, side_list,
+  story,
+}
 import ./report { Ranking, Report }
-import ./scout { Scout }
 import ./sleep { Sleep, duration }
 import ./weather { bedtime, quarter_count, quarter_minutes }
-import ./world { Scenario, World }
+import ./what_if_page
+import ./world { World }
 
 pub fn show(edit state: App, palette: ColorSupport, morning: Morning) {
   page_tabs(state.world, morning.page)
@@ -23,8 +23,9 @@ pub fn show(edit state: App, palette: ColorSupport, morning: Morning) {
   match morning.page {
     :night => ui.column(height: :fill, () => night_page(state.world, morning.report))
     :spots => spots_page(state.world, palette, morning.report, morning.ranking, edit selected)
-    :clues => clues_page(state.world, palette, state.scout, morning.report, edit selected)
-    :what_if => what_if_page(state.world, palette, morning.report, morning.site(), edit selected)
+    :clues => clues_page.show(state.world, palette, state.scout, morning.report, edit selected)
+    :what_if =>
+      what_if_page.show(state.world, palette, morning.report, morning.site(), edit selected)
   }
 
   state.select(selected)
@@ -74,14 +75,6 @@ fn page_tabs(world: World, current: Page) {
   })
 }
 
-fn fire_words(site: Camp) -> Text {
-  if site.fire is some(fire) { "a fire at {fire.label()}" } else { "no fire" }
-}
-
-fn camp_summary(site: Camp, slept: Sleep) -> Text {
-  "{site.tent.label()}, with {fire_words(site)}: {duration(slept.minutes())} of sleep."
-}
-
 fn verdict(slept: Sleep) -> Run {
   if not slept.is_safe() { return Run { text: "This camp wasn't safe.", style: alarm } }
   (text, color) = match slept.minutes() / 60 {
@@ -113,34 +106,6 @@ fn sleep_chart(slept: Sleep) {
 
   ui.styled_text(bars, wraps: false)
   ui.label("{hours}06:00", style: faint)
-}
-
-fn story(danger: Danger) {
-  ui.label("{weather.clock(danger.quarter)}  {danger.hazard.story}", style: alarm)
-}
-
-// Tells the emergency, and what she made of its warning.
-fn emergency(report: Report, danger: Danger, clue: Clue) {
-  story(danger)
-  fate = if report.seen.has(clue) {
-    "You saw"
-  } else if report.walked_past.has(clue) {
-    "You walked past"
-  } else {
-    "You never went near"
-  }
-
-  ui.label("{fate} the warning: {clue.sign().title} at {clue.at.label()}.")
-}
-
-// A trainer shouldn't praise a camp that only got away with it.
-fn luck(spot: Spot) {
-  if spot.is_lucky() {
-    risks = spot.risks.map(hazard => hazard.title).join(", ")
-    full = "Lucky this time. It risks {risks}."
-    text = if full.size <= layout.min_columns { full } else { "Lucky. It risks {risks}." }
-    ui.text(text, style: layout.warning)
-  }
 }
 
 fn safe_bet_words(bet: Spot) -> Text {
@@ -236,32 +201,11 @@ fn night_page(world: World, report: Report) {
   )
 }
 
-// A list beside the map. It takes the arrows itself, and the letters that stand for them go here.
-fn side_list(name: Str, count: Size, edit selected: Size, row: fn(Size)) {
-  selected = ui.list(name, count, selected, row)
-  if layout.pressed_direction([:north, :south]) is some(direction)
-      and 0 <= selected + direction.dy < count {
-    selected += direction.dy
-  }
-}
-
-fn faded_map(world: World) -> Grid<Tile> {
-  var tiles = map.terrain(world.valley)
-  for square in squares { tiles.at(square).darken(45) }
-  tiles
-}
-
-fn highlight(edit tile: Tile) { (tile.ink, tile.paper) = (map.black, map.white) }
-
 // Shows whole hours of sleep, on a color from brown to green.
 fn spot_tile(slept: Sleep) -> Tile {
   if not slept.is_safe() { return map.emergency }
   paper = tint(190, 120, 60).toward(tint(90, 225, 120), (slept.minutes() - 280) / 2)
   Tile { glyph: "{slept.minutes() / 60} ", ink: map.black, paper }
-}
-
-fn outcome(slept: Sleep) -> Text {
-  if slept.strike is some(danger) { danger.hazard.title } else { duration(slept.minutes()) }
 }
 
 table list_heading(ranking: Ranking) -> Str {
@@ -329,166 +273,4 @@ fn poorest_night_details(spot: Spot) {
 fn what_went_wrong(slept: Sleep) {
   if slept.strike is some(danger) { story(danger) }
   minutes_lost(slept)
-}
-
-fn minutes_lost(slept: Sleep) {
-  discomforts = slept.troubles().filter(trouble => trouble != :emergency)
-  costs = discomforts.map(trouble => "{trouble.name} {slept.lost_to(trouble)}")
-  if not costs.is_empty() { ui.label("Minutes lost: {costs.join(", ")}") }
-}
-
-// This page is about the clues, so nothing else on its map is bold.
-const quiet_tent = Tile { ..map.tent, is_bold: false }
-
-fn clues_page(
-  world: World,
-  palette: ColorSupport,
-  hiker: Scout,
-  report: Report,
-  edit selected: Size,
-) {
-  listed =
-    report.walked_past.sorted_by(clue => clue.at.x) + report.seen.sorted_by(clue => clue.at.x)
-  chosen = listed.get(selected)
-  var tiles = faded_map(world)
-  map.add_trail(edit tiles, hiker.trail)
-  tiles.at(report.own.site.tent) = quiet_tent
-  for clue in listed { map.add_clue(edit tiles, clue) }
-  for clue in report.walked_past { tiles.at(clue.at).paper = tint(150, 30, 30) }
-  if chosen is some(clue) { highlight(edit tiles.at(clue.at)) }
-  layout.around_map(
-    tiles,
-    palette,
-    () => {
-      ui.label("{report.walked_past.size} unseen (!), {report.seen.size} seen", style: bold)
-      side_list("clues", listed.size, edit selected, row => clue_row(report, listed[row]))
-    },
-    () => {
-      if chosen is some(clue) {
-        clue_details(world, report, clue)
-      } else {
-        ui.label("You came near no clues.")
-      }
-    },
-  )
-}
-
-fn clue_row(report: Report, clue: Clue) {
-  was_seen = report.seen.has(clue)
-  text = "{if was_seen { "✓" } else { "!" }} {clue.at.label().pad_end(3)} {clue.sign().title}"
-  ui.label(text, style: Style { color: if was_seen { :usual } else { :red } })
-}
-
-fn clue_details(world: World, report: Report, clue: Clue) {
-  name = "the {clue.sign().title} at {clue.at.label()}"
-  ui.label(
-    if report.seen.has(clue) { "You saw {name}." } else { "You walked past {name}, unseen." },
-    style: bold,
-  )
-  ui.styled_text(layout.lesson(clue.hazard))
-  came_true = world.dangers.any(danger => clue.warns_of(danger))
-  ui.label(
-    if came_true {
-      "Last night, the danger was real within two squares of it."
-    } else {
-      "Last night's weather didn't bring it on."
-    },
-    style: faint,
-  )
-}
-
-// A lone clue leaves the right half of each of these marks showing.
-const tent_danger = Tile {
-  glyph: "××",
-  beside_clue: '×',
-  ink: tint(235, 95, 80),
-  paper: tint(115, 20, 20),
-}
-
-const fire_danger = Tile {
-  glyph: "++",
-  beside_clue: '+',
-  ink: tint(255, 175, 70),
-  paper: tint(135, 85, 0),
-}
-
-// Two clues leave only its colors to find the tent by, so it keeps them.
-const tent_mark = Tile { ..map.tent, beside_clue: '\\', keeps_looks: true }
-
-fn strike_map(world: World, report: Report, tent: Square, dangers: [Danger]) -> Grid<Tile> {
-  var tiles = faded_map(world)
-  for danger in dangers.filter(each => each.hazard is :wildfire) {
-    tiles.at(danger.at) = fire_danger
-  }
-
-  for danger in dangers.filter(each => each.hazard != :wildfire) {
-    tiles.at(danger.at) = tent_danger
-  }
-
-  tiles.at(tent) = tent_mark
-  for clue in report.walked_past + report.seen {
-    if dangers.any(danger => clue.warns_of(danger)) { map.add_clue(edit tiles, clue) }
-  }
-
-  tiles
-}
-
-fn what_if_page(
-  world: World,
-  palette: ColorSupport,
-  report: Report,
-  site: Camp,
-  edit selected: Size,
-) {
-  chosen = Scenario.all[selected]
-  layout.around_map(
-    strike_map(world, report, site.tent, world.dangers_in(chosen)),
-    palette,
-    () => {
-      ui.label("Six nights at {site.tent.label()}", style: bold)
-      ui.column(height: :fixed(Scenario.all.size), () => {
-        side_list(
-          "nights",
-          Scenario.all.size,
-          edit selected,
-          row => night_row(world, site, Scenario.all[row]),
-        )
-      })
-
-      blank_line()
-      ui.label("Best in any weather", style: bold)
-      refuge_lines("Trail", report.trail_refuge)
-      refuge_lines("Valley", report.valley_refuge)
-      ui.spacer()
-      legend_line(map.tent.glyph, map.tent.paper, "the tent")
-      legend_line(tent_danger.glyph, tent_danger.ink, "danger to a tent")
-      legend_line(fire_danger.glyph, fire_danger.ink, "danger to a fire only")
-    },
-    () => night_details(world, report, site, chosen),
-  )
-}
-
-fn night_row(world: World, site: Camp, scenario: Scenario) {
-  slept = sleep.judge(world, site, scenario)
-  style = Style { color: if slept.is_safe() { :usual } else { :red } }
-  ui.label("{scenario.title.pad_end(11)}{outcome(slept)}", style: style)
-}
-
-fn refuge_lines(area: Str, refuge: Refuge?) {
-  if refuge is some(best) {
-    ui.label("{area} {best.site.tent.label()} {duration(best.minutes)}")
-    ui.label("  with {fire_words(best.site)}")
-  } else {
-    ui.label("{area} none")
-  }
-}
-
-fn night_details(world: World, report: Report, site: Camp, scenario: Scenario) {
-  slept = sleep.judge(world, site, scenario)
-  ui.label(camp_summary(site, slept), style: bold)
-  if slept.strike is some(danger) {
-    emergency(report, danger, report.warning_of(world, danger))
-  } else {
-    minutes_lost(slept)
-  }
 }

@@ -1,13 +1,8 @@
-// Plays the report's fourth page.
 import random
-import ./camp { Camp }
-import ./grid { Square, squares }
-import ./hazards { Danger }
-import ./map
+import ./grid { squares }
 import ./play { Game, Witness, camp_at, is_within, scouted, square_named }
-import ./sleep { Sleep, duration }
+import ./sleep { Sleep }
 import ./weather
-import ./world { Scenario, World }
 
 // Valley 10, with the tent at G4 and the fire at G5, under dead limbs.
 const under_limbs = "wwwddddddt\rs\r\r"
