@@ -1,3 +1,4 @@
+// Plays the report's first two pages, which are checked against each other.
 import ./camp { Camp }
 import ./grid { Square, squares }
 import ./hazards
@@ -5,6 +6,8 @@ import ./play {
   Game, Witness, camp_at, camp_named, highlighted_squares, is_within, red_rows, scouted,
   selected_row, square_named,
 }
+import ./sleep { Sleep, duration }
+import ./weather
 
 fn camp_fire(site: Camp) -> Text {
   if site.fire is some(fire) { "a fire at {fire.label()}" } else { "no fire" }
