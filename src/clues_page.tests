@@ -1,8 +1,9 @@
 import ./camp { Camp }
 import ./grid { squares }
-import ./play {
-  Game, Witness, camp_at, highlighted_squares, is_within, scouted, selected_row, square_named,
-}
+import ./play { Game, camp_at }
+import ./sample_games { scouted }
+import ./screens { highlighted_squares, selected_row, square_named }
+import ./witness { Witness, is_within }
 
 // Returns whether the danger was real, for each clue that the page lists.
 fn expect_clues(edit game: Game, witness: Witness, site: Camp) -> Set<Bool> {
@@ -13,14 +14,16 @@ fn expect_clues(edit game: Game, witness: Witness, site: Camp) -> Set<Bool> {
   )
   expect game.screen().contains("You saw {seen.size} clue")
 
-  glyphs = play.map_glyphs(game.press("3"))
+  glyphs = screens.map_glyphs(game.press("3"))
   for square in squares {
     kinds = listed.filter(clue => clue.at == square).map(clue => clue.hazard)
-    if square != site.tent or not kinds.is_empty() { expect play.marks(glyphs.at(square), kinds) }
+    if square != site.tent or not kinds.is_empty() {
+      expect screens.marks(glyphs.at(square), kinds)
+    }
   }
 
   // Just the clues that she missed are on red, unless they're selected.
-  (shown, selected) = (play.map_backgrounds(game.frame()), highlighted_squares(edit game))
+  (shown, selected) = (screens.map_backgrounds(game.frame()), highlighted_squares(edit game))
   for square in squares.filter(each => not selected.has(each)) {
     expect (shown.at(square) == :rgb(150, 30, 30)) == missed.any(clue => clue.at == square)
   }
@@ -33,7 +36,7 @@ fn expect_clues(edit game: Game, witness: Witness, site: Camp) -> Set<Bool> {
     expect row.starts_with(if seen.has(clue) { "✓" } else { "!" }) and not rows.has(row)
     rows.add(row)
 
-    details = play.messages(game.screen())
+    details = screens.messages(game.screen())
     was_real =
       world.dangers.any(danger => danger.hazard == clue.hazard and is_within(danger.at, clue.at, 2))
     expect details[0].contains("{clue.sign().title} at {clue.at.label()}")
@@ -70,12 +73,12 @@ test "a cloudburst makes some clues come true, and not others" {
 test "the unseen clues are listed and then the seen ones, each from west to east" {
   var game = Game.new(7)
   page = game.press("wwddddww t\rx\r3")
-  rows = play.side_panel(page)[1..].filter(row => not row.is_empty())
+  rows = screens.side_panel(page)[1..].filter(row => not row.is_empty())
   expect rows.map(row => row.words().list()[..2].join(" "))
     == ["! B12", "! D10", "! G10", "! H10", "✓ B11", "✓ C8", "✓ D7", "✓ D7"]
   expect rows[6].ends_with("flattened grass") and rows[7].ends_with("frosted ferns")
 
-  glyphs = play.map_glyphs(page)
+  glyphs = screens.map_glyphs(page)
   expect ["E6", "E7", "E8", "D7"].map(label => glyphs.at(square_named(label)))
     == ["/\\", "• ", "• ", "*="]
 }
@@ -83,7 +86,7 @@ test "the unseen clues are listed and then the seen ones, each from west to east
 test "a clue on the tent's square hides it on the third page, and half of it on the fourth" {
   var game = Game.new(61)
   tent = square_named("A15")
-  expect play.map_glyphs(game.press("ssst\rx\r3")).at(tent) == "o "
-  expect play.map_glyphs(game.press("4")).at(tent) == "o\\"
-  expect play.map_backgrounds(game.frame()).at(tent) == map.tent.paper.color()
+  expect screens.map_glyphs(game.press("ssst\rx\r3")).at(tent) == "o "
+  expect screens.map_glyphs(game.press("4")).at(tent) == "o\\"
+  expect screens.map_backgrounds(game.frame()).at(tent) == map.tent.paper.color()
 }

@@ -1,7 +1,9 @@
 // Follows the clues' lessons to the letter, on all six nights.
 import ./clues
 import ./hazards { Danger, Hazard }
-import ./play { Game, is_within }
+import ./play { Game }
+import ./screens
+import ./witness { is_within }
 import ./world { Scenario, World }
 
 // The number that a hazard's lesson gives just before this unit.
@@ -43,7 +45,7 @@ test "floods never strike ground that the heights or the notes put as high as th
   var game = Game.new(number)
   land = game.app.world.valley
   floods = strikes_of(game.app.world, :flood)
-  heights = play.map_glyphs(game.press("m"))
+  heights = screens.map_glyphs(game.press("m"))
   hidden = game.app.seen_clues().map(clue => clue.at) + [land.trailhead]
   for flood in floods.filter(each => not hidden.has(each.at)) {
     expect heights.at(flood.at).trim().to_int() is some(metres) and metres < margin
@@ -51,7 +53,7 @@ test "floods never strike ground that the heights or the notes put as high as th
 
   highest =
     floods.max_by(flood => land.above_stream(flood.at)) else panic("a storm floods the flat")
-  notes = play.side_panel(game.press("t" + play.keys_between(land.trailhead, highest.at)))
+  notes = screens.side_panel(game.press("t" + play.keys_between(land.trailhead, highest.at)))
   expect notes[2].trim_suffix(" m above the stream").to_float() is some(metres)
     and metres < F64(margin)
 }

@@ -3,7 +3,8 @@ import sockets { FakeSignals }
 import system { FakeEnv, FakeLog, FakeStdin, FakeStdout }
 import unix { FakeTerminal }
 import extra/tui
-import ./play { square_named }
+import ./color_math
+import ./screens { square_named }
 
 with Env = FakeEnv.new(),
   Log = FakeLog.new(),
@@ -55,12 +56,12 @@ fn shown_after(term: Str, valley: Str, keys: Str) -> tui.Frame {
 
 test "with 256 colors, the meadow that she has searched is green" {
   keys = each("", "t\rx\rr") + "ddddd "  // A retry is on the same terminal.
-  shown = play.map_backgrounds(shown_after("xterm-256color", "8", keys))
+  shown = screens.map_backgrounds(shown_after("xterm-256color", "8", keys))
   for label in ["C11", "D11", "E11", "F11", "G11", "H11", "I11"] {
     searched = shown.at(square_named(label))
-    expect play.is_green_or_olive(searched)
+    expect color_math.is_green_or_olive(searched)
     expect ["B11", "J11"].all(
-      other => play.are_plainly_different(searched, shown.at(square_named(other)))
+      other => color_math.are_plainly_different(searched, shown.at(square_named(other)))
     )
   }
 }
@@ -72,9 +73,9 @@ test "with 16 or 256 colors, the trees, the stream and the heights can be seen" 
     ("xterm-256color", "1", "t\r", "D1 E1", "♣ ♣"),
   )
   shown = shown_after(term, valley, keys)
-  glyphs = play.map_glyphs(shown.text())
+  glyphs = screens.map_glyphs(shown.text())
   expect labels.words().map(label => glyphs.at(square_named(label)).trim()).join(" ") == symbols
-  expect play.invisible_text(shown) == []
+  expect screens.invisible_text(shown) == []
 }
 
 test "a valley that isn't a number, or is too large, is refused" {

@@ -1,15 +1,17 @@
 import random
 import ./camp
-import ./play { Game, paleness, square_named }
+import ./color_math { paleness }
+import ./play { Game }
+import ./screens { square_named }
 import ./valley { Cover }
 
 test "meadow that's 4 m above the stream is paler than meadow that's 1 m above it" {
   var game = Game.new(8)
   (high, low) = (square_named("B15"), square_named("C11"))
-  shown = play.map_backgrounds(game.frame())
+  shown = screens.map_backgrounds(game.frame())
   expect paleness(shown.at(high)) > paleness(shown.at(low))
 
-  heights = play.map_glyphs(game.press("m"))
+  heights = screens.map_glyphs(game.press("m"))
   expect heights.at(high) == " 4" and heights.at(low) == " 1"
   expect [high, low].all(square => game.app.world.valley.cover.at(square) is :meadow)
 }
@@ -46,15 +48,15 @@ test "meadow, forest and rock are paler when they're a metre higher, and never d
 test "with 256 colors, searched meadow on the bench is paler than on the flat" {
   var game = Game { ..Game.new(8), palette: :ansi256 }
   _ = game.press("ddddd ssssssaaa ")
-  shown = play.map_backgrounds(game.on_terminal())
+  shown = screens.map_backgrounds(game.on_terminal())
   (high, low) = (shown.at(square_named("B15")), shown.at(square_named("C11")))
-  expect play.is_green_or_olive(high) and play.is_green_or_olive(low)
+  expect color_math.is_green_or_olive(high) and color_math.is_green_or_olive(low)
   expect paleness(high) > paleness(low)
 }
 
 fn expect_visible_after(edit game: Game, keys: Str) {
   _ = game.press(keys)
-  expect play.invisible_text(game.on_terminal()) == []
+  expect screens.invisible_text(game.on_terminal()) == []
 }
 
 // Looks at a night that has just begun, a few quarters apart, and skips to the morning.

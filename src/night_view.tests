@@ -1,5 +1,7 @@
 import ./hazards { Hazard }
 import ./play { Game }
+import ./sample_games
+import ./screens
 
 // Walks to the tent's square, makes this camp, and pauses the night at 20:00.
 fn turned_in(number: u32, site: Camp) -> Game {
@@ -11,14 +13,14 @@ fn turned_in(number: u32, site: Camp) -> Game {
 
 test "an emergency is shown when and where it strikes, and the report tells the same one" {
   hazard = each(Hazard.all)
-  (number, site) = play.camp_struck_by(hazard)
+  (number, site) = sample_games.camp_struck_by(hazard)
   var game = turned_in(number, site)
   strike = sleep.judge(game.app.world, site).strike else panic("it's struck")
   told = "{weather.clock(strike.quarter)}  {hazard.story}"
   for quarter in 0..=strike.quarter {
     screen = game.press(if quarter == 0 { "" } else { "d" })
     expect screen.contains(told) == (quarter == strike.quarter)
-    expect (play.map_glyphs(screen).at(strike.at) == "!!") == (quarter == strike.quarter)
+    expect (screens.map_glyphs(screen).at(strike.at) == "!!") == (quarter == strike.quarter)
   }
 
   expect game.press("\r").contains(told)
@@ -33,7 +35,7 @@ fn reading(row: Str) -> F64 {
 fn expect_readings(edit game: Game, site: Camp, scenes: [Scene]) {
   for scene in scenes {
     (air, here) = (scene.air, scene.conditions.at(site.tent))
-    panel = play.side_panel(game.screen())
+    panel = screens.side_panel(game.screen())
     expect panel[1..5].map(row => reading(row))
       == [F64(air.temperature) / 10.0, F64(air.wind), F64(air.rain * 4 / 10), F64(air.stream_rise)]
     expect panel[2].ends_with(air.wind_to.arrow) and panel[6].ends_with(site.tent.label())
@@ -45,7 +47,7 @@ fn expect_readings(edit game: Game, site: Camp, scenes: [Scene]) {
 
 test "the readings are those of the night that she's judged by, at her own tent" {
   // These have a hard frost, a flood and a gale.
-  (number, site) = play.camp_struck_by(each(Hazard.frost, :flood, :gale))
+  (number, site) = sample_games.camp_struck_by(each(Hazard.frost, :flood, :gale))
   var game = turned_in(number, site)
   expect_readings(edit game, site, World.invent(number).night.scenes)
 }
@@ -53,7 +55,7 @@ test "the readings are those of the night that she's judged by, at her own tent"
 // Steps through a night that's paused at 20:00.
 fn expect_weather_mapped(edit game: Game, site: Camp, scenes: [Scene], dangers: [hazards.Danger]) {
   for quarter, scene in scenes {
-    glyphs = play.map_glyphs(game.screen())
+    glyphs = screens.map_glyphs(game.screen())
     fallen = dangers
       .filter(danger => danger.hazard is :limb | :rockfall and danger.quarter <= quarter)
       .map(danger => danger.at)
@@ -69,14 +71,14 @@ fn expect_weather_mapped(edit game: Game, site: Camp, scenes: [Scene], dangers: 
 }
 
 test "the map shows the wind as it blows, and limbs and rocks once they have fallen" {
-  (number, site) = play.camp_struck_by(:flood)
+  (number, site) = sample_games.camp_struck_by(:flood)
   var game = turned_in(number, site)
   world = World.invent(number)
   expect_weather_mapped(edit game, site, world.night.scenes, world.dangers)
 }
 
 test "a what-if night has its own title, readings and map" {
-  (number, site) = play.camp_struck_by(:flood)
+  (number, site) = sample_games.camp_struck_by(:flood)
   index = each(0..5)
   world = World.invent(number)
   past = world.past_nights[index]
@@ -91,7 +93,7 @@ test "at 22:00 she douses the fire and goes to bed" {
   var game = Game.new(9)
   screen = game.press("ssst\rs\r " + "d".repeat(8))
   expect screen.contains("paused · 22:00")
-  expect play.messages(screen) == [
+  expect screens.messages(screen) == [
     "20:00  You light the fire.",
     "20:30  The breeze turns, and cool air slides down the valley.",
     "22:00  You douse the fire and go to bed.",
@@ -102,6 +104,6 @@ test "after a wildfire in the evening, she doesn't go to bed" {
   var game = Game.new(90)
   screen = game.press("ddt\rd\r " + "d".repeat(8))
   expect screen.contains("paused · 22:00") and not screen.contains("go to bed")
-  expect play.messages(screen).last_where(line => not line.is_blank())
+  expect screens.messages(screen).last_where(line => not line.is_blank())
     == "20:00  Your fire creeps into the dry needles and spreads."
 }

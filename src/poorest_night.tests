@@ -1,6 +1,9 @@
 // Plays the second page's list of poorest nights.
 import ./camp
-import ./play { Game, camp_at, highlighted_squares, red_rows, scouted, selected_row, square_named }
+import ./play { Game, camp_at }
+import ./sample_games { scouted }
+import ./screens { highlighted_squares, red_rows, selected_row, square_named }
+import ./witness { Witness }
 
 // Valley 10, with the tent at G4 and the fire at G5, under dead limbs.
 const under_limbs = "wwwddddddt\rs\r\r"
@@ -10,11 +13,11 @@ const on_the_flat = "ssst\rs\r\r"
 
 const escape = "\x1b"
 
-fn heading(screen: Str) -> Text { play.side_panel(screen)[0] }
+fn heading(screen: Str) -> Text { screens.side_panel(screen)[0] }
 
 // The list's rows that are on the screen.
 fn rows(screen: Str) -> List<Text> {
-  play.side_panel(screen)[1..]
+  screens.side_panel(screen)[1..]
     .filter(row => not row.is_empty())
     .map(row => row.words().list().join(" "))
 }
@@ -37,13 +40,13 @@ test "p ranks the spots by their poorest night, and maps and tells that night" {
   ]
   expect red_rows(edit game) == rows(page)[7..]
   expect selected_row(edit game) == "9 You falling limb"
-  expect play.messages(page) == [
+  expect screens.messages(page) == [
     "G4, with a fire at G5: 0h 00m of sleep. Poorest night: Dry wind.",
     "20:00  A dead limb crashes down on your tent.",
     "",
   ]
 
-  glyphs = play.map_glyphs(page)
+  glyphs = screens.map_glyphs(page)
   expect ["A6", "A4", "D4", "F4", "G4"].map(label => glyphs.at(square_named(label)))
     == ["6 ", "4 ", "!!", "!!", "/\\"]
 }
@@ -52,7 +55,7 @@ test "the selected spot stays selected when she switches, either way" {
   var game = Game.new(10)
   page = game.press("{under_limbs}2sp")
   expect selected_row(edit game) == "1 E4 7h 19m"
-  expect play.messages(page) == [
+  expect screens.messages(page) == [
     "E4, with a fire at E5: 7h 19m of sleep. Poorest night: Clear.",
     "Minutes lost: cold 41",
     "",
@@ -72,7 +75,7 @@ test "last night is named where it ties for the poorest" {
   var game = Game.new(22)
   page = game.press("wwwwt\rx\r2p")
   expect rows(page) == ["1 You 6h 15m", "2 A7 flood", "3 A9 swamping", "4 A10 swamping"]
-  expect play.messages(page) == [
+  expect screens.messages(page) == [
     "A6, with no fire: 6h 15m of sleep. Poorest night: Last night.",
     "Minutes lost: cold 41, ground 32, chilled 32",
     "",
@@ -84,8 +87,8 @@ test "a red row comes after a safe one, even if it gave more sleep" {
   page = game.press("sssst\rx\r2p")
   expect rows(page)[..2] == ["1 A14 2h 40m", "2 You 2h 08m"]
   expect red_rows(edit game) == rows(page)[2..]
-  expect play.messages(game.press("sssswww"))[0].contains("2h 08m")
-  expect play.messages(game.press("s"))[0].starts_with("A11, with no fire: 2h 14m of sleep.")
+  expect screens.messages(game.press("sssswww"))[0].contains("2h 08m")
+  expect screens.messages(game.press("s"))[0].starts_with("A11, with no fire: 2h 14m of sleep.")
 }
 
 test "a camp that a storm floods is red, though a safe night gives it less sleep" {
@@ -101,7 +104,7 @@ test "a camp that a storm floods is red, though a safe night gives it less sleep
     "7 Z12 swamping",
   ]
   expect red_rows(edit game) == rows(page)[4..]
-  told = play.messages(game.press("ssss"))
+  told = screens.messages(game.press("ssss"))
   expect told[0] == "W7, with no fire: 3h 09m of sleep. Poorest night: Storm."
   expect told[1] == "02:15  The stream bursts its banks and sweeps through your tent."
   expect heading(game.press("\r")) == "Six nights at W7"
@@ -122,7 +125,7 @@ test "of the nights with an emergency, the poorest is the one with the least sle
     "7 A12 flood",
   ]
   expect red_rows(edit game) == rows(page)
-  expect play.messages(game.press("\x1b[Hss"))[0]
+  expect screens.messages(game.press("\x1b[Hss"))[0]
     == "E10, with no fire: 2h 35m of sleep. Poorest night: Storm."
 }
 
@@ -169,7 +172,7 @@ test "Enter opens a spot's poorest night, and Esc comes back to the same list an
   list = game.press("w")
   page = game.press("\r")
   expect heading(page) == "Six nights at Z9" and selected_row(edit game) == "Dry wind 3h 11m"
-  expect play.messages(page)[0] == "Z9, with a fire at Z10: 3h 11m of sleep."
+  expect screens.messages(page)[0] == "Z9, with a fire at Z10: 3h 11m of sleep."
   expect game.press("v").starts_with("What if · A dry, windy night")
   expect game.press("\r") == page
   expect game.press(each("", "ww") + escape) == list
@@ -215,7 +218,7 @@ fn read_poorest(edit game: Game) -> Poorest {
   var nights = List<Poorest>()
   for row, night in ["Last night", "Clear", "Showers", "Storm", "Dry wind", "Cloudburst"] {
     page = game.press(if row == 0 { "\r" } else { "s" })
-    told = play.messages(page)
+    told = screens.messages(page)
     outcome = rows(page)[row].trim_prefix("{night} ")
     nights.push(Poorest {
       tent: told[0].cut(',').0,
@@ -241,15 +244,15 @@ fn expect_selected(edit game: Game, spot: Poorest, place: Int) {
 
   square = square_named(spot.tent)
   hours = if spot.is_safe() { "{spot.minutes / 60} " } else { "!!" }
-  expect play.map_glyphs(list).at(square) == if spot.is_own { "/\\" } else { hours }
+  expect screens.map_glyphs(list).at(square) == if spot.is_own { "/\\" } else { hours }
   expect highlighted_squares(edit game) == [square]
-  expect play.messages(list)[0] == "{spot.told[0]} Poorest night: {spot.night}."
-  expect play.messages(list)[1] == spot.told[1]
+  expect screens.messages(list)[0] == "{spot.told[0]} Poorest night: {spot.night}."
+  expect screens.messages(list)[1] == spot.told[1]
 
-  expect play.messages(game.press("\r")) == spot.told
+  expect screens.messages(game.press("\r")) == spot.told
   expect selected_row(edit game) == "{spot.night} {spot.outcome}"
-  expect play.messages(game.press(escape)) == play.messages(list)
-  expect play.messages(game.press("p"))[0].starts_with("{spot.told[0].cut(':').0}:")
+  expect screens.messages(game.press(escape)) == screens.messages(list)
+  expect screens.messages(game.press("p"))[0].starts_with("{spot.told[0].cut(':').0}:")
   expect selected_row(edit game).contains(if spot.is_own { " You " } else { " {spot.tent} " })
   _ = game.press("p")
   expect selected_row(edit game) == row
@@ -292,7 +295,7 @@ test "a red row doesn't share a place with a safe one that gave the same sleep" 
 test "the list fits, and keeps its spot in view, after a trail of over a hundred spots" {
   set_time_limit(120s)
   var game = Game.new(1)
-  var witness = play.Witness.new(game)
+  var witness = Witness.new(game)
   witness.watch(edit game, ("d".repeat(25) + "w" + "a".repeat(25) + "w").repeat(3))
   _ = camp_at(edit game, camp.Camp { tent: square_named("A8"), fire: square_named("A7") })
   top = game.press("2")
@@ -302,7 +305,7 @@ test "the list fits, and keeps its spot in view, after a trail of over a hundred
 
 test "the minutes lost before an emergency are told after it" {
   var game = Game.new(9)
-  expect play.messages(game.press("{on_the_flat}2p")) == [
+  expect screens.messages(game.press("{on_the_flat}2p")) == [
     "Z12, with a fire at Z13: 2h 57m of sleep. Poorest night: Storm.",
     "01:15  The stream bursts its banks and sweeps through your tent.",
     "Minutes lost: wet 10, wind 8",

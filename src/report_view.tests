@@ -2,12 +2,12 @@
 import ./camp { Camp }
 import ./grid { Square, squares }
 import ./hazards
-import ./play {
-  Game, Witness, camp_at, camp_named, highlighted_squares, is_within, red_rows, scouted,
-  selected_row, square_named,
-}
+import ./play { Game, camp_at }
+import ./sample_games { scouted }
+import ./screens { camp_named, highlighted_squares, red_rows, selected_row, square_named }
 import ./sleep { Sleep, duration }
 import ./weather
+import ./witness { Witness, is_within }
 
 fn camp_fire(site: Camp) -> Text {
   if site.fire is some(fire) { "a fire at {fire.label()}" } else { "no fire" }
@@ -29,7 +29,7 @@ fn Shown.is_sound(self) -> Bool { @slept.strike is none and not @is_lucky }
 fn read_spots(edit game: Game) -> List<Shown> {
   var shown = List<Shown>()
   for index in 0..game.app.scout.trail.count(square => game.app.world.valley.is_land(square)) {
-    details = play.messages(game.press(if index == 0 { "2" } else { "j" }))
+    details = screens.messages(game.press(if index == 0 { "2" } else { "j" }))
     site = camp_named(details[0])
     row = selected_row(edit game)
     expect highlighted_squares(edit game) == [site.tent]
@@ -150,7 +150,7 @@ fn expect_comparison(edit game: Game, site: Camp) {
   expect Set.of(shown.map(spot => spot.site.tent)).size == shown.size
   expect shown.map(spot => -score(spot.slept)).is_sorted()
 
-  glyphs = play.map_glyphs(game.screen())
+  glyphs = screens.map_glyphs(game.screen())
   for spot in shown {
     expect_spot(spot, own, place_among(shown, spot.slept))
     hours = if spot.slept.strike is none { "{spot.slept.minutes() / 60} " } else { "!!" }
@@ -238,7 +238,7 @@ test "the first page tells her own night" (number: u32, route: u32) {
 
 test "every kind of emergency is told with its warning, whether or not she stopped to look" {
   hazard = each(hazards.Hazard.all)
-  (number, site) = play.camp_struck_by(hazard)
+  (number, site) = sample_games.camp_struck_by(hazard)
   var game = Game.new(number)
   var witness = Witness.new(game)
   witness.watch(edit game, play.keys_between(game.app.scout.at, site.tent) + each("t", " t"))
@@ -330,7 +330,7 @@ test "just the dangerous spots and the missed clues are listed in red" {
   var game = Game.new(1)
   _ = game.press("wwddddwwaaat\rx\r2")
   expect red_rows(edit game) == ["12 A8 flood"]
-  rows = play.side_panel(game.press("3"))
+  rows = screens.side_panel(game.press("3"))
   missed = rows.filter(row => row.starts_with("!")).map(row => row.words().list().join(" "))
   expect not missed.is_empty() and rows.any(row => row.starts_with("✓"))
   expect red_rows(edit game) == missed
@@ -338,7 +338,7 @@ test "just the dangerous spots and the missed clues are listed in red" {
 
 // The rows of the second page's list that are on the screen.
 fn listed_spots(edit game: Game) -> List<Text> {
-  play.side_panel(game.press("2"))[1..]
+  screens.side_panel(game.press("2"))[1..]
     .filter(row => not row.is_empty())
     .map(row => row.words().list().join(" "))
 }
@@ -469,7 +469,7 @@ test "with her fire in dry needles, she's told of a sound one just when her spot
   route: u32,
 ) {
   set_time_limit(120s)
-  (before, site) = play.scouted_to_needles(number, route) else return
+  (before, site) = sample_games.scouted_to_needles(number, route) else return
   var game = copy before, again = copy before
   expect_comparison(edit game, site)
 

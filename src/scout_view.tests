@@ -1,15 +1,18 @@
 import random
+import ./color_math
 import ./night
-import ./play { Game, Witness, is_within }
+import ./play { Game }
+import ./screens
 import ./weather
+import ./witness { Witness, is_within }
 
 // The hiker, the tent or the cursor hides the squares in `covered`.
 fn expect_map(edit game: Game, witness: Witness, covered: [Square]) {
-  glyphs = play.map_glyphs(game.screen())
+  glyphs = screens.map_glyphs(game.screen())
   seen = witness.seen(game)
   wrong = squares.filter(square => {
     kinds = seen.filter(clue => clue.at == square).map(clue => clue.hazard)
-    not covered.has(square) and not play.marks(glyphs.at(square), kinds)
+    not covered.has(square) and not screens.marks(glyphs.at(square), kinds)
   })
 
   expect wrong == []
@@ -47,7 +50,7 @@ test "just the ground that she hasn't searched is dim" {
   var witness = Witness.new(game)
   witness.watch(edit game, "wwddddww dddddddd")
   lit = map.terrain(game.app.world.valley)
-  shown = play.map_backgrounds(game.frame())
+  shown = screens.map_backgrounds(game.frame())
   marked = witness.seen(game).map(clue => clue.at) + [game.app.scout.at]
   for square in squares.filter(each => not marked.has(each)) {
     expect (shown.at(square) == lit.at(square).paper.color()) == witness.has_searched(square)
@@ -57,19 +60,19 @@ test "just the ground that she hasn't searched is dim" {
 // The hiker, the tent or the cursor hides the squares in `covered`.
 fn expect_greens(edit game: Game, witness: Witness, covered: [Square]) {
   frame = game.on_terminal()
-  (styles, glyphs) = (play.map_styles(frame), play.map_glyphs(frame.text()))
+  (styles, glyphs) = (screens.map_styles(frame), screens.map_glyphs(frame.text()))
   showing = squares.filter(square => not covered.has(square))
   unsearched = Set.of(
     showing
       .filter(square => not witness.has_searched(square))
       .map(square => styles.at(square).background)
   )
-  expect not unsearched.any(color => play.is_green_or_olive(color))
+  expect not unsearched.any(color => color_math.is_green_or_olive(color))
   for square in showing.filter(each => witness.has_searched(each)) {
     if game.app.world.valley.cover.at(square) is :rock | :stream { continue }
     (ink, paper) = (styles.at(square).color, styles.at(square).background)
-    expect play.is_green_or_olive(paper)
-    expect unsearched.all(color => play.are_plainly_different(paper, color))
+    expect color_math.is_green_or_olive(paper)
+    expect unsearched.all(color => color_math.are_plainly_different(paper, color))
     expect glyphs.at(square).is_blank() or ink != paper
   }
 }
@@ -107,7 +110,7 @@ fn Witness.notes(self, game: Game, site: Square) -> List<Text> {
 
 // Returns the notes that the screen has for this site, once they're checked.
 fn expect_notes(edit game: Game, witness: Witness, site: Square) -> List<Text> {
-  panel = play.side_panel(game.screen())
+  panel = screens.side_panel(game.screen())
   expect panel[0].starts_with("{site.label()} · ") and panel[4] == "Within two squares"
   notes: List<Text> = panel[5..]
     .split_where(row => row.is_empty())[0]
@@ -162,7 +165,7 @@ fn true_hint(tonight: night.Night) -> Str {
   if is_windy { "lens-shaped clouds" } else { "There isn't a cloud" }
 }
 
-fn panel_words(screen: Str) -> Text { play.side_panel(screen).join(" ") }
+fn panel_words(screen: Str) -> Text { screens.side_panel(screen).join(" ") }
 
 test "the dusk sky hints at the night that comes" (number: u32) {
   var game = Game.new(number)
@@ -196,7 +199,7 @@ test "trees lean the way that a storm's wind blows, whichever way that is" {
     trees = game.app.world.clues.first_where(clue => clue.hazard is :gale) else continue
     screen = game.press(play.keys_between(land.trailhead, trees.at))
     arrow = arrow_for(weather.Weather.new(land, :storm, 100, 20).quarters[20].wind_to)
-    expect play.side_panel(screen).has("/ leaning trees {arrow}")
+    expect screens.side_panel(screen).has("/ leaning trees {arrow}")
     arrows.add(arrow)
   }
 
@@ -211,7 +214,7 @@ test "the stream's arrows point downhill, and the day's breeze the other way" (n
   (down, up) = if lowest.x == 0 { ("←", "→") } else { ("→", "←") }
   screen = game.screen()
   expect screen.contains("~{down}") and not screen.contains("~{up}")
-  expect play.side_panel(screen).has("Breeze {up} up the valley")
+  expect screens.side_panel(screen).has("Breeze {up} up the valley")
     == (game.app.world.night.sky != :gusty)
 }
 
@@ -222,9 +225,9 @@ test "the notes and the map give a square's cover, slope and height" {
     ("wwddddww", ["E6 · Meadow", "A slight slope", "3.4 m above the stream"], " 3"),
   )
   var game = Game.new(7)
-  expect play.side_panel(game.press(keys))[..3].join("|") == notes.join("|")
+  expect screens.side_panel(game.press(keys))[..3].join("|") == notes.join("|")
   spot = game.app.scout.at
-  expect play.map_glyphs(game.press("sm")).at(spot) == height
+  expect screens.map_glyphs(game.press("sm")).at(spot) == height
 }
 
 test "the map shows her trail and where she is, and the clock what it has cost" {
@@ -232,7 +235,7 @@ test "the map shows her trail and where she is, and the clock what it has cost" 
   var witness = Witness.new(game)
   witness.watch(edit game, "wwddddww")
   screen = game.screen()
-  (glyphs, marked) = (play.map_glyphs(screen), witness.seen(game).map(clue => clue.at))
+  (glyphs, marked) = (screens.map_glyphs(screen), witness.seen(game).map(clue => clue.at))
   for square in squares.filter(each => not marked.has(each)) {
     expect (glyphs.at(square) == "@ ") == (square.label() == "E6")
     expect (glyphs.at(square) is "• " | "@ ") == witness.stood.has(square)
@@ -245,7 +248,7 @@ test "the map shows her trail and where she is, and the clock what it has cost" 
 test "the cursor shows whether the tent or the fire may go there" {
   (keys, glyph) = each(("t", "/\\"), ("ts", "><"), ("t\rs", "()"), ("t\rssss", "><"))
   var game = Game.new(7)
-  glyphs = play.map_glyphs(game.press(keys))
+  glyphs = screens.map_glyphs(game.press(keys))
   :placing_tent(cursor) | :placing_fire(_, cursor) = game.app.stage else panic("she's placing")
   expect glyphs.at(cursor) == glyph
 }
@@ -254,7 +257,7 @@ test "a find is told with its own sight and lesson, where there's room" (number:
   set_time_limit(120s)
   var game = Game.new(number), rng = random.new(route)
   for _ in 0..12 {
-    rows = play.messages(game.press(game.wander(edit rng)))
+    rows = screens.messages(game.press(game.wander(edit rng)))
     told = rows.join(" ")
     :found(finds) = game.app.news else continue
     kinds = Set.of(finds.map(clue => clue.hazard))
@@ -278,7 +281,7 @@ test "a hollow is called a dip, and ground that drains isn't" {
       and squares.all(
         each => not is_within(each, site, 1) or land.ground.at(each) >= land.ground.at(site)
       )
-    expect play.side_panel(game.screen()).has("A dip that can't drain") == is_dip
+    expect screens.side_panel(game.screen()).has("A dip that can't drain") == is_dip
     if is_dip { dips += 1 }
     _ = game.press(if site.x < 25 { "d" } else { "s" + "a".repeat(25) })
   }
@@ -288,7 +291,7 @@ test "a hollow is called a dip, and ground that drains isn't" {
 
 test "before a dry wind from the south, she isn't told of a breeze up the valley" {
   var game = Game.new(55)
-  expect play.side_panel(game.screen()).has("Steady wind ↑")
+  expect screens.side_panel(game.screen()).has("Steady wind ↑")
   expect game.press("t\rs\r\r").contains("The wind held steady. Put the fire downwind of the tent.")
 }
 
@@ -297,7 +300,7 @@ test "the notes' arrow is the wind that her fire is lit in, and a breeze is one 
 ) {
   var game = Game.new(number)
   evening = game.app.world.night.scenes[..8].map(scene => scene.air.wind_to)
-  note = play.side_panel(game.press("t\r"))
+  note = screens.side_panel(game.press("t\r"))
       .first_where(row => row.starts_with("Breeze ") or row.starts_with("Steady wind "))
     else panic("the notes give the wind")
   expect note.contains(arrow_for(evening[0]))
@@ -336,12 +339,12 @@ test "a step that finds nothing takes away \"nothing new\", and leaves any other
   for _ in 0..12 {
     for key in game.wander(edit rng).chars {
       (from, known) = (game.app.scout.at, witness.seen(game))
-      before = play.messages(game.screen())
+      before = screens.messages(game.screen())
       witness.watch(edit game, "{key}")
       if key == ' ' or witness.seen(game) != known or game.app.scout.is_dark() { continue }
 
       is_stale = before.has(nothing_new) and game.app.scout.at != from
-      expect play.messages(game.screen()) == if is_stale { ["", "", ""] } else { before }
+      expect screens.messages(game.screen()) == if is_stale { ["", "", ""] } else { before }
     }
   }
 }
@@ -350,7 +353,7 @@ test "a look that there's no time for is refused, and costs nothing" {
   var game = Game.new(19)
   expect game.press(" ".repeat(29) + "d").contains(" 1:19 of daylight")
   screen = game.press(" ")
-  expect play.messages(screen)[0]
+  expect screens.messages(screen)[0]
     == "There isn't enough daylight left for a careful look. Press t to make camp."
   expect screen.contains(" 1:19 of daylight") and game.app.stage is :scouting
 }
@@ -358,16 +361,16 @@ test "a look that there's no time for is refused, and costs nothing" {
 test "the notes tell a marked slope from a steep one" {
   (keys, label, slope) = each(("", "A8", "A marked slope"), ("w", "A7", "A steep slope"))
   var game = Game.new(8)
-  notes = play.side_panel(game.press(keys))
+  notes = screens.side_panel(game.press(keys))
   expect notes[0].starts_with("{label} · ") and notes[1] == slope
 }
 
 test "heights stay on while she places the fire, but not in the night or after a retry" {
   var game = Game.new(8), plain = Game.new(8)
-  corner = play.square_named("A1")
-  expect play.map_glyphs(game.press("mt\r")).at(corner) == "10"
+  corner = screens.square_named("A1")
+  expect screens.map_glyphs(game.press("mt\r")).at(corner) == "10"
   var switched = copy game
-  expect play.map_glyphs(switched.press("m")).at(corner) == "^ "
+  expect screens.map_glyphs(switched.press("m")).at(corner) == "^ "
 
   start = plain.screen()
   expect game.press("x") == plain.press("t\rx")

@@ -1,9 +1,10 @@
 // Valley 7 starts at A10, and its stream is at A8.
 import random
 import ./clues
-import ./play { Game }
-import ./hazards
 import ./grid
+import ./hazards
+import ./play { Game }
+import ./screens
 
 const escape = "\x1b"
 
@@ -241,7 +242,7 @@ test "a spot with four troubles and a risk fits below the map" { mash_keys(3_253
 // The rows below the map, as one text.
 fn told_after(number: u32, keys: Str) -> Text {
   var game = Game.new(number)
-  play.messages(game.press(keys)).join(" ")
+  screens.messages(game.press(keys)).join(" ")
 }
 
 test "a crowded trailhead's clues are all told" {

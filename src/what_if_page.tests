@@ -1,8 +1,11 @@
 import random
 import ./grid { squares }
-import ./play { Game, Witness, camp_at, is_within, scouted, square_named }
+import ./play { Game, camp_at }
+import ./sample_games { scouted }
+import ./screens { square_named }
 import ./sleep { Sleep }
 import ./weather
+import ./witness { Witness, is_within }
 
 // Valley 10, with the tent at G4 and the fire at G5, under dead limbs.
 const under_limbs = "wwwddddddt\rs\r\r"
@@ -15,7 +18,7 @@ const night_names = ["Last night", "Clear", "Showers", "Storm", "Dry wind", "Clo
 
 // What each of the six rows says after its night's name.
 fn outcomes(screen: Str) -> List<Text> {
-  rows = play.side_panel(screen)[1..]
+  rows = screens.side_panel(screen)[1..]
   List.filled_by(6, row => {
     outcome = rows[row].strip_prefix("{night_names[row]} ") else panic("{rows[row]} is misnamed")
     "{outcome.trim()}"
@@ -28,9 +31,9 @@ test "a calm night under dead limbs is shown beside the nights that drop them" {
   expect page.lines()[0].contains("4 What if")
   expect outcomes(page)
     == ["7h 39m", "7h 20m", "falling limb", "falling limb", "falling limb", "8h 00m"]
-  expect play.messages(page)
+  expect screens.messages(page)
     == ["G4, with a fire at G5: 7h 39m of sleep.", "Minutes lost: cold 21", ""]
-  expect play.messages(game.press(each("s", "j", "\x1b[B").repeat(3))) == [
+  expect screens.messages(game.press(each("s", "j", "\x1b[B").repeat(3))) == [
     "G4, with a fire at G5: 1h 00m of sleep.",
     "23:00  A dead limb crashes down on your tent.",
     "You saw the warning: dead limbs at G5.",
@@ -59,7 +62,7 @@ test "a square that only showers swamp has a warning, which a look from it shows
   var game = Game.new(8), careful = Game.new(8)
   page = game.press("ddddst\rx\r4ss")
   expect outcomes(page) == ["flood", "hard frost", "swamping", "flood", "6h 27m", "flood"]
-  told = play.messages(page)
+  told = screens.messages(page)
   expect told[0] == "E9, with no fire: 2h 58m of sleep."
   expect told[1] == "02:00  Rainwater pours in and swamps your tent."
   (_, some(place)) = told[2].cut_text(" the warning: flattened grass at ") else panic("it warns")
@@ -67,33 +70,33 @@ test "a square that only showers swamp has a warning, which a look from it shows
   expect is_within(grass, square_named("E9"), 2)
   _ = careful.press("dddds ")
   expect careful.app.seen_clues().any(clue => clue.hazard is :runoff and clue.at == grass)
-  expect play.side_panel(careful.screen()).has("= flattened grass")
+  expect screens.side_panel(careful.screen()).has("= flattened grass")
 }
 
 test "the map marks what the selected night strikes, and has a legend" {
   var game = Game.new(10)
   limbs = ["E4", "F4", "G4", "H4", "G5"].map(label => square_named(label))
-  storm = play.map_glyphs(game.press("{under_limbs}4sss"))
+  storm = screens.map_glyphs(game.press("{under_limbs}4sss"))
   expect not storm.at(limbs[0]).contains("×")
   expect limbs[1..].map(square => storm.at(square)).join(" ") == "×× /\\ ×× Y×"
 
-  clear = play.map_glyphs(game.press("ww"))
+  clear = screens.map_glyphs(game.press("ww"))
   expect limbs[..4].all(square => clear.at(square) is not "××" | "++")
   expect clear.at(square_named("I4")) == "++" and not clear.at(limbs[4]).contains("Y")
-  expect play.side_panel(game.screen()).last_items(3).join("|")
+  expect screens.side_panel(game.screen()).last_items(3).join("|")
     == "/\\ the tent|×× danger to a tent|++ danger to a fire only"
 }
 
 test "the tent keeps its color under two clues" {
   var game = Game.new(8)
   tent = square_named("E9")
-  expect play.marks(play.map_glyphs(game.press("ddddst\rx\r4ss")).at(tent), [:flood, :runoff])
-  shown = play.map_backgrounds(game.frame())
+  expect screens.marks(screens.map_glyphs(game.press("ddddst\rx\r4ss")).at(tent), [:flood, :runoff])
+  shown = screens.map_backgrounds(game.frame())
   expect squares.filter(square => shown.at(square) == map.tent.paper.color()) == [tent]
 }
 
 fn expect_strikes_mapped(edit game: Game, witness: Witness, tent: Square, dangers: [Danger]) {
-  glyphs = play.map_glyphs(game.screen())
+  glyphs = screens.map_glyphs(game.screen())
   warnings = (witness.seen(game) + witness.walked_past(game)).filter(
     clue => dangers.any(danger => danger.hazard == clue.hazard and is_within(danger.at, clue.at, 2))
   )
@@ -105,7 +108,7 @@ fn expect_strikes_mapped(edit game: Game, witness: Witness, tent: Square, danger
     if square == tent and kinds.is_empty() {
       expect glyph == "/\\"
     } else {
-      expect play.marks(glyph, kinds)
+      expect screens.marks(glyph, kinds)
     }
 
     if kinds.size >= 2 { continue }
@@ -116,7 +119,7 @@ fn expect_strikes_mapped(edit game: Game, witness: Witness, tent: Square, danger
 }
 
 fn expect_night_told(edit game: Game, witness: Witness, slept: Sleep) {
-  told = play.messages(game.screen())
+  told = screens.messages(game.screen())
   expect told[0].ends_with(": {duration(slept.minutes())} of sleep.")
   danger = slept.strike else {
     expect told[1].starts_with("Minutes lost: ") == (slept.minutes() < 480) and told[2] == ""
@@ -143,7 +146,7 @@ test "each row has its own night's outcome, map and story" (number: u32, route: 
 
 // The rows under "Best in any weather".
 fn best_spots(screen: Str) -> Text {
-  rows = play.side_panel(screen)
+  rows = screens.side_panel(screen)
   heading = rows.find("Best in any weather") else panic("it has the heading")
   rows[heading + 1..].split_where(row => row.is_empty())[0].join("|")
 }
@@ -234,10 +237,10 @@ test "the best spots agree with a plain search" (number: u32, route: u32) {
 // Retries the valley at each best spot, knowing only what the page says of it.
 fn expect_best_spots_as_told(edit game: Game, own: Camp) {
   _ = camp_at(edit game, own)
-  rows = play.side_panel(game.press("4"))
+  rows = screens.side_panel(game.press("4"))
   for index, row in rows {
     ["Trail" | "Valley", label, hours, minutes] = row.words().list() else continue
-    site = play.camp_named("{label}, {rows[index + 1]}")
+    site = screens.camp_named("{label}, {rows[index + 1]}")
     var again = copy game
     _ = again.press("r")
     _ = again.press(play.keys_between(again.app.scout.at, site.tent) + "t")
@@ -264,7 +267,7 @@ test "a best spot is as the page says after her own fire was in dry needles" (
   route: u32,
 ) {
   set_time_limit(120s)
-  var (game, site) = play.scouted_to_needles(number, route) else return
+  var (game, site) = sample_games.scouted_to_needles(number, route) else return
   expect_best_spots_as_told(edit game, site)
   expect_best_spots_found(edit game, site)
 }
@@ -275,11 +278,11 @@ test "Enter opens the page for another spot, and Esc goes back to its row" {
   spots = game.press("2s")
   expect spots.lines()[23].contains("Enter what if") and spots.lines()[23].contains("q quit")
   page = game.press("\r")
-  expect play.messages(page)[0] == "E4, with a fire at E5: 7h 37m of sleep."
+  expect screens.messages(page)[0] == "E4, with a fire at E5: 7h 37m of sleep."
   expect outcomes(page) == ["7h 37m", "7h 19m", "8h 00m", "8h 00m", "8h 00m", "8h 00m"]
   expect best_spots(page) == "Trail E4 7h 19m|with a fire at E5|Valley I3 7h 20m|with a fire at H4"
   expect page.lines()[23].contains("Esc back") and page.lines()[23].contains("q quit")
-  expect play.map_glyphs(page).at(square_named("E4")) == "/\\"
+  expect screens.map_glyphs(page).at(square_named("E4")) == "/\\"
   expect game.press("sss{escape}") == spots
   expect game.press("4") == own
 }
@@ -302,9 +305,9 @@ test "Esc brings a row far down a long list back into view" {
   spots = game.press("ww{"d".repeat(25)}t\rx\r2{"s".repeat(22)}")
   _ = game.press("\r")
   back = game.press(escape)
-  expect play.messages(back) == play.messages(spots)
-  label = play.messages(back)[0].cut(',').0
-  expect play.side_panel(back).any(row => row.contains(" {label} "))
+  expect screens.messages(back) == screens.messages(spots)
+  label = screens.messages(back)[0].cut(',').0
+  expect screens.side_panel(back).any(row => row.contains(" {label} "))
 }
 
 test "a spot is sound exactly when none of its six rows is an emergency" (number: u32, route: u32) {
@@ -315,9 +318,9 @@ test "a spot is sound exactly when none of its six rows is an emergency" (number
   :morning(morning) = copy game.app.stage else panic("it's morning")
   _ = game.press("2")
   for spot in morning.report.spots {
-    listed = play.messages(game.screen())
+    listed = screens.messages(game.screen())
     page = game.press("\r")
-    expect listed[0].starts_with(play.messages(page)[0]) and best_spots(page) == best
+    expect listed[0].starts_with(screens.messages(page)[0]) and best_spots(page) == best
     tent = spot.site.tent
     expect spot.site
       == if tent == site.tent { site } else { plain_copy(game.app.world, site, tent) }
@@ -338,7 +341,7 @@ test "she can watch the storm flood her camp, and her own night stays as it was"
   expect not game.wait(20).contains("!!")
   flooded = game.wait(1)
   expect flooded.contains("01:15  The stream bursts its banks and sweeps through your tent.")
-  expect play.map_glyphs(flooded).at(square_named("Z12")) == "!!"
+  expect screens.map_glyphs(flooded).at(square_named("Z12")) == "!!"
   expect game.press("\r") == storm_row
   expect game.press("1") == first_page
   expect game.press("v").starts_with("A night of showers")
@@ -353,7 +356,7 @@ test "a night at another spot ends back on that spot and row, and Esc still goes
   page = game.press("\r" + "s".repeat(row))
   dusk = game.press("v")
   expect dusk.starts_with("What if · ") == (row > 0) and dusk.contains("At your tent, E4")
-  expect play.map_glyphs(dusk).at(square_named("E5")) == "()"
+  expect screens.map_glyphs(dusk).at(square_named("E5")) == "()"
   expect page == if each(true, false) { game.wait(40) } else { game.press(" dd\r") }
   expect game.press(escape) == spots
 }
