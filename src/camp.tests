@@ -1,14 +1,13 @@
-import random
 import ./grid { Grid }
+import ./sample_land { invented_valley }
 import ./valley { Cover }
 
 fn at(x: Int, y: Int) -> Square { Square { x, y } }
 
 // A meadow with a stream along row 9.
 fn riverside() -> Valley {
-  var rng = random.new(1)
   cover = Grid.of(square => if square.y == 9 { Cover.stream } else { Cover.meadow })
-  Valley { ..Valley.invent(edit rng), cover, tinder: [] }
+  Valley { ..invented_valley(1), cover, tinder: [] }
 }
 
 test "a tent goes on dry ground where she has stood" {

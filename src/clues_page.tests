@@ -73,7 +73,7 @@ test "a cloudburst makes some clues come true, and not others" {
 test "the unseen clues are listed and then the seen ones, each from west to east" {
   var game = Game.new(7)
   page = game.press("wwddddww t\rx\r3")
-  rows = screens.side_panel(page)[1..].filter(row => not row.is_empty())
+  rows = screens.list_rows(page)
   expect rows.map(row => row.words().list()[..2].join(" "))
     == ["! B12", "! D10", "! G10", "! H10", "✓ B11", "✓ C8", "✓ D7", "✓ D7"]
   expect rows[6].ends_with("flattened grass") and rows[7].ends_with("frosted ferns")

@@ -1,18 +1,13 @@
-import random
 import ./grid { Grid }
+import ./sample_land { invented_valley, valley_and_weather }
 import ./weather { Sky, Weather }
-
-fn invented(seed: u32) -> Valley {
-  var rng = random.new(seed)
-  Valley.invent(edit rng)
-}
 
 fn dangers_under(land: Valley, sky: Sky) -> List<Danger> {
   find_dangers(land, Night.run(land, Weather.new(land, sky, 100, 20)))
 }
 
 fn hazards_under(sky: Sky) -> Set<Hazard> {
-  Set.of(dangers_under(invented(1), sky).map(danger => danger.hazard))
+  Set.of(dangers_under(invented_valley(1), sky).map(danger => danger.hazard))
 }
 
 test "each kind of night has its own hazards" {
@@ -24,21 +19,21 @@ test "each kind of night has its own hazards" {
 
 test "a dead tree drops its limbs on the nine squares below it, once the wind is strong enough" {
   tree = Square { x: 4, y: 2 }
-  land = Valley { ..invented(1), dead_trees: [valley.Weakness { at: tree, limit: 66 }] }
+  land = Valley { ..invented_valley(1), dead_trees: [valley.Weakness { at: tree, limit: 66 }] }
   limbs = dangers_under(land, :storm).filter(danger => danger.hazard is :limb)
   expect limbs.size == 9 and limbs.all(limb => limb.at.distance(tree) <= 1 and limb.quarter == 20)
   expect not dangers_under(land, :gusty).any(danger => danger.hazard is :limb)
 }
 
 test "rocks roll downhill" (seed: u32) {
-  land = invented(seed)
+  land = invented_valley(seed)
   for rock in land.loose_rocks {
     expect rock_path(land, rock.at).map(square => -land.ground.at(square)).is_sorted()
   }
 }
 
 test "dangers come in order, on land, and a fire that's out can't spread" (seed: u32, sky: Sky) {
-  land = invented(seed)
+  land = invented_valley(seed)
   dangers = dangers_under(land, sky)
   expect dangers.map(danger => danger.quarter).is_sorted()
   expect dangers.all(danger => land.is_land(danger.at))
@@ -68,9 +63,8 @@ fn strikes(land: Valley, tonight: Night, hazard: Hazard, at: Square, quarter: Qu
 
 test "no danger is left out, made up or mistimed" (seed: u32) {
   set_time_limit(120s)
-  var rng = random.new(seed)
-  land = Valley.invent(edit rng)
-  tonight = Night.run(land, Weather.invent(land, edit rng))
+  (land, forecast) = valley_and_weather(seed)
+  tonight = Night.run(land, forecast)
   var expected = Set<Danger>()
   for at in squares.filter(square => land.is_land(square)) {
     for hazard in Hazard.all {
@@ -90,7 +84,7 @@ test "no danger is left out, made up or mistimed" (seed: u32) {
 test "a rock rolls on while the ground is steep, and stops on the first gentle square" {
   heights = [1000, 800, 740, 681]
   land = Valley {
-    ..invented(1),
+    ..invented_valley(1),
     ground: Grid.of(square => heights.get(square.x) else (600 - square.x)),
   }
 

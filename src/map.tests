@@ -2,6 +2,7 @@ import random
 import ./camp
 import ./color_math { paleness }
 import ./play { Game }
+import ./sample_land { invented_valley }
 import ./screens { square_named }
 import ./valley { Cover }
 
@@ -28,8 +29,7 @@ table palest_at(cover: Cover) -> Int {
 test "meadow, forest and rock are paler when they're a metre higher, and never darker" (
   number: u32,
 ) {
-  var rng = random.new(number)
-  land = Valley.invent(edit rng)
+  land = invented_valley(number)
   lifted = Valley { ..land, ground: Grid.of(square => land.ground.at(square) + 100) }
   (lower, higher) = (terrain(land), terrain(lifted))
   for square in squares {

@@ -1,13 +1,12 @@
-import random
+import ./sample_land { invented_valley }
 
 // Open ground that falls to the east, with a hollow in it.
 const hollow = Square { x: 12, y: 5 }
 const hillside = Square { x: 12, y: 14 }
 
 fn slope_with_hollow() -> Valley {
-  var rng = random.new(1)
   Valley {
-    ..Valley.invent(edit rng),
+    ..invented_valley(1),
     ground: Grid.of(square => 3000 - 60 * square.x - if square == hollow { 250 } else { 0 }),
     cover: Grid.of(_ => Cover.meadow),
     downstream: :east,
@@ -37,8 +36,7 @@ test "trees shelter the ground behind them, and not in front" {
 }
 
 test "a cloudburst upstream floods only the low ground" (seed: u32) {
-  var rng = random.new(seed)
-  land = Valley.invent(edit rng)
+  land = invented_valley(seed)
   crest = run(land, :thunder).scenes[25].conditions
   for square in squares {
     expect (crest.at(square).water > 0) == (land.above_stream(square) < 125)

@@ -6,8 +6,8 @@ import ./screens
 // Walks to the tent's square, makes this camp, and pauses the night at 20:00.
 fn turned_in(number: u32, site: Camp) -> Game {
   var game = Game.new(number)
-  fire_keys = if site.fire is some(fire) { play.keys_between(site.tent, fire) + "\r" } else { "x" }
-  _ = game.press("{play.keys_between(game.app.scout.at, site.tent)}t\r{fire_keys} ")
+  walk = play.keys_between(game.app.scout.at, site.tent)
+  _ = game.press("{walk}t{play.camping_keys(site.tent, site)} ")
   game
 }
 

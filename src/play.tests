@@ -8,6 +8,8 @@ import ./camp { Camp }
 import ./grid { Square }
 import ./view
 
+pub const escape = "\x1b"
+
 pub data Game { app: App, session: ui.Session, palette: ColorSupport = :true_color }
 
 pub fn Game.new(number: u32, size: (Int, Int) = (80, 24)) -> Game {
@@ -62,8 +64,13 @@ pub fn Game.wander(self, edit rng: Rng) -> Text {
   key.repeat(if key == " " { 1 } else { rng.between(1, 5) })
 }
 
+// The keys that make this camp and start its night, when the tent's cursor is on `from`.
+pub fn camping_keys(from: Square, site: Camp) -> Text {
+  fire_keys = if site.fire is some(fire) { keys_between(site.tent, fire) + "\r" } else { "x" }
+  "{keys_between(from, site.tent)}\r{fire_keys}"
+}
+
 // Makes this camp, and returns the first page of the report.
 pub fn camp_at(edit game: Game, site: Camp) -> Text {
-  fire_keys = if site.fire is some(fire) { keys_between(site.tent, fire) + "\r" } else { "x" }
-  game.press("{keys_between(game.app.scout.at, site.tent)}\r{fire_keys}\r")
+  game.press(camping_keys(game.app.scout.at, site) + "\r")
 }

@@ -1,32 +1,19 @@
 // Plays the second page's list of poorest nights.
 import ./camp
-import ./play { Game, camp_at }
-import ./sample_games { scouted }
-import ./screens { highlighted_squares, red_rows, selected_row, square_named }
+import ./play { Game, camp_at, escape }
+import ./sample_games { long_walk, on_the_flat, scouted, under_limbs }
+import ./screens {
+  highlighted_squares, list_rows, night_names, red_rows, selected_row, square_named,
+}
 import ./witness { Witness }
 
-// Valley 10, with the tent at G4 and the fire at G5, under dead limbs.
-const under_limbs = "wwwddddddt\rs\r\r"
-
-// Valley 9, with the tent at Z12 and the fire at Z13, on the flood flat.
-const on_the_flat = "ssst\rs\r\r"
-
-const escape = "\x1b"
-
 fn heading(screen: Str) -> Text { screens.side_panel(screen)[0] }
-
-// The list's rows that are on the screen.
-fn rows(screen: Str) -> List<Text> {
-  screens.side_panel(screen)[1..]
-    .filter(row => not row.is_empty())
-    .map(row => row.words().list().join(" "))
-}
 
 test "p ranks the spots by their poorest night, and maps and tells that night" {
   var game = Game.new(10)
   page = game.press("{under_limbs}2p")
   expect heading(page) == "Sleep, poorest night"
-  expect rows(page) == [
+  expect list_rows(page) == [
     "1 E4 7h 19m",
     "2 A6 6h 44m",
     "3 C4 6h 12m",
@@ -38,7 +25,7 @@ test "p ranks the spots by their poorest night, and maps and tells that night" {
     "9 You falling limb",
     "9 F4 falling limb",
   ]
-  expect red_rows(edit game) == rows(page)[7..]
+  expect red_rows(edit game) == list_rows(page)[7..]
   expect selected_row(edit game) == "9 You falling limb"
   expect screens.messages(page) == [
     "G4, with a fire at G5: 0h 00m of sleep. Poorest night: Dry wind.",
@@ -62,19 +49,19 @@ test "the selected spot stays selected when she switches, either way" {
   ]
   back = game.press("sp")
   expect heading(back) == "Sleep, the same night"
-  expect rows(back)[2] == "3 A6 7h 10m" and selected_row(edit game) == "3 A6 7h 10m"
+  expect list_rows(back)[2] == "3 A6 7h 10m" and selected_row(edit game) == "3 A6 7h 10m"
 }
 
 test "spots that tie share a place, in the order of last night's list" {
   var game = Game.new(7)
-  expect rows(game.press("sssst\rs\r\r2p"))
+  expect list_rows(game.press("sssst\rs\r\r2p"))
     == ["1 A13 6h 35m", "1 You 6h 35m", "3 A12 6h 12m", "4 A11 3h 36m", "5 A10 flood"]
 }
 
 test "last night is named where it ties for the poorest" {
   var game = Game.new(22)
   page = game.press("wwwwt\rx\r2p")
-  expect rows(page) == ["1 You 6h 15m", "2 A7 flood", "3 A9 swamping", "4 A10 swamping"]
+  expect list_rows(page) == ["1 You 6h 15m", "2 A7 flood", "3 A9 swamping", "4 A10 swamping"]
   expect screens.messages(page) == [
     "A6, with no fire: 6h 15m of sleep. Poorest night: Last night.",
     "Minutes lost: cold 41, ground 32, chilled 32",
@@ -85,8 +72,8 @@ test "last night is named where it ties for the poorest" {
 test "a red row comes after a safe one, even if it gave more sleep" {
   var game = Game.new(15)
   page = game.press("sssst\rx\r2p")
-  expect rows(page)[..2] == ["1 A14 2h 40m", "2 You 2h 08m"]
-  expect red_rows(edit game) == rows(page)[2..]
+  expect list_rows(page)[..2] == ["1 A14 2h 40m", "2 You 2h 08m"]
+  expect red_rows(edit game) == list_rows(page)[2..]
   expect screens.messages(game.press("sssswww"))[0].contains("2h 08m")
   expect screens.messages(game.press("s"))[0].starts_with("A11, with no fire: 2h 14m of sleep.")
 }
@@ -94,7 +81,7 @@ test "a red row comes after a safe one, even if it gave more sleep" {
 test "a camp that a storm floods is red, though a safe night gives it less sleep" {
   var game = Game.new(792)
   page = game.press("wwwwwaaat\rx\r2p")
-  expect rows(page) == [
+  expect list_rows(page) == [
     "1 Z7 6h 16m",
     "2 Y7 5h 12m",
     "3 X7 4h 07m",
@@ -103,7 +90,7 @@ test "a camp that a storm floods is red, though a safe night gives it less sleep
     "6 Z11 swamping",
     "7 Z12 swamping",
   ]
-  expect red_rows(edit game) == rows(page)[4..]
+  expect red_rows(edit game) == list_rows(page)[4..]
   told = screens.messages(game.press("ssss"))
   expect told[0] == "W7, with no fire: 3h 09m of sleep. Poorest night: Storm."
   expect told[1] == "02:15  The stream bursts its banks and sweeps through your tent."
@@ -115,7 +102,7 @@ test "of the nights with an emergency, the poorest is the one with the least sle
   var game = Game.new(170)
   expect game.press("wwwddddt\rx\r").contains("This camp wasn't safe.")
   page = game.press("2p")
-  expect rows(page) == [
+  expect list_rows(page) == [
     "1 C10 flood",
     "2 B10 flood",
     "3 You flood",
@@ -124,7 +111,7 @@ test "of the nights with an emergency, the poorest is the one with the least sle
     "6 A13 flood",
     "7 A12 flood",
   ]
-  expect red_rows(edit game) == rows(page)
+  expect red_rows(edit game) == list_rows(page)
   expect screens.messages(game.press("\x1b[Hss"))[0]
     == "E10, with no fire: 2h 35m of sleep. Poorest night: Storm."
 }
@@ -137,8 +124,9 @@ test "reached any other way, the page shows last night's list from the top" {
   )
   last_night = game.press("2")
   expect heading(last_night) == "Sleep, the same night"
-  expect selected_row(edit game) == "1 You 8h 00m lucky" and rows(last_night)[0].contains("You")
-  expect rows(game.press("P")) == ["1 Z9 3h 11m", "2 You flood", "3 Z10 flood"]
+  expect selected_row(edit game) == "1 You 8h 00m lucky"
+    and list_rows(last_night)[0].contains("You")
+  expect list_rows(game.press("P")) == ["1 Z9 3h 11m", "2 You flood", "3 Z10 flood"]
   expect game.press("2") == last_night
   expect game.press(each("p32", "p1p2", "psad", "psda", "p\r2", "p\raa", "pv\r2")) == last_night
   expect game.press("p1") == first_page
@@ -168,7 +156,7 @@ test "the guide leaves the list and its spot as they were" {
 
 test "Enter opens a spot's poorest night, and Esc comes back to the same list and spot" {
   var game = Game.new(9)
-  expect rows(game.press("{on_the_flat}2p")) == ["1 Z9 3h 11m", "2 You flood", "3 Z10 flood"]
+  expect list_rows(game.press("{on_the_flat}2p")) == ["1 Z9 3h 11m", "2 You flood", "3 Z10 flood"]
   list = game.press("w")
   page = game.press("\r")
   expect heading(page) == "Six nights at Z9" and selected_row(edit game) == "Dry wind 3h 11m"
@@ -216,10 +204,10 @@ fn minutes_in(line: Str) -> Int {
 fn read_poorest(edit game: Game) -> Poorest {
   is_own = game.screen().contains("This was your camp.")
   var nights = List<Poorest>()
-  for row, night in ["Last night", "Clear", "Showers", "Storm", "Dry wind", "Cloudburst"] {
+  for row, night in night_names {
     page = game.press(if row == 0 { "\r" } else { "s" })
     told = screens.messages(page)
-    outcome = rows(page)[row].trim_prefix("{night} ")
+    outcome = list_rows(page)[row].trim_prefix("{night} ")
     nights.push(Poorest {
       tent: told[0].cut(',').0,
       is_own,
@@ -296,7 +284,7 @@ test "the list fits, and keeps its spot in view, after a trail of over a hundred
   set_time_limit(120s)
   var game = Game.new(1)
   var witness = Witness.new(game)
-  witness.watch(edit game, ("d".repeat(25) + "w" + "a".repeat(25) + "w").repeat(3))
+  witness.watch(edit game, long_walk)
   _ = camp_at(edit game, camp.Camp { tent: square_named("A8"), fire: square_named("A7") })
   top = game.press("2")
   expect expect_list(edit game).size > 100

@@ -4,7 +4,7 @@ import ./sleep { Sleep }
 type Move = go(Direction) | look
 
 // Each move goes four squares, so that a short list of them gets somewhere.
-fn scouted(world: World, moves: [Move]) -> Scout {
+fn hiker_after(world: World, moves: [Move]) -> Scout {
   var hiker = Scout.new(world.valley.trailhead)
   for move in moves {
     match move {
@@ -23,7 +23,7 @@ fn camp_at_trailhead(world: World) -> Camp {
 
 test "every dry spot that she passed is ranked once, safe ones first" (number: u32, moves: [Move]) {
   world = World.invent(number)
-  hiker = scouted(world, moves)
+  hiker = hiker_after(world, moves)
   report = Report.write(world, hiker, camp_at_trailhead(world))
   dry = hiker.trail.filter(square => world.valley.cover.at(square) != :stream)
   expect report.spots.size == dry.size
@@ -38,7 +38,7 @@ test "every dry spot that she passed is ranked once, safe ones first" (number: u
 
 test "a spot's night is the one that she gets by camping there in a new game" (number: u32) {
   world = World.invent(number)
-  hiker = scouted(world, [:go(world.valley.downstream.opposite()), :go(:north)])
+  hiker = hiker_after(world, [:go(world.valley.downstream.opposite()), :go(:north)])
   for spot in Report.write(world, hiker, camp_at_trailhead(world)).spots.first_items(2) {
     expect camp.tent_refusal(world.valley, hiker, spot.site.tent) is none
     expect spot.site.fire is some(fire)
@@ -58,7 +58,7 @@ test "a better fire is suggested only when there is one" {
 
 test "each clue is in exactly one list" (number: u32, moves: [Move]) {
   world = World.invent(number)
-  report = Report.write(world, scouted(world, moves), camp_at_trailhead(world))
+  report = Report.write(world, hiker_after(world, moves), camp_at_trailhead(world))
   listed = report.seen + report.walked_past + report.never_near
   expect listed.size == world.clues.size and Set.of(listed) == Set.of(world.clues)
 }
@@ -90,7 +90,7 @@ test "spots that tie share the first of their places" {
 // A report on four steps in one direction, with the tent where they end and no fire.
 fn report_after(number: u32, direction: Direction) -> Report {
   world = World.invent(number)
-  hiker = scouted(world, [:go(direction)])
+  hiker = hiker_after(world, [:go(direction)])
   Report.write(world, hiker, Camp { tent: hiker.at, fire: none })
 }
 

@@ -3,8 +3,10 @@ import ./camp { Camp }
 import ./grid { Square, squares }
 import ./hazards
 import ./play { Game, camp_at }
-import ./sample_games { scouted }
-import ./screens { camp_named, highlighted_squares, red_rows, selected_row, square_named }
+import ./sample_games { long_walk, scouted, under_limbs }
+import ./screens {
+  camp_named, highlighted_squares, list_rows, red_rows, selected_row, square_named,
+}
 import ./sleep { Sleep, duration }
 import ./weather
 import ./witness { Witness, is_within }
@@ -336,28 +338,21 @@ test "just the dangerous spots and the missed clues are listed in red" {
   expect red_rows(edit game) == missed
 }
 
-// The rows of the second page's list that are on the screen.
-fn listed_spots(edit game: Game) -> List<Text> {
-  screens.side_panel(game.press("2"))[1..]
-    .filter(row => not row.is_empty())
-    .map(row => row.words().list().join(" "))
-}
-
 test "a camp above the flood flat isn't told that the flat was best" {
   var game = Game.new(9)
   page = game.press("ssstwww\rs\r\r")
   expect page.contains("at Z9, with a fire at Z10.")
   expect page.lines().has("It ranks 3 of 3 spots on your trail. Only lucky spots did better.")
-  expect listed_spots(edit game) == ["1 Z12 8h 00m lucky", "2 Z10 6h 48m lucky", "3 You 6h 24m"]
+  expect list_rows(game.press("2")) == ["1 Z12 8h 00m lucky", "2 Z10 6h 48m lucky", "3 You 6h 24m"]
 }
 
 test "a lucky camp is told of the safe bet, though that gave less sleep" {
   var game = Game.new(10)
-  page = game.press("wwwddddddt\rs\r\r")
+  page = game.press(under_limbs)
   expect page.contains("You slept 7h 39m of 8 hours at G4")
   expect page.lines().has("Lucky this time. It risks falling limb.")
   expect page.lines().has("It ranks 1 of 10 spots on your trail. The safe bet was E4, with 7h 37m.")
-  lucky = listed_spots(edit game).filter(row => row.ends_with(" lucky"))
+  lucky = list_rows(game.press("2")).filter(row => row.ends_with(" lucky"))
   expect lucky.filter_map(row => row.words().get(1)).sorted() == ["D4", "F4", "You"]
 }
 
@@ -365,7 +360,7 @@ test "of spots that tie, the safe bet is the first that isn't lucky" {
   var game = Game.new(3)
   page = game.press("wwwt\rx\r")
   expect page.lines().has("It ranks 4 of 4 spots on your trail. The safe bet was A7, with 6h 41m.")
-  expect listed_spots(edit game)
+  expect list_rows(game.press("2"))
     == ["1 A8 6h 41m lucky", "1 A7 6h 41m", "1 A6 6h 41m", "4 You 6h 39m"]
 }
 
@@ -373,7 +368,7 @@ test "where only lucky spots were safe, none is named, and a swamped camp isn't 
   var game = Game.new(4)
   page = game.press("ssst\rx\r")
   expect page.lines().has("It ranks 3 of 3 spots on your trail. None was safe without luck.")
-  rows = listed_spots(edit game)
+  rows = list_rows(game.press("2"))
   lucky = rows.filter(row => row.ends_with(" lucky"))
   expect lucky.filter_map(row => row.words().get(1)).sorted() == ["Z7", "Z8"]
   expect rows[2] == "3 You swamping"
@@ -383,7 +378,7 @@ test "the safe bet and the lucky rows fit, after a trail of over a hundred spots
   set_time_limit(120s)
   var game = Game.new(1)
   var witness = Witness.new(game)
-  witness.watch(edit game, ("d".repeat(25) + "w" + "a".repeat(25) + "w").repeat(3))
+  witness.watch(edit game, long_walk)
   first_page = camp_at(edit game, Camp { tent: square_named("A8"), fire: none })
   expect first_page.contains("The safe bet was") and not first_page.contains("…")
   rows = read_spots(edit game)
@@ -410,7 +405,7 @@ test "other spots aren't condemned by a fire that's copied into dry needles" {
 test "her own fire stays in the dry needles where she lit it" {
   var game = Game.new(90)
   expect game.press("ddt\rd\r\r").contains("at C6, with a fire at D6.")
-  expect listed_spots(edit game).has("3 You wildfire")
+  expect list_rows(game.press("2")).has("3 You wildfire")
 }
 
 test "a camp that's lucky for its fire alone is told of another fire, and keeps its own night" {
@@ -420,7 +415,7 @@ test "a camp that's lucky for its fire alone is told of another fire, and keeps 
   expect page.lines().has("Lucky this time. It risks wildfire.")
   expect closing_advice(page)
     == [only_fire, "With a fire at B8, you'd have slept 8h 00m here safely."]
-  expect listed_spots(edit game)[0] == "1 You 8h 00m lucky"
+  expect list_rows(game.press("2"))[0] == "1 You 8h 00m lucky"
 }
 
 test "after a wildfire on a sound spot, the spot isn't blamed" {
@@ -446,7 +441,7 @@ test "a sound spot that only ties with the fire named isn't the safe bet" {
   var game = Game.new(153)
   expect closing_advice(game.press("at\rw\r\r"))
     == [only_fire, "With a fire at Z5, you'd have slept 6h 56m here safely."]
-  expect listed_spots(edit game).has("1 Z6 6h 56m")
+  expect list_rows(game.press("2")).has("1 Z6 6h 56m")
 }
 
 test "she's told to do without a fire where that gives the most sleep" {

@@ -8,6 +8,15 @@ import ./sleep
 import ./witness { Witness, is_within }
 import ./world { World }
 
+// Valley 10, with the tent at G4 and the fire at G5, under dead limbs.
+pub const under_limbs = "wwwddddddt\rs\r\r"
+
+// Valley 9, with the tent at Z12 and the fire at Z13, on the flood flat.
+pub const on_the_flat = "ssst\rs\r\r"
+
+// In valley 1, this passes over a hundred spots.
+pub const long_walk = ("d".repeat(25) + "w" + "a".repeat(25) + "w").repeat(3)
+
 // A valley, and a camp in it that this hazard is the first to strike.
 pub fn camp_struck_by(hazard: Hazard) -> (u32, Camp) {
   number: u32 = if hazard is :frost | :wildfire { 3 } else { 8 }

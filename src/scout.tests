@@ -1,11 +1,10 @@
-import random
 import ./grid { Grid }
+import ./sample_land { invented_valley }
 
 const start = Square { x: 5, y: 5 }
 
 fn level(cover: Cover) -> Valley {
-  var rng = random.new(1)
-  Valley { ..Valley.invent(edit rng), ground: Grid.of(_ => 0), cover: Grid.of(_ => cover) }
+  Valley { ..invented_valley(1), ground: Grid.of(_ => 0), cover: Grid.of(_ => cover) }
 }
 
 test "rough ground and climbing take longer, but going down doesn't" {

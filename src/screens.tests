@@ -8,6 +8,9 @@ import ./hazards { Hazard }
 import ./map
 import ./play { Game }
 
+// The rows of the report's fourth page begin with these.
+pub const night_names = ["Last night", "Clear", "Showers", "Storm", "Dry wind", "Cloudburst"]
+
 // The rows to the right of the map.
 pub fn side_panel(screen: Str) -> List<Text> {
   screen.lines()[1..20].map(line => {
@@ -15,6 +18,11 @@ pub fn side_panel(screen: Str) -> List<Text> {
     for char in line.pad_end(80).char_list()[56..] { row.push_char(char) }
     row.trim()
   })
+}
+
+// The rows below the side panel's heading that aren't blank, with one space between their words.
+pub fn list_rows(screen: Str) -> List<Text> {
+  side_panel(screen)[1..].filter(row => not row.is_empty()).map(row => row.words().list().join(" "))
 }
 
 // The three rows below the map.

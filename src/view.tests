@@ -3,10 +3,8 @@ import random
 import ./clues
 import ./grid
 import ./hazards
-import ./play { Game }
+import ./play { Game, escape }
 import ./screens
-
-const escape = "\x1b"
 
 test "the whole valley fits on the screen, with its map references" {
   var game = Game.new(7)

@@ -1,20 +1,11 @@
 import random
 import ./grid { squares }
-import ./play { Game, camp_at }
-import ./sample_games { scouted }
-import ./screens { square_named }
+import ./play { Game, camp_at, escape }
+import ./sample_games { on_the_flat, scouted, under_limbs }
+import ./screens { night_names, square_named }
 import ./sleep { Sleep }
 import ./weather
 import ./witness { Witness, is_within }
-
-// Valley 10, with the tent at G4 and the fire at G5, under dead limbs.
-const under_limbs = "wwwddddddt\rs\r\r"
-
-// Valley 9, with the tent at Z12 and the fire at Z13, on the flood flat.
-const on_the_flat = "ssst\rs\r\r"
-
-const escape = "\x1b"
-const night_names = ["Last night", "Clear", "Showers", "Storm", "Dry wind", "Cloudburst"]
 
 // What each of the six rows says after its night's name.
 fn outcomes(screen: Str) -> List<Text> {
