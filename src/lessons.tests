@@ -24,6 +24,8 @@ fn strikes_of(world: World, hazard: Hazard) -> List<Danger> {
   )
 }
 
+expect margin_taught(:limb, "squares") == 2 and margin_taught(:wildfire, "squares") == 2
+
 test "limbs, rocks and wildfires never strike as far from their clues as the lessons say to stay" (
   number: u32,
 ) {

@@ -28,13 +28,6 @@ test "a number always gives the same night and the same clues" {
   expect World.invent(12) == World.invent(12)
 }
 
-test "two squares from dead limbs or dry needles is far enough, as the lessons say" (number: u32) {
-  world = World.invent(number)
-  for danger in dangers_of_six_nights(world).filter(each => each.hazard is :limb | :wildfire) {
-    expect world.clues.any(clue => clue.hazard == danger.hazard and clue.at.distance(danger.at) < 2)
-  }
-}
-
 test "the world's dangers are those of its own night" (number: u32) {
   world = World.invent(number)
   expect world.dangers == hazards.find_dangers(world.valley, world.night)
