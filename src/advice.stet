@@ -31,12 +31,12 @@ pub fn Advice.choose(world: World, own: Spot, spots: [Spot]) -> Advice {
 
   // From an unsound camp, she's never sent to a spot that's no better than hers with a sound fire.
   claim every fire: Square? {
-    other = Camp { tent: own.site.tent, fire }
+    other = try_camp(world, Camp { tent: own.site.tent, fire })
     if not is_sound(own)
-        and is_always_spared(world, other)
+        and is_sound(other)
         and can_choose(world, own.site.tent, fire)
         and result.safe_bet is some(bet) {
-      is_better(bet, try_camp(world, other))
+      is_better(bet, other)
     }
   }
 

@@ -59,7 +59,7 @@ fn clue_details(world: World, report: Report, clue: Clue) {
     style: bold,
   )
   ui.styled_text(layout.lesson(clue.hazard))
-  came_true = world.dangers.any(danger => clue.warns_of(danger))
+  came_true = world.dangers_in(:tonight).any(danger => clue.warns_of(danger))
   ui.label(
     if came_true {
       "Last night, the danger was real within two squares of it."

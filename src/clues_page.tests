@@ -37,8 +37,8 @@ fn expect_clues(edit game: Game, witness: Witness, site: Camp) -> Set<Bool> {
     rows.add(row)
 
     details = screens.messages(game.screen())
-    was_real =
-      world.dangers.any(danger => danger.hazard == clue.hazard and is_within(danger.at, clue.at, 2))
+    was_real = world.dangers_in(:tonight)
+      .any(danger => danger.hazard == clue.hazard and is_within(danger.at, clue.at, 2))
     expect details[0].contains("{clue.sign().title} at {clue.at.label()}")
     expect details[1] == "{clue.sign().glyph} {clue.sign().lesson}"
     expect details[2]

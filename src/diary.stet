@@ -76,7 +76,8 @@ pub fn write(world: World, site: Camp, slept: Sleep, scenario: Scenario = :tonig
 
 test "a night's diary has its weather, her troubles and its emergency, in order" {
   stormy = World.invent(8)
-  flood = stormy.dangers.first_where(danger => danger.hazard is :flood) else panic("it floods")
+  flood = stormy.dangers_in(:tonight).first_where(danger => danger.hazard is :flood)
+    else panic("it floods")
   site = Camp { tent: flood.at, fire: none }
   entries = write(stormy, site, sleep.judge(stormy, site))
   expect entries.map(entry => entry.quarter).is_sorted()
@@ -101,7 +102,7 @@ test "any wind of more than 12 km/h is told once, when it starts, with where it'
   set_time_limit(120s)
   world = World.invent(u32(each(1..=40)))
   told = weather_entries(world, :tonight).filter(entry => entry.text.contains(" wind "))
-  start = world.night.scenes.find_where(scene => scene.air.wind > 12)
+  start = world.night_in(:tonight).scenes.find_where(scene => scene.air.wind > 12)
   expect told.size <= 1 and told.first()?.quarter == start
   from = world.valley.prevailing_wind.turned(4)
   expect told.all(entry => entry.text.ends_with(" from the {from.title}."))

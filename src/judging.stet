@@ -16,8 +16,7 @@ spec fn is_spared(dangers: [Danger], site: Camp) -> Bool {
 
 // Whether tonight and the five past nights all leave this camp alone.
 pub spec fn is_always_spared(world: World, site: Camp) -> Bool {
-  is_spared(world.dangers, site)
-    and every past in world.past_nights { is_spared(past.dangers, site) }
+  every each in world.nights { is_spared(each.dangers, site) }
 }
 
 pub fn try_camp(world: World, site: Camp) -> Spot {
@@ -27,14 +26,18 @@ pub fn try_camp(world: World, site: Camp) -> Spot {
   claim is_sound(result) == is_always_spared(world, site)
   claim is_sound(result) == sleep.has_no_emergency(world, site)
   claim every hazard: Hazard {
-    result.risks.has(hazard) == any past in world.past_nights {
-      any danger in past.dangers { danger.hazard == hazard and sleep.threatens(danger, site) }
+    result.risks.has(hazard) == any past: Scenario {
+      past != :tonight and any danger in world.dangers_in(past) {
+        danger.hazard == hazard and sleep.threatens(danger, site)
+      }
     }
   }
 
   risks = Hazard.all.filter(
-    hazard => world.past_nights.any(
-      past => past.dangers.any(danger => danger.hazard == hazard and sleep.threatens(danger, site))
+    hazard => Scenario.all.any(
+      past => past != :tonight
+        and world.dangers_in(past)
+          .any(danger => danger.hazard == hazard and sleep.threatens(danger, site))
     )
   )
   Spot { site, slept: sleep.judge(world, site), risks }

@@ -49,7 +49,7 @@ test "the readings are those of the night that she's judged by, at her own tent"
   // These have a hard frost, a flood and a gale.
   (number, site) = sample_games.camp_struck_by(each(Hazard.frost, :flood, :gale))
   var game = turned_in(number, site)
-  expect_readings(edit game, site, World.invent(number).night.scenes)
+  expect_readings(edit game, site, World.invent(number).night_in(:tonight).scenes)
 }
 
 // Steps through a night that's paused at 20:00.
@@ -74,14 +74,19 @@ test "the map shows the wind as it blows, and limbs and rocks once they have fal
   (number, site) = sample_games.camp_struck_by(:flood)
   var game = turned_in(number, site)
   world = World.invent(number)
-  expect_weather_mapped(edit game, site, world.night.scenes, world.dangers)
+  expect_weather_mapped(
+    edit game,
+    site,
+    world.night_in(:tonight).scenes,
+    world.dangers_in(:tonight),
+  )
 }
 
 test "a what-if night has its own title, readings and map" {
   (number, site) = sample_games.camp_struck_by(:flood)
   index = each(0..5)
   world = World.invent(number)
-  past = world.past_nights[index]
+  past = world.nights[1 + index]
   var game = turned_in(number, site)
   expect game.press("\r4s{"s".repeat(index)}v ").starts_with("What if · {past.night.sky.title} ")
   var again = copy game

@@ -17,7 +17,7 @@ fn camp_fire(site: Camp) -> Text {
 
 // The hazards that the valley's worst nights would have brought to this camp.
 fn past_hazards(world: World, site: Camp) -> List<hazards.Hazard> {
-  past = world.past_nights
+  past = world.nights[1..]
     .flat_map(each => each.dangers)
     .filter(danger => danger.at == if danger.hazard is :wildfire { site.fire } else { site.tent })
   hazards.Hazard.all.filter(hazard => past.any(danger => danger.hazard == hazard))
@@ -272,7 +272,7 @@ test "of two warnings, the one that she saw is told" {
   game = Game.new(8)
   world = game.app.world
   var cases = 0
-  for danger in world.dangers.filter(each => each.hazard is :flood and each.at.x < 8) {
+  for danger in world.dangers_in(:tonight).filter(each => each.hazard is :flood and each.at.x < 8) {
     var again = copy game, witness = Witness.new(game)
     witness.watch(edit again, play.keys_between(world.valley.trailhead, danger.at) + "t")
     (seen, missed) = (witness.seen(again), witness.walked_past(again))

@@ -21,7 +21,7 @@ pub const long_walk = ("d".repeat(25) + "w" + "a".repeat(25) + "w").repeat(3)
 pub fn camp_struck_by(hazard: Hazard) -> (u32, Camp) {
   number: u32 = if hazard is :frost | :wildfire { 3 } else { 8 }
   world = World.invent(number)
-  site = world.dangers
+  site = world.dangers_in(:tonight)
       .filter_map(danger => if danger.hazard is :wildfire {
         camp.fire_places(world.valley, danger.at)
           .first()

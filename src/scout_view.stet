@@ -156,8 +156,8 @@ fn field_notes(state: App, square: Square) {
   ui.label("Within two squares", style: bold)
   warning_signs(state, square)
   ui.spacer()
-  ui.label(wind_words(state.world.night), style: faint)
-  ui.text(state.world.night.sky.sign(), style: faint)
+  ui.label(wind_words(state.world.night_in(:tonight)), style: faint)
+  ui.text(state.world.night_in(:tonight).sky.sign(), style: faint)
 }
 
 spec fn saw_sign_near(state: App, square: Square, hazard: Hazard) -> Bool {

@@ -117,10 +117,7 @@ fn expect_notes(edit game: Game, witness: Witness, site: Square) -> List<Text> {
     .map(row => if row.starts_with("/ leaning trees ") { "/ leaning trees" } else { row })
   expect notes == witness.notes(game, site)
   if notes.has("No warning signs") {
-    expect not game.app.world.dangers.any(danger => danger.at == site)
-    for past in game.app.world.past_nights {
-      expect not past.dangers.any(danger => danger.at == site)
-    }
+    for each in game.app.world.nights { expect not each.dangers.any(danger => danger.at == site) }
   }
 
   notes
@@ -169,7 +166,7 @@ fn panel_words(screen: Str) -> Text { screens.side_panel(screen).join(" ") }
 
 test "the dusk sky hints at the night that comes" (number: u32) {
   var game = Game.new(number)
-  expect panel_words(game.screen()).contains(true_hint(game.app.world.night))
+  expect panel_words(game.screen()).contains(true_hint(game.app.world.night_in(:tonight)))
 }
 
 test "each of the five skies is followed by its own night, and is shown until she turns in" {
@@ -181,7 +178,7 @@ test "each of the five skies is followed by its own night, and is shown until sh
     (1, "thunderheads tower", "A cloudburst far upstream"),
   )
   var game = Game.new(u32(number))
-  expect true_hint(game.app.world.night) == hint
+  expect true_hint(game.app.world.night_in(:tonight)) == hint
   for key in ["", "t", "\r"] { expect panel_words(game.press(key)).contains(hint) }
   expect game.press("x").starts_with(title) and game.press("\r").contains("{title}. ")
 }
@@ -215,7 +212,7 @@ test "the stream's arrows point downhill, and the day's breeze the other way" (n
   screen = game.screen()
   expect screen.contains("~{down}") and not screen.contains("~{up}")
   expect screens.side_panel(screen).has("Breeze {up} up the valley")
-    == (game.app.world.night.sky != :gusty)
+    == (game.app.world.night_in(:tonight).sky != :gusty)
 }
 
 test "the notes and the map give a square's cover, slope and height" {
@@ -299,7 +296,7 @@ test "the notes' arrow is the wind that her fire is lit in, and a breeze is one 
   number: u32,
 ) {
   var game = Game.new(number)
-  evening = game.app.world.night.scenes[..8].map(scene => scene.air.wind_to)
+  evening = game.app.world.night_in(:tonight).scenes[..8].map(scene => scene.air.wind_to)
   note = screens.side_panel(game.press("t\r"))
       .first_where(row => row.starts_with("Breeze ") or row.starts_with("Steady wind "))
     else panic("the notes give the wind")
@@ -310,7 +307,7 @@ test "the notes' arrow is the wind that her fire is lit in, and a breeze is one 
 test "the report blames smoke on the breeze's turning only if it turned" (number: u32) {
   var game = Game.new(number)
   (tent, land) = (game.app.scout.at, game.app.world.valley)
-  evening = game.app.world.night.scenes[..8].map(scene => scene.air.wind_to)
+  evening = game.app.world.night_in(:tonight).scenes[..8].map(scene => scene.air.wind_to)
   _ = game.press("t\r")
   for fire in camp.fire_places(land, tent).filter(place => is_within(place, tent, 1)) {
     var again = copy game

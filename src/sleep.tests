@@ -30,7 +30,7 @@ test "no quarter loses more than its fifteen minutes" (number: u32, site: Camp) 
 
 test "nobody sleeps on after a serious hazard" {
   world = World.invent(each(3, 8, 20))
-  for danger in world.dangers.filter(each => each.hazard != :wildfire) {
+  for danger in world.dangers_in(:tonight).filter(each => each.hazard != :wildfire) {
     slept = fireless(world, danger.at)
     expect not slept.is_safe() and slept.minutes() <= 15 * max(danger.quarter - bedtime, 0)
   }
@@ -38,7 +38,8 @@ test "nobody sleeps on after a serious hazard" {
 
 test "dry needles are a danger to the fire's square, and not the tent's" {
   world = World.invent(20)
-  tinder = world.dangers.first_where(each => each.hazard is :wildfire) else panic("it has tinder")
+  tinder = world.dangers_in(:tonight).first_where(each => each.hazard is :wildfire)
+    else panic("it has tinder")
   expect not threatens(tinder, Camp { tent: tinder.at, fire: none })
   slept = judge(world, Camp { tent: best_tent(world), fire: tinder.at })
   expect slept.strike?.hazard == Hazard.wildfire and slept.minutes() == 0
@@ -90,7 +91,7 @@ fn expect_plain_sum(world: World, scenario: Scenario, played: Night) {
 
 test "her sleep agrees with a plain sum of the discomforts at her tent, under each sky" {
   world = World.invent(each(1, 2, 3, 8, 20))
-  expect_plain_sum(world, :tonight, world.night)
+  expect_plain_sum(world, :tonight, world.night_in(:tonight))
 }
 
 test "each past night is judged by the same rules, in its own weather" {

@@ -87,6 +87,16 @@ pub fn Weather.new(valley: Valley, sky: Sky, strength: Strength, peak: Quarter) 
   Weather { sky, quarters }
 }
 
+const full_strength = 100
+
+// The quarter that begins at 01:00.
+const middle_of_night = quarter_count / 2
+
+// One kind of night, at the worst that the valley has had it.
+pub fn Weather.worst(valley: Valley, sky: Sky) -> Weather {
+  Weather.new(valley, sky, full_strength, middle_of_night)
+}
+
 pub fn Weather.invent(valley: Valley, edit rng: Rng) -> Weather {
   sky = Sky.all[rng.below(Sky.all.size)]
   strength = rng.between(75, 100)

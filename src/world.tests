@@ -1,5 +1,5 @@
 fn dangers_of_six_nights(world: World) -> List<Danger> {
-  world.dangers + world.past_nights.flat_map(past => past.dangers)
+  world.nights.flat_map(each => each.dangers)
 }
 
 test "every danger has a clue of its kind within two squares" (number: u32) {
@@ -30,19 +30,19 @@ test "a number always gives the same night and the same clues" {
 
 test "the world's dangers are those of its own night" (number: u32) {
   world = World.invent(number)
-  expect world.dangers == hazards.find_dangers(world.valley, world.night)
+  expect world.dangers_in(:tonight) == hazards.find_dangers(world.valley, world.night_in(:tonight))
 }
 
 test "the past nights are the five kinds at full strength, hardest at 01:00" {
   world = World.invent(1)
   for index, sky in [Sky.clear, :showers, :storm, :gusty, :thunder] {
     worst = Night.run(world.valley, Weather.new(world.valley, sky, 100, 20))
-    expect world.past_nights[index].night == worst
-    expect world.past_nights[index].dangers == hazards.find_dangers(world.valley, worst)
+    expect world.nights[1 + index].night == worst
+    expect world.nights[1 + index].dangers == hazards.find_dangers(world.valley, worst)
   }
 }
 
-test "valley 8 keeps the clues that it had with two past nights" {
+test "valley 8's clues stay where players know them" {
   marks = World.invent(8).clues.map(clue => "{clue.sign().glyph}{clue.at.label()}").join(" ")
   expect marks.starts_with(
     "YZ5 YX7 YM8 YT6 YQ7 %H15 %F14 =E6 =J8 =A3 =N14 oP16 /T16 /X17 /O18 /K18 =U6 =Q8 =T12 /A18 "
@@ -53,8 +53,8 @@ test "valley 8 keeps the clues that it had with two past nights" {
 
 test "the other three past nights only add clues, and only where one was lacking" (number: u32) {
   world = World.invent(number)
-  var earlier = old_clues(world.valley, world.past_nights)
-  clues.mark(edit earlier, world.dangers)
+  var earlier = old_clues(world.valley, world.nights)
+  clues.mark(edit earlier, world.dangers_in(:tonight))
   expect world.clues.first_items(earlier.size) == earlier
   for index in earlier.size..world.clues.size {
     expect dangers_of_six_nights(world)

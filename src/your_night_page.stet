@@ -12,7 +12,7 @@ import ./world { World }
 pub fn show(world: World, report: Report) {
   own = report.own
   blank_line()
-  ui.styled_text([Run { text: "{world.night.sky.title}. " }, verdict(own.slept)])
+  ui.styled_text([Run { text: "{world.night_in(:tonight).sky.title}. " }, verdict(own.slept)])
   ui.label(
     "You slept {duration(own.slept.minutes())} of 8 hours at {own.site.tent.label()}, with {fire_words(own.site)}.",
     style: bold,
@@ -78,7 +78,7 @@ fn sleep_chart(slept: Sleep) {
 }
 
 fn trouble_advice(world: World, trouble: sleep.Trouble) -> Str {
-  if trouble is :smoke and world.night.has_steady_wind() {
+  if trouble is :smoke and world.night_in(:tonight).has_steady_wind() {
     return "The wind held steady. Put the fire downwind of the tent."
   }
 
