@@ -95,8 +95,8 @@ pub fn Camp.copied_to(self, land: Valley, tent: Square) -> Camp {
   Camp { tent, fire: places.min_by(fire => (fire.x - x).pow(2) + (fire.y - y).pow(2)) }
 }
 
-// A copy of the camp, except that its own square keeps the fire that she lit.
-pub fn Camp.moved_to(self, land: Valley, tent: Square) -> Camp {
+// On its own square the camp is kept as it is, with the fire that she lit. Elsewhere it's copied.
+pub fn Camp.kept_or_copied_to(self, land: Valley, tent: Square) -> Camp {
   claim if tent == @tent { result == self } else { result == @copied_to(land, tent) }
 
   if tent == @tent { self } else { @copied_to(land, tent) }

@@ -30,28 +30,28 @@ test "a fire goes on dry ground, one to three squares from the tent" {
 test "a camp that's moved keeps its layout, as far as the ground allows" {
   land = riverside()
   own = Camp { tent: at(4, 2), fire: at(5, 4) }
-  expect own.moved_to(land, own.tent) == own
-  expect own.moved_to(land, at(10, 3)).fire == at(11, 5)
-  expect own.moved_to(land, at(10, 7)).fire == at(11, 8)
-  expect own.moved_to(land, at(25, 3)).fire == at(25, 5)
-  expect Camp { ..own, fire: none }.moved_to(land, at(10, 3)).fire is none
+  expect own.kept_or_copied_to(land, own.tent) == own
+  expect own.kept_or_copied_to(land, at(10, 3)).fire == at(11, 5)
+  expect own.kept_or_copied_to(land, at(10, 7)).fire == at(11, 8)
+  expect own.kept_or_copied_to(land, at(25, 3)).fire == at(25, 5)
+  expect Camp { ..own, fire: none }.kept_or_copied_to(land, at(10, 3)).fire is none
 }
 
 test "a copied fire keeps two squares from dry needles, and her own stays in them" {
   land = Valley { ..riverside(), tinder: [at(5, 2), at(12, 3)] }
   own = Camp { tent: at(4, 2), fire: at(5, 2) }
-  expect own.moved_to(land, own.tent) == own
-  expect own.moved_to(land, at(9, 3)).fire == at(10, 3)
-  expect own.moved_to(land, at(12, 3)).fire == at(14, 3)
+  expect own.kept_or_copied_to(land, own.tent) == own
+  expect own.kept_or_copied_to(land, at(9, 3)).fire == at(10, 3)
+  expect own.kept_or_copied_to(land, at(12, 3)).fire == at(14, 3)
 
   // Of places that are as near, it takes the northmost, and then the westmost.
-  expect own.moved_to(land, at(11, 3)).fire == at(12, 1)
-  expect own.moved_to(Valley { ..land, tinder: [at(12, 0)] }, at(11, 0)).fire == at(10, 0)
+  expect own.kept_or_copied_to(land, at(11, 3)).fire == at(12, 1)
+  expect own.kept_or_copied_to(Valley { ..land, tinder: [at(12, 0)] }, at(11, 0)).fire == at(10, 0)
 }
 
 test "a copied fire is left out where every place is by dry needles" {
   land = Valley { ..riverside(), tinder: [at(0, 0), at(3, 0), at(0, 3), at(3, 3)] }
-  expect Camp { tent: at(10, 2), fire: at(11, 2) }.moved_to(land, at(0, 0)).fire is none
+  expect Camp { tent: at(10, 2), fire: at(11, 2) }.kept_or_copied_to(land, at(0, 0)).fire is none
 }
 
 test "smoke goes downwind, thinning, and never upwind or straight across" (wind_to: Direction) {

@@ -7,8 +7,8 @@ import ./world { Scenario, World }
 // A camp that's safe on all six nights, and its sleep on the poorest of them.
 pub data Refuge { site: Camp, minutes: Int }
 
-// Returns none if any of the nights ends in an emergency.
-pub fn poorest_sleep(world: World, site: Camp) -> Int? {
+// The least that she sleeps on any of the six nights, or none if one of them ends in an emergency.
+pub fn least_sleep_if_sound(world: World, site: Camp) -> Int? {
   claim (result is not none) == sleep.has_no_emergency(world, site)
   claim if result is some(minutes) {
     (every scenario: Scenario { minutes <= sleep.judge(world, site, scenario).minutes() })
@@ -34,7 +34,7 @@ pub fn find(world: World, own: Camp, tents: [Square]) -> Refuge? {
     tents.has(best.site.tent)
       and world.valley.is_land(best.site.tent)
       and best.site == own.copied_to(world.valley, best.site.tent)
-      and poorest_sleep(world, best.site) == best.minutes
+      and least_sleep_if_sound(world, best.site) == best.minutes
   }
 
   // She can light the fire that it names, and none of the six nights then harms her.
@@ -45,7 +45,7 @@ pub fn find(world: World, own: Camp, tents: [Square]) -> Refuge? {
 
   claim every tent in tents {
     if world.valley.is_land(tent)
-        and poorest_sleep(world, own.copied_to(world.valley, tent)) is some(minutes) {
+        and least_sleep_if_sound(world, own.copied_to(world.valley, tent)) is some(minutes) {
       result is some(best)
         and best.minutes >= minutes
         and if best.minutes == minutes { wins_tie(best.site.tent, tent, own.tent) }
@@ -56,7 +56,7 @@ pub fn find(world: World, own: Camp, tents: [Square]) -> Refuge? {
     .filter(tent => world.valley.is_land(tent))
     .filter_map(tent => {
       site = own.copied_to(world.valley, tent)
-      Refuge { site, minutes: try poorest_sleep(world, site) }
+      Refuge { site, minutes: try least_sleep_if_sound(world, site) }
     })
     .min_by(each => {
       tent = each.site.tent

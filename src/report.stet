@@ -78,7 +78,7 @@ fn rank_spots(world: World, hiker: Scout, own: Camp) -> List<Spot> {
 
   hiker.trail
     .filter(tent => world.valley.is_land(tent))
-    .map(tent => try_camp(world, own.moved_to(world.valley, tent)))
+    .map(tent => try_camp(world, own.kept_or_copied_to(world.valley, tent)))
     .sorted_by(spot => spot.key())
 }
 
@@ -112,7 +112,7 @@ pub fn Report.write(world: World, hiker: Scout, site: Camp) -> Report {
   claim every spot in result.spots {
     hiker.trail.has(spot.site.tent)
       and world.valley.is_land(spot.site.tent)
-      and spot.site == site.moved_to(world.valley, spot.site.tent)
+      and spot.site == site.kept_or_copied_to(world.valley, spot.site.tent)
       and (spot.site == site or spot.site.is_allowed(world.valley, hiker))
   }
 
