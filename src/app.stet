@@ -2,7 +2,6 @@
 import ./camp { Camp }
 import ./clues { Clue }
 import ./grid { Direction, Square }
-import ./judging { Spot }
 import ./report { Ranking, Report }
 import ./scout { Scout }
 import ./weather { Quarter }
@@ -33,23 +32,29 @@ pub table Page | title: Str {
   what_if      | "What if"
 }
 
-pub data Morning {
-  report: Frozen<Report>,
-  page: Page = :night,
-  // Which list the spots page shows, or showed when she opened the what-if page from it.
-  ranking: Ranking = :same_night,
-  // A row of the page's list.
-  selected: Size = 0,
-  // The row of the spots page that she opened the what-if page from, if she did.
-  opened_spot: Size? = none,
+// A row in one of the spots page's two lists.
+pub data SpotRow { ranking: Ranking = :same_night, index: Size = 0 }
+
+pub data WhatIf {
+  site: Camp,
+  scenario: Scenario = :tonight,
+  // Where Esc goes back to, if she came from the spots page.
+  returns_to: SpotRow? = none,
 }
 
-pub fn Morning.spots(self) -> [Spot] { @report.ranked(@ranking) }
+// A page of the report, with what's selected on it.
+pub type OpenPage = night | spots(SpotRow) | clues(index: Size) | what_if(WhatIf)
 
-// The camp that the what-if page is about.
-pub fn Morning.site(self) -> Camp {
-  if @opened_spot is some(row) { @spots()[row].site } else { @report.own.site }
+pub fn OpenPage.page(self) -> Page {
+  match self {
+    :night => :night
+    :spots(_) => :spots
+    :clues(_) => :clues
+    :what_if(_) => :what_if
+  }
 }
+
+pub data Morning { report: Frozen<Report>, open: OpenPage = :night }
 
 pub type Stage =
   | scouting
@@ -58,14 +63,16 @@ pub type Stage =
   | night(Playback)
   | morning(Morning)
 
-// The report that she's reading, or will come back to.
-spec fn Stage.report(self) -> Frozen<Report>? {
+// The morning that she's in, or will come back to.
+spec fn Stage.current_morning(self) -> Morning? {
   match self {
     :scouting | :placing_tent(_) | :placing_fire(_, _) => none
-    :night(playback) => playback.returns_to?.report
-    :morning(morning) => morning.report
+    :night(playback) => playback.returns_to
+    :morning(morning) => morning
   }
 }
+
+spec fn Stage.report(self) -> Frozen<Report>? { @current_morning()?.report }
 
 pub type App {
   pub readonly world: Frozen<World>,
@@ -85,6 +92,9 @@ pub type App {
     written.own.site.is_allowed(@world.valley, @scout)
       and (every spot in written.spots { spot.site.is_allowed(@world.valley, @scout) })
       and every spot in written.poorest_nights { spot.site.is_allowed(@world.valley, @scout) }
+  }
+  claim if @stage.current_morning() is some(morning) and morning.open is :what_if(what_if) {
+    what_if.site.is_allowed(@world.valley, @scout)
   }
   // She's only told that a look found nothing while she stands where she made it.
   claim if @news is :found_nothing { @scout.looks.last() == @scout.at }
@@ -184,8 +194,8 @@ pub fn App.go_back(edit self) {
   match @stage {
     :placing_tent(_) if not @scout.is_dark() => @stage = :scouting
     :placing_fire(tent, _) => @stage = :placing_tent(tent)
-    :morning(morning) if morning.opened_spot is some(row) =>
-      @stage = :morning(Morning { ..morning, page: :spots, selected: row, opened_spot: none })
+    :morning(morning) if morning.open is :what_if(what_if) and what_if.returns_to is some(row) =>
+      @stage = :morning(Morning { ..morning, open: :spots(row) })
     else => {}
   }
 }
@@ -233,8 +243,8 @@ pub fn App.wake(edit self) {
 // Plays the night that's selected on the what-if page, or from any other page her own.
 pub fn App.watch(edit self) {
   :morning(morning) = @stage else return
-  playback = if morning.page is :what_if {
-    Playback { site: morning.site(), scenario: Scenario.all[morning.selected], returns_to: morning }
+  playback = if morning.open is :what_if(what_if) {
+    Playback { site: what_if.site, scenario: what_if.scenario, returns_to: morning }
   } else {
     Playback { site: morning.report.own.site, returns_to: Morning { report: morning.report } }
   }
@@ -242,49 +252,69 @@ pub fn App.watch(edit self) {
   @stage = :night(playback)
 }
 
+// Opens a page at the top of its list. The what-if page is then about her own camp.
 pub fn App.open_page(edit self, page: Page) {
-  if edit @stage is :morning(morning) { morning = Morning { report: morning.report, page } }
+  if edit @stage is :morning(morning) {
+    morning.open = match page {
+      :night => :night
+      :spots => :spots(SpotRow {})
+      :clues => :clues(0)
+      :what_if => :what_if(WhatIf { site: morning.report.own.site })
+    }
+  }
 }
 
 // Shows the spots page's other list, with the same spot selected.
 pub fn App.switch_ranking(edit self) {
-  claim if old @stage is :morning(before) and before.page is :spots {
+  claim if old @stage is :morning(before) and before.open is :spots(row) {
     @stage is :morning(after)
-      and after.page is :spots
-      and after.ranking != before.ranking
-      and after.spots()[after.selected].site == before.spots()[before.selected].site
+      and after.open is :spots(new_row)
+      and new_row.ranking != row.ranking
+      and after.report.ranked(new_row.ranking)[new_row.index].site
+        == before.report.ranked(row.ranking)[row.index].site
   } else {
     identical(self, old self)
   }
 
-  if edit @stage is :morning(morning) and morning.page is :spots {
-    site = morning.spots()[morning.selected].site
-    morning.ranking = if morning.ranking is :same_night { :poorest_night } else { :same_night }
-    morning.selected = morning.spots().find_where(spot => spot.site == site)
+  if edit @stage is :morning(morning) and morning.open is :spots(row) {
+    site = morning.report.ranked(row.ranking)[row.index].site
+    ranking: Ranking = if row.ranking is :same_night { :poorest_night } else { :same_night }
+    index = morning.report.ranked(ranking).find_where(spot => spot.site == site)
       else panic("both lists have the same spots")
+    morning.open = :spots(SpotRow { ranking, index })
   }
 }
 
 // Opens the what-if page for the selected spot, on the night that its row is about.
 pub fn App.open_spot(edit self) {
-  claim if old @stage is :morning(before) and before.page is :spots {
+  claim if old @stage is :morning(before) and before.open is :spots(row) {
+    spot = before.report.ranked(row.ranking)[row.index]
     @stage is :morning(after)
-      and after.page is :what_if
-      and after.site() == before.spots()[before.selected].site
-      and Scenario.all[after.selected] == before.spots()[before.selected].scenario
+      and after.open is :what_if(what_if)
+      and what_if == WhatIf { site: spot.site, scenario: spot.scenario, returns_to: row }
   }
 
-  if edit @stage is :morning(morning) and morning.page is :spots {
-    night = Int(morning.spots()[morning.selected].scenario)
-    (morning.page, morning.selected, morning.opened_spot) = (:what_if, night, morning.selected)
+  if edit @stage is :morning(morning) and morning.open is :spots(row) {
+    spot = morning.report.ranked(row.ranking)[row.index]
+    morning.open = :what_if(WhatIf { site: spot.site, scenario: spot.scenario, returns_to: row })
   }
 }
 
 pub fn App.turn_page(edit self, count: Int) {
   :morning(morning) = @stage else return
-  @open_page(Page.all[(Int(morning.page) + count).floor_mod(Page.all.size)])
+  @open_page(Page.all[(Int(morning.open.page()) + count).floor_mod(Page.all.size)])
 }
 
-pub fn App.select(edit self, row: Size) {
-  if edit @stage is :morning(morning) { morning.selected = row }
+pub fn App.select_spot(edit self, index: Size) {
+  if edit @stage is :morning(morning) and edit morning.open is :spots(row) { row.index = index }
+}
+
+pub fn App.select_clue(edit self, index: Size) {
+  if edit @stage is :morning(morning) and morning.open is :clues(_) { morning.open = :clues(index) }
+}
+
+pub fn App.select_night(edit self, scenario: Scenario) {
+  if edit @stage is :morning(morning) and edit morning.open is :what_if(what_if) {
+    what_if.scenario = scenario
+  }
 }

@@ -2,45 +2,42 @@
 import colors { ColorSupport }
 import extra/term_ui as ui
 import extra/tui { Style }
+import ./app { App }
 import ./clues { Clue }
 import ./layout { bold, faint }
 import ./map { Tile, tint }
 import ./page_parts { faded_map, highlight, side_list }
 import ./report { Report }
-import ./scout { Scout }
 import ./world { World }
 
-pub fn show(
-  world: World,
-  palette: ColorSupport,
-  hiker: Scout,
-  report: Report,
-  edit selected: Size,
-) {
+pub fn show(edit state: App, palette: ColorSupport, report: Report, selected: Size) {
   listed =
     report.walked_past.sorted_by(clue => clue.at.x) + report.seen.sorted_by(clue => clue.at.x)
   chosen = listed.get(selected)
-  var tiles = faded_map(world)
-  map.add_trail(edit tiles, hiker.trail)
+  var tiles = faded_map(state.world)
+  map.add_trail(edit tiles, state.scout.trail)
   tiles.at(report.own.site.tent) = quiet_tent
   for clue in listed { map.add_clue(edit tiles, clue) }
   for clue in report.walked_past { tiles.at(clue.at).paper = tint(150, 30, 30) }
   if chosen is some(clue) { highlight(edit tiles.at(clue.at)) }
+  var index = selected
   layout.around_map(
     tiles,
     palette,
     () => {
       ui.label("{report.walked_past.size} unseen (!), {report.seen.size} seen", style: bold)
-      side_list("clues", listed.size, edit selected, row => clue_row(report, listed[row]))
+      side_list("clues", listed.size, edit index, row => clue_row(report, listed[row]))
     },
     () => {
       if chosen is some(clue) {
-        clue_details(world, report, clue)
+        clue_details(state.world, report, clue)
       } else {
         ui.label("You came near no clues.")
       }
     },
   )
+
+  state.select_clue(index)
 }
 
 // This page is about the clues, so nothing else on its map is bold.

@@ -2,7 +2,7 @@
 import colors { ColorSupport }
 import extra/term_ui as ui
 import extra/tui { Style }
-import ./app { App, Morning, Page }
+import ./app { App, Morning, OpenPage, Page }
 import ./clues_page
 import ./layout { bold }
 import ./spots_page
@@ -11,18 +11,16 @@ import ./world { World }
 import ./your_night_page
 
 pub fn show(edit state: App, palette: ColorSupport, morning: Morning) {
-  page_tabs(state.world, morning.page)
-  var selected = morning.selected
-  match morning.page {
-    :night => ui.column(height: :fill, () => your_night_page.show(state.world, morning.report))
-    :spots => spots_page.show(state.world, palette, morning.report, morning.ranking, edit selected)
-    :clues => clues_page.show(state.world, palette, state.scout, morning.report, edit selected)
-    :what_if =>
-      what_if_page.show(state.world, palette, morning.report, morning.site(), edit selected)
+  report = morning.report
+  page_tabs(state.world, morning.open.page())
+  match morning.open {
+    :night => ui.column(height: :fill, () => your_night_page.show(state.world, report))
+    :spots(row) => spots_page.show(edit state, palette, report, row)
+    :clues(index) => clues_page.show(edit state, palette, report, index)
+    :what_if(what_if) => what_if_page.show(edit state, palette, report, what_if)
   }
 
-  state.select(selected)
-  page_keys(morning)
+  page_keys(morning.open)
 
   if layout.pressed_direction([:west, :east]) is some(direction) { state.turn_page(direction.dx) }
   for page in Page.all {
@@ -42,19 +40,19 @@ const leaving_keys: List<(Str, Str)> = [("v", "view night"), ("r", "retry"), ("n
 const short_leaving_keys: List<(Str, Str)> = [("v", "view"), ("r", "retry"), ("n", "new")]
 
 // The more keys a page has, the shorter their words and gaps have to be to fit.
-fn page_keys(morning: Morning) {
-  match morning.page {
+fn page_keys(open: OpenPage) {
+  match open {
     :night => layout.keys([("←→", "page")] + leaving_keys)
-    :spots => {
-      other_list = if morning.ranking is :same_night { "poorest" } else { "last night" }
+    :spots(row) => {
+      other_list = if row.ranking is :same_night { "poorest" } else { "last night" }
       layout.keys(
         browsing_keys + [("Enter", "what if"), ("p", other_list)] + short_leaving_keys,
         gap: 1,
       )
     }
-    :what_if if morning.opened_spot is not none =>
+    :what_if(what_if) if what_if.returns_to is not none =>
       layout.keys(browsing_keys + [("Esc", "back")] + short_leaving_keys)
-    :clues | :what_if => layout.keys(browsing_keys + leaving_keys)
+    :clues(_) | :what_if(_) => layout.keys(browsing_keys + leaving_keys)
   }
 }
 

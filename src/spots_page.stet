@@ -2,6 +2,7 @@
 import colors { ColorSupport }
 import extra/term_ui as ui
 import extra/tui { Style }
+import ./app { App, SpotRow }
 import ./judging { Spot }
 import ./layout { bold }
 import ./map { Tile, tint }
@@ -10,33 +11,30 @@ import ./page_parts {
 }
 import ./report { Ranking, Report }
 import ./sleep { Sleep, duration }
-import ./world { World }
 
-pub fn show(
-  world: World,
-  palette: ColorSupport,
-  report: Report,
-  ranking: Ranking,
-  edit selected: Size,
-) {
+pub fn show(edit state: App, palette: ColorSupport, report: Report, selected: SpotRow) {
+  ranking = selected.ranking
   spots = report.ranked(ranking)
-  chosen = spots[selected]
-  var tiles = faded_map(world)
+  chosen = spots[selected.index]
+  var tiles = faded_map(state.world)
   for spot in spots { tiles.at(spot.site.tent) = spot_tile(spot.slept) }
   tiles.at(report.own.site.tent) = map.tent
   highlight(edit tiles.at(chosen.site.tent))
+  var index = selected.index
   layout.around_map(
     tiles,
     palette,
     () => {
       ui.label(list_heading(ranking), style: bold)
-      side_list("spots", spots.size, edit selected, row => spot_row(report, ranking, spots[row]))
+      side_list("spots", spots.size, edit index, row => spot_row(report, ranking, spots[row]))
     },
     () => match ranking {
       :same_night => spot_details(report, chosen)
       :poorest_night => poorest_night_details(chosen)
     },
   )
+
+  state.select_spot(index)
 }
 
 table list_heading(ranking: Ranking) -> Str {

@@ -2,6 +2,7 @@
 import colors { ColorSupport }
 import extra/term_ui as ui
 import extra/tui { Style }
+import ./app { App, WhatIf }
 import ./camp { Camp }
 import ./grid { Grid, Square }
 import ./hazards { Danger }
@@ -15,10 +16,11 @@ import ./report { Report }
 import ./sleep { duration }
 import ./world { Scenario, World }
 
-pub fn show(world: World, palette: ColorSupport, report: Report, site: Camp, edit selected: Size) {
-  chosen = Scenario.all[selected]
+pub fn show(edit state: App, palette: ColorSupport, report: Report, what_if: WhatIf) {
+  (site, chosen) = (what_if.site, what_if.scenario)
+  var index: Size = Int(chosen)
   layout.around_map(
-    strike_map(world, report, site.tent, world.dangers_in(chosen)),
+    strike_map(state.world, report, site.tent, state.world.dangers_in(chosen)),
     palette,
     () => {
       ui.label("Six nights at {site.tent.label()}", style: bold)
@@ -26,8 +28,8 @@ pub fn show(world: World, palette: ColorSupport, report: Report, site: Camp, edi
         side_list(
           "nights",
           Scenario.all.size,
-          edit selected,
-          row => night_row(world, site, Scenario.all[row]),
+          edit index,
+          row => night_row(state.world, site, Scenario.all[row]),
         )
       })
 
@@ -40,8 +42,10 @@ pub fn show(world: World, palette: ColorSupport, report: Report, site: Camp, edi
       legend_line(tent_danger.glyph, tent_danger.ink, "danger to a tent")
       legend_line(fire_danger.glyph, fire_danger.ink, "danger to a fire only")
     },
-    () => night_details(world, report, site, chosen),
+    () => night_details(state.world, report, site, chosen),
   )
+
+  state.select_night(Scenario.all[index])
 }
 
 // A lone clue leaves the right half of each of these marks showing.
