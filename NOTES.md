@@ -22,42 +22,38 @@ None.
 ### The valley and its nights
 - A valley is 26 by 18 squares, each about ten metres across.
 - The night runs from 20:00 to 06:00. She puts the fire out and goes to bed at 22:00, so eight hours is the most that she can sleep.
-- The serious hazards are flood, swamping, falling limb, rockfall, gale, hard frost and wildfire. Wildfire starts at the fire's square, and the rest strike the tent's. She sleeps no more after one.
+- The serious hazards are flood, swamping, falling limb, rockfall, gale, hard frost and wildfire. Wildfire starts at the fire's square, and the rest strike the tent's.
 - A hollow behind a bank floods when the stream rises above it, as water seeps into low ground.
 - A past night's wind and rain are hardest at 01:00.
 - Clues are laid for the worst storm and frost, then for tonight, and then for the other three past nights, each only where a danger still lacks one. So a clue doesn't mean that its hazard comes tonight.
 - The sky at dusk always tells truly which of five kinds of night it will be.
 
 ### Scouting and making camp
-- Steps and looks spend the hour, and thinking is free. A step takes 30 seconds on meadow, 40 in forest, 45 on rock and 60 in the stream, and up to 20 more uphill.
+- A step takes 30 seconds on meadow, 40 in forest, 45 on rock and 60 in the stream, and up to 20 more uphill.
 - A look that there's no time for is refused. A step that there's no time for ends the day.
-- Walking shows the clues within one square, or two for leaning trees. A look shows all within three.
-- The tent goes on any dry square that she has stood on, and walking back to it is free. The fire goes on dry ground one to three squares from it.
 - Heights hide the trail. They stay on while she makes camp, but the night's map and a retry have none.
 - The notes show the wind as it will be at 20:00. Before a dry, windy night that's a steady wind, which never turns. Otherwise it's the day's breeze.
 - Below the map, the list of what she has just found stays as she walks on, and comes before any lesson or prompt that there's no room for. A look that finds nothing new says so until her first step to another square.
 
 ### The report
-- Another spot gets its fire in the same place beside the tent as hers, or else the nearest in a straight line, of the places that are allowed and two squares or more from every clue of dry needles, seen or not. Ties go north, then west. If there's no such place, or she had no fire, it has none. Her own square keeps her own fire, except as a best spot on the fourth page, where it's treated as any other.
+- A copied fire that can't keep its place takes the nearest in a straight line, and ties go north, then west. It keeps clear of dry needles whether or not she saw them. Her own square keeps her own fire, except as a best spot on the fourth page.
 - The first page compares her camp, by last night's list, with the first of these that applies:
-  - Her camp isn't sound, but would be with no fire: "Only your fire was unsafe here.", and no rank. The next line is the only advice on the fire. Of the allowed fires that make her camp sound, and no fire, it names the one with the most sleep last night, even if that's less than she had. Ties go north, then west, with no fire last. The first sound spot in the list is named as "The safe bet" only if it gave more sleep than that.
+  - Only her fire is blamed: "Only your fire was unsafe here.", any safe bet, and no rank. The next line names the sound fire, even if that gives less sleep than she had. Ties go north, then west, with no fire last.
   - There's no other spot, or no spot was safe. It says so, and gives no rank.
   - No spot is sound: her rank, and "None was safe without luck."
   - Her camp is sound, and no sound spot gave more sleep. If she ranks first, it says that none was better. If not: her rank, and "Only lucky spots did better."
-  - Otherwise: her rank, and the first sound spot in the list as "The safe bet", even if it gave less sleep than her own lucky camp.
-- Any other fire that it suggests only has to be safe tonight, so "safely" there means last night alone. It's in dry needles only if every fire clear of them would have cost more sleep, and then it says that she'd have risked a wildfire.
-- After an emergency the report names one warning, and prefers one that she saw. For a falling limb or a wildfire it's always a clue within one square, since two is far enough from those.
-- Both lists on the second page rank spots by safety and then by sleep, and ties share the first of their places. In last night's list, a lucky spot's row ends in "lucky", and it risks every hazard that the five past nights bring there.
-- In the poorest-night list, a spot's row, square and details are about its poorest night, which the details name. They don't mention luck, or compare the spot with her camp. Nights that tie go by the fourth page's order, and spots that tie by last night's list.
+  - Otherwise: her rank, and "The safe bet", even if it gave less sleep than her own lucky camp.
+- Unless only her fire is blamed, "safely" in the advice on it means last night alone.
+- After an emergency the report names one warning, and prefers one that she saw. For a falling limb or a wildfire it's always a clue within one square.
+- Spots that tie share the first of their places. In last night's list, a lucky spot's row ends in "lucky", and it risks every hazard that the five past nights bring there.
+- In the poorest-night list, a spot's row, square and details are about its poorest night, which the details name. They don't mention luck, or compare the spot with her camp. Spots that tie keep the order of last night's list.
 - Reached by anything but Esc from the fourth page, even by 2 while it's open, the second page shows last night's list from the top.
-- A clue is "walked past unseen" if she came within three squares of it and never saw it. The third page lists those and then the ones that she saw, each from west to east. On its map, a clue hides the tent.
-- The fourth page gives a camp's sleep or first hazard on each of the six nights. Enter on the second page opens it for the selected spot, on the night that its row is about, and only then does Esc go back, to that list and row. Reached any other way, even by 4 while it's open, it's about her own camp.
+- The third page lists the clues that she missed and then the ones that she saw, each from west to east. On its map, a clue hides the tent.
+- The fourth page gives a camp's sleep or first hazard on each night. Esc only goes back if Enter on the second page opened it, and then to the same list and row. Reached any other way, even by 4 while it's open, it's about her own camp.
 - Its map marks every square that the selected night strikes, with another symbol where that's only a wildfire. It shows the tent in place of its square's mark, and doesn't show the fire. It also shows each clue that she saw or walked past and that has a strike of its kind within two squares. One clue takes half of a mark or of the tent, and two leave only its color.
-- v there plays the selected night over that camp, and comes back to the same spot and row. On other pages it plays her own night, and comes back to the first page.
-- "Best in any weather" is the sound spot whose poorest night gives the most sleep, on her trail and among all dry squares. Ties go to the fewest squares from her own tent, where a diagonal is one, then north, then west. A line under each gives its fire, as "with a fire at H4" or "with no fire".
-- Nothing is saved between runs.
+- After v there, she comes back to the same spot and row. From other pages she comes back to the first.
+- A line under each best spot gives its fire, as "with a fire at H4" or "with no fire". In a tie between best spots, a diagonal counts as one square.
 
-### Maps and colors
-- A square shows two clues' symbols at most, and the notes and the report list the rest.
+### Colors
 - On a terminal with 256 colors, searched meadow and forest are green or olive while she scouts and makes camp, and unsearched ground never is. Under a clue, or out of the fire's range, they're the darkest green.
 - With 16 or 256 colors, a symbol that would round to its background's color is drawn paler, or darker on pale ground.

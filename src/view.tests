@@ -330,3 +330,21 @@ test "Enter closes the guide, and doesn't pitch the tent behind it" {
   expect game.press("t?\r").starts_with("Where will you pitch your tent?")
   expect game.app.stage is :placing_tent(_)
 }
+
+test "the short game in README.md goes as shown" {
+  var game = Game.new(10)
+  expect game.press("wwwdddddd").contains("You notice dead limbs at G5.")
+  lines = game.press("t\rs\r\r").lines()
+  expect lines[2..5].map(line => "{line}") == [
+    "A clear, still night. You wake rested.",
+    "You slept 7h 39m of 8 hours at G4, with a fire at G5.",
+    "Lucky this time. It risks falling limb.",
+  ]
+  expect lines[9..13].map(line => "{line}") == [
+    "-0h 21m  Cold           Cold air sinks. It's warmer higher up, and under trees.",
+    "",
+    "It ranks 1 of 10 spots on your trail. The safe bet was E4, with 7h 37m.",
+    "You saw 2 clues and walked past 9 unseen. You never came near the other 39.",
+  ]
+  expect game.press("4").count("falling limb") == 3
+}
